@@ -1,0 +1,10 @@
+// Dates as plain numbers, so that the rules can add and compare them.
+import time
+
+// A count of days from 1970-01-01. A night is named by the day on which it begins.
+pub type Day = Int
+
+pub fn date_of(day: Day) -> time.Date {
+  number = time.DayNumber.of(day) else panic("only days that have a date are shown")
+  time.Date.from_day_number(number)
+}

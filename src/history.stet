@@ -1,0 +1,70 @@
+// One reservation or group hold, with every change that was made to it.
+import ./days { Day }
+
+// The upper limit is far above any hotel's size, and keeps totals from overflowing.
+pub type Rooms = Int where 0 <= it <= 1_000_000
+pub type Rate = Decimal(2) where it >= 0
+
+pub data Stay {
+  arrival: Day,
+  departure: Day,
+  rooms: Rooms,
+  rate: Rate,           // for one room, for one night
+  customer_type: Size,  // a position in the hotel's list of customer types
+}
+
+// A change replaces everything that came before it. A cancellation has no stay.
+pub data Change { day: Day, stay: Stay? }
+
+// The changes are in the order that they were made.
+pub data History { changes: List<Change> }
+
+pub fn Stay.covers(self, night: Day) -> Bool {
+  claim if night == @departure { not result }
+
+  @arrival <= night < @departure
+}
+
+// Returns the stay as it stood at the end of the day `as_of`, if it then included this night.
+pub fn History.stay_on(self, night: Day, as_of: Day) -> Stay? {
+  claim if result is some(stay) {
+    stay.arrival <= night
+      and night != stay.departure
+      and @changes.any(change => change.day <= as_of and change.stay == stay)
+  }
+
+  // The last change by that day decides, so nothing that was canceled or moved away is counted.
+  claim every at, change in @changes {
+    if change.day <= as_of
+        and every later in at + 1..@changes.size { @changes[later].day > as_of } {
+      result
+        == if change.stay is some(stay) and stay.arrival <= night < stay.departure {
+          change.stay
+        } else {
+          none
+        }
+    }
+  }
+
+  latest = try @changes.last_where(change => change.day <= as_of)
+  stay = try latest.stay
+  if stay.covers(night) { stay } else { none }
+}
+
+// Two histories that differ only in what happened after a day look the same on that day.
+pub proof fn later_changes_are_ignored(a: History, b: History, night: Day, as_of: Day) {
+  require a.changes.filter(change => change.day <= as_of)
+    == b.changes.filter(change => change.day <= as_of)
+
+  claim a.stay_on(night, as_of) == b.stay_on(night, as_of)
+
+  last_is_last_of_filter(a.changes, as_of)
+  last_is_last_of_filter(b.changes, as_of)
+}
+
+proof fn last_is_last_of_filter(changes: [Change], as_of: Day) {
+  claim changes.last_where(change => change.day <= as_of)
+    == changes.filter(change => change.day <= as_of).last()
+
+  if changes.size > 0 { last_is_last_of_filter(changes[..changes.size - 1], as_of) }
+}
