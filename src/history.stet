@@ -9,8 +9,10 @@ pub data Stay {
   arrival: Day,
   departure: Day,
   rooms: Rooms,
-  rate: Rate,           // for one room, for one night
-  customer_type: Size,  // a position in the hotel's list of customer types
+  rate: Rate,            // for one room, for one night
+  customer_type: Size,   // a position in the hotel's list of customer types
+  group: Size? = none,   // the group that a hold is for, or whose holds a reservation draws on
+  release: Day? = none,  // the day by whose end a hold gives up the rooms that weren't taken
 }
 
 // A change replaces everything that came before it. A cancellation has no stay.

@@ -1,0 +1,104 @@
+// A hotel's reservations and group holds, and what they added up to on any day.
+import ./days { Day }
+import ./history { History, Rooms, Stay }
+
+pub data Ledger { reservations: List<History> = [], holds: List<History> = [] }
+
+// What was booked for one night. Each of `held` has only the rooms that nobody had taken yet.
+pub data Snapshot { reserved: List<Stay>, held: List<Stay> }
+
+// `rooms` includes the `held` ones. `revenue` is in hundredths of the hotel's currency.
+pub data Tally { rooms: Int = 0, held: Int = 0, revenue: i128 = 0 }
+
+// Returns what was booked for a night at the end of the day `as_of`.
+pub fn Ledger.snapshot(self, night: Day, as_of: Day) -> Snapshot {
+  // A group counts as the rooms held for it or the rooms that it has taken, whichever is more.
+  claim every group: Size {
+    group_rooms(result.reserved, group) + group_rooms(result.held, group) == max(
+      group_rooms(stays_on(@reservations, night, as_of), group),
+      group_rooms(open_holds(@holds, night, as_of), group),
+    )
+  }
+
+  claim result.reserved == stays_on(@reservations, night, as_of)
+  claim every stay in result.reserved { stay.arrival <= night < stay.departure }
+  claim every hold in result.held { hold.arrival <= night < hold.departure }
+
+  reserved = stays_on(@reservations, night, as_of)
+  held = untaken(open_holds(@holds, night, as_of), reserved)
+  Snapshot { reserved, held }
+}
+
+fn stays_on(histories: [History], night: Day, as_of: Day) -> List<Stay> {
+  histories.filter_map(history => history.stay_on(night, as_of))
+}
+
+// A hold ends on its release day, and at the latest on the night itself, since a room that's only
+// held isn't stayed in.
+fn open_holds(holds: [History], night: Day, as_of: Day) -> List<Stay> {
+  claim if as_of >= night { result.is_empty() }
+  claim every hold in result {
+    if hold.release is some(day) { as_of < day }
+  }
+
+  stays_on(holds, night, as_of).filter(hold => as_of < min(hold.release else night, night))
+}
+
+spec fn group_rooms(stays: [Stay], group: Size) -> Int {
+  stays.sum(stay => if stay.group == group { stay.rooms } else { 0 })
+}
+
+// Returns each hold less the rooms that were taken from it. If a group has several holds on one
+// night, its reservations use up the earlier ones first.
+fn untaken(holds: [Stay], reserved: [Stay]) -> List<Stay> {
+  claim every group: Size {
+    group_rooms(result, group) == max(group_rooms(holds, group) - group_rooms(reserved, group), 0)
+  }
+
+  claim result.size == holds.size
+  claim every at, hold in holds { result[at] == Stay { ..hold, rooms: result[at].rooms } }
+
+  var remaining = List<Stay>()
+  for at, hold in holds {
+    invariant every group: Size {
+      group_rooms(remaining, group)
+        == max(group_rooms(holds[..at], group) - group_rooms(reserved, group), 0)
+    }
+
+    taken = rooms_with_group(reserved, hold) - rooms_with_group(holds[..at], hold)
+    remaining.push(Stay { ..hold, rooms: hold.rooms - taken.clamp(0, hold.rooms) })
+  }
+
+  remaining
+}
+
+fn rooms_with_group(stays: [Stay], hold: Stay) -> Int {
+  claim if hold.group is some(group) { result == group_rooms(stays, group) }
+
+  group = hold.group else return 0
+  stays.sum(stay => if stay.group == group { stay.rooms } else { 0 })
+}
+
+pub fn Snapshot.tally(self, customer_type: Size) -> Tally {
+  claim result.held == type_rooms(@held, customer_type)
+  claim result.rooms == type_rooms(@reserved, customer_type) + result.held
+
+  reserved = @reserved.filter(stay => stay.customer_type == customer_type)
+  held = @held.filter(stay => stay.customer_type == customer_type)
+  held_rooms = held.sum(stay => stay.rooms)
+  Tally {
+    rooms: reserved.sum(stay => stay.rooms) + held_rooms,
+    held: held_rooms,
+    revenue: revenue_of(reserved) + revenue_of(held),
+  }
+}
+
+spec fn type_rooms(stays: [Stay], customer_type: Size) -> Int {
+  stays.sum(stay => if stay.customer_type == customer_type { stay.rooms } else { 0 })
+}
+
+fn revenue_of(stays: [Stay]) -> i128 {
+  var revenue: i128 = 0
+  for stay in stays { revenue += i128(stay.rate.units) * stay.rooms }
+  revenue
+}

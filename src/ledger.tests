@@ -1,0 +1,62 @@
+import ./history { Change }
+
+// Each of these is for night 50, and is made on the given day.
+fn hold_of(rooms: Rooms, day: Day, release: Day? = none) -> History {
+  stay = Stay { arrival: 50, departure: 51, rooms, rate: 80, customer_type: 0, group: 0, release }
+  History { changes: [Change { day, stay }] }
+}
+
+fn reservation_of(rooms: Rooms, day: Day, group: Size?) -> History {
+  stay = Stay { arrival: 50, departure: 51, rooms, rate: 100, customer_type: 0, group }
+  History { changes: [Change { day, stay }] }
+}
+
+fn Ledger.rooms_on(self, days_seen: [Day]) -> List<Int> {
+  days_seen.map(day => @snapshot(50, day).tally(0).rooms)
+}
+
+test "rooms taken from a hold count once, at their own rate" {
+  ledger = Ledger { holds: [hold_of(10, 1)], reservations: [reservation_of(4, 2, group: 0)] }
+  expect ledger.snapshot(50, 1).tally(0) == Tally { rooms: 10, held: 10, revenue: 800_00 }
+  expect ledger.snapshot(50, 2).tally(0) == Tally { rooms: 10, held: 6, revenue: 880_00 }
+  expect ledger.snapshot(50, 2).tally(1) == Tally {}
+  expect ledger.snapshot(51, 2).tally(0) == Tally {}
+}
+
+test "a group can take more than its hold, and other guests take nothing from it" {
+  ledger = Ledger {
+    holds: [hold_of(10, 1)],
+    reservations: [
+      reservation_of(1, 2, group: none),
+      reservation_of(2, 3, group: 1),
+      reservation_of(12, 4, group: 0),
+    ],
+  }
+
+  expect ledger.rooms_on([0, 1, 2, 3, 4]) == [0, 10, 11, 13, 15]
+}
+
+test "a canceled reservation gives its rooms back to the hold" {
+  var reservation = reservation_of(4, 2, group: 0)
+  reservation.changes.push(Change { day: 3, stay: none })
+  ledger = Ledger { holds: [hold_of(10, 1)], reservations: [reservation] }
+  expect ledger.snapshot(50, 3).tally(0) == Tally { rooms: 10, held: 10, revenue: 800_00 }
+}
+
+test "a room isn't taken from two of a group's holds" {
+  ledger = Ledger {
+    holds: [hold_of(3, 1), hold_of(5, 1)],
+    reservations: [reservation_of(4, 2, group: 0)],
+  }
+
+  expect ledger.snapshot(50, 2).held.map(hold => hold.rooms) == [0, 4]
+}
+
+test "untaken rooms go on the release day, or else on the night itself" {
+  reservations: List<History> = [reservation_of(4, 2, group: 0)]
+  released = Ledger { holds: [hold_of(10, 1, release: 20)], reservations }
+  expect released.rooms_on([19, 20, 21]) == [10, 4, 4]
+
+  kept = Ledger { holds: [hold_of(10, 1, release: each(none, 60))], reservations }
+  expect kept.rooms_on([49, 50, 51]) == [10, 4, 4]
+}
