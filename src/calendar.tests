@@ -1,0 +1,73 @@
+import time
+
+fn day(text: Str) -> Day { (time.Date.read(text) else panic("not a date")).day_number() }
+
+fn event_of(name: Str, first: Str, last: Str, is_movable: Bool = true) -> Event {
+  Event { name, first_night: day(first), last_night: day(last), is_movable }
+}
+
+fn Calendar.describe(self, night: Str) -> Text {
+  found = @comparison(day(night))
+  "{days.date_of(found.night)} {found.basis}"
+}
+
+fn easters() -> Calendar {
+  Calendar {
+    events: [
+      event_of("Easter", "2027-03-26", "2027-03-28"),
+      event_of("Easter", "2025-04-18", "2025-04-20"),
+      event_of("Easter", "2026-04-03", "2026-04-05"),
+    ],
+  }
+}
+
+test "an ordinary night is matched by weekday, across a leap day too" {
+  expect easters().describe("2027-02-06") == "2026-02-07 weekday"
+  expect Calendar {}.describe("2028-03-01") == "2027-03-03 weekday"
+}
+
+test "a movable event is matched night by night with last year's" {
+  expect easters().describe("2027-03-26") == "2026-04-03 event"
+  expect easters().describe("2027-03-28") == "2026-04-05 event"
+  expect easters().describe("2027-03-29") == "2026-03-30 weekday"
+  expect easters().describe("2026-04-04") == "2025-04-19 event"
+}
+
+test "an ordinary night isn't compared with last year's movable event" {
+  expect easters().describe("2027-04-02") == "2026-03-27 nearby_weekday"
+}
+
+test "with no clear week nearby, the match stays 52 weeks back" {
+  calendar = Calendar { events: [event_of("Expo", "2026-04-01", "2026-10-01")] }
+  expect calendar.describe("2027-07-01") == "2026-07-02 weekday"
+}
+
+test "an event that isn't movable, or wasn't held last year, pairs nothing" {
+  calendar = Calendar {
+    events: [
+      event_of("New Year", "2025-12-31", "2025-12-31", is_movable: false),
+      event_of("New Year", "2026-12-31", "2026-12-31", is_movable: false),
+      event_of("Biennale", "2025-05-10", "2025-05-12"),
+      event_of("Biennale", "2027-05-08", "2027-05-10"),
+    ],
+  }
+
+  expect calendar.describe("2026-12-31") == "2026-01-01 weekday"
+  expect calendar.describe("2027-05-08") == "2026-05-09 weekday"
+}
+
+test "the shortest of two events decides, and a longer run's extra nights go by weekday" {
+  calendar = Calendar {
+    events: [
+      event_of("Fair", "2026-06-01", "2026-06-03"),
+      event_of("Fair", "2027-06-08", "2027-06-11"),
+      event_of("Race", "2026-05-20", "2026-05-20"),
+      event_of("Race", "2027-06-09", "2027-06-09"),
+    ],
+  }
+
+  expect calendar.describe("2027-06-09") == "2026-05-20 event"
+  expect calendar.describe("2027-06-10") == "2026-06-03 event"
+  expect calendar.describe("2027-06-11") == "2026-06-12 weekday"
+  expect calendar.names_on(day("2027-06-09")) == ["Fair", "Race"]
+}
