@@ -1,0 +1,48 @@
+// Projects where a night will finish, by assuming that it gains what its comparison night went on
+// to gain.
+
+// One customer type's rooms. `still_to_come` is negative if last year lost rooms from here on.
+pub data Outlook { booked: Size, still_to_come: Int }
+
+fn Outlook.demand(self) -> Size { max(@booked + @still_to_come, 0) }
+fn Outlook.kept(self) -> Size { min(@booked, @demand()) }
+
+// Returns the projected rooms of each customer type. If they wouldn't fit in the hotel, the rooms
+// that are already booked come first, and the types share what's left by their expected gains.
+pub fn project(outlooks: [Outlook], capacity: Size) -> List<Size> {
+  claim result.size == outlooks.size
+  claim result.sum() <= capacity
+  claim result.sum()
+    == min(outlooks.sum(each => max(each.booked + each.still_to_come, 0)), capacity)
+
+  demand = outlooks.map(outlook => outlook.demand())
+  if demand.sum() <= capacity { return demand }
+
+  kept = outlooks.map(outlook => outlook.kept())
+  if kept.sum() > capacity { return share(capacity, kept) }
+
+  gains = outlooks.map(outlook => Size(outlook.demand() - outlook.kept()))
+  var projected = share(capacity - kept.sum(), gains)
+  for at, rooms in kept { projected[at] += rooms }
+
+  projected
+}
+
+// Splits whole rooms in proportion to the weights, carrying each remainder to the next share.
+fn share(rooms: Size, weights: [Size]) -> List<Size> {
+  proved require weights.sum() > 0
+
+  claim result.size == weights.size and result.sum() == rooms
+
+  whole = weights.sum()
+  var shares = List<Size>(), carry = 0
+  for at, weight in weights {
+    invariant 0 <= carry < whole and shares.sum() * whole + carry == rooms * weights[..at].sum()
+
+    due = rooms * weight + carry
+    shares.push(due / whole)
+    carry = due % whole
+  }
+
+  shares
+}

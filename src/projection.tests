@@ -1,0 +1,33 @@
+fn project_pairs(pairs: [(Int, Int)], capacity: Size) -> List<Size> {
+  project(pairs.map(((booked, still_to_come)) => Outlook { booked, still_to_come }), capacity)
+}
+
+test "each type gains what it gained last year" {
+  expect project_pairs([(10, 5), (20, -4), (0, 0)], 100) == [15, 16, 0]
+}
+
+test "a type can't lose more rooms than it has" {
+  expect project_pairs([(2, -30), (20, 5)], 100) == [0, 25]
+}
+
+test "a night that would sell out shares its last rooms by expected gain" {
+  expect project_pairs([(60, 0), (10, 30), (10, 10)], 100) == [60, 25, 15]
+}
+
+test "an overbooked night is projected full, and a closed one empty" {
+  expect project_pairs([(90, 0), (30, 50)], 100) == [75, 25]
+  expect project_pairs([(5, 5)], 0) == [0]
+}
+
+test "no type is given more than its demand, or loses booked rooms that fit" (
+  pairs: List<(u8, i8)>,
+  capacity: u8,
+) {
+  outlooks = pairs.map(((booked, still_to_come)) => Outlook { booked, still_to_come })
+  fits = outlooks.sum(outlook => outlook.booked) <= capacity
+  for at, rooms in project(outlooks, capacity) {
+    Outlook { booked, still_to_come } = outlooks[at]
+    expect rooms <= max(booked + still_to_come, 0)
+    if fits and still_to_come >= 0 { expect rooms >= booked }
+  }
+}
