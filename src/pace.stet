@@ -1,0 +1,99 @@
+// Sets each future night beside the same point last year.
+import ./calendar { Match }
+import ./days { Day }
+import ./figures { Figures, Finish, Position }
+import ./hotel { Hotel }
+import ./ledger { Ledger }
+import ./projection { Outlook }
+
+// No two dates are further apart than the upper limit.
+pub type GainDays = Int where 1 <= it <= 3_652_425
+
+// The report is as of the end of the day `as_of`, and its gains are over the last `gain_days`.
+pub data Viewpoint { as_of: Day, gain_days: GainDays }
+
+// `by_type` is in the order of the hotel's customer types.
+pub data Night { day: Day, capacity: Size, comparison: Match?, by_type: List<Figures> }
+
+pub fn Night.total(self) -> Figures { figures.total(@by_type) }
+
+// Returns none if the hotel is closed on either night, or its records don't go back far enough.
+pub fn comparison(hotel: Hotel, night: Day, as_of: Day) -> Match? {
+  claim if result is some(found) { found == hotel.calendar.comparison(night) }
+
+  found = hotel.calendar.comparison(night)
+  is_open = hotel.capacity(night, as_of) > 0 and hotel.capacity(found.night, as_of) > 0
+  if is_open and hotel.has_records_by(min(found.night, as_of)) { found } else { none }
+}
+
+// Returns the day that was as long before the comparison night as `as_of` is before `night`.
+pub fn same_point(night: Day, as_of: Day, found: Match) -> Day { found.night - (night - as_of) }
+
+pub fn measure(hotel: Hotel, night: Day, view: Viewpoint) -> Night {
+  claim before Ledger.snapshot(_, _, seen_on) { seen_on <= view.as_of }
+  claim result.by_type.size == hotel.customer_types.size
+
+  claim every kind, each in result.by_type {
+    each.this_year.booked == hotel.ledger.snapshot(night, view.as_of).tally(kind)
+  }
+
+  // Last year is seen from the same number of days before arrival, and no later.
+  claim every kind, each in result.by_type {
+    if each.last_year is some(position) {
+      spec earlier = hotel.calendar.comparison(night).night
+      position.booked == hotel.ledger.snapshot(earlier, view.as_of - night + earlier).tally(kind)
+    }
+  }
+
+  capacity = hotel.capacity(night, view.as_of)
+  this_year = positions(hotel, night, view)
+  found = comparison(hotel, night, view.as_of) else {
+    by_type = this_year.map(position => Figures { this_year: position })
+    return Night { day: night, capacity, comparison: none, by_type }
+  }
+
+  last_view = Viewpoint { ..view, as_of: same_point(night, view.as_of, found) }
+  last_year = positions(hotel, found.night, last_view)
+  finishes = if found.night <= view.as_of {
+    final = hotel.ledger.snapshot(found.night, view.as_of)
+    final_rooms = List.filled_by(this_year.size, kind => final.tally(kind).rooms)
+    finish(this_year, last_year, final_rooms, capacity)
+  } else {
+    List<Finish>()
+  }
+
+  by_type = List.filled_by(this_year.size, kind => Figures {
+    this_year: this_year[kind],
+    last_year: last_year[kind],
+    finish: finishes.get(kind),
+  })
+
+  Night { day: night, capacity, comparison: found, by_type }
+}
+
+fn positions(hotel: Hotel, night: Day, view: Viewpoint) -> List<Position> {
+  now = hotel.ledger.snapshot(night, view.as_of)
+  earlier = hotel.ledger.snapshot(night, view.as_of - view.gain_days)
+  List.filled_by(hotel.customer_types.size, kind => {
+    booked = now.tally(kind)
+    Position { booked, gain: booked.rooms - earlier.tally(kind).rooms }
+  })
+}
+
+fn finish(
+  this_year: [Position],
+  last_year: [Position],
+  final_rooms: [Int],
+  capacity: Size,
+) -> List<Finish> {
+  outlooks = List.filled_by(this_year.size, kind => Outlook {
+    booked: this_year[kind].booked.rooms,
+    still_to_come: final_rooms[kind] - last_year[kind].booked.rooms,
+  })
+
+  projected = projection.project(outlooks, capacity)
+  List.filled_by(projected.size, kind => Finish {
+    last_year: final_rooms[kind],
+    projected: projected[kind],
+  })
+}

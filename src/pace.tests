@@ -1,0 +1,50 @@
+import ./history { Change, History, Rooms, Stay }
+import ./hotel { RoomCount }
+import ./ledger { Tally }
+
+// Night 1000 is 30 days off. Its comparison night is 636, and the same point last year is 606.
+const view = Viewpoint { as_of: 970, gain_days: 7 }
+
+fn booking(day: Day, night: Day, rooms: Rooms) -> History {
+  stay = Stay { arrival: night, departure: night + 1, rooms, rate: 1, customer_type: 0 }
+  History { changes: [Change { day, stay }] }
+}
+
+fn harbor() -> Hotel {
+  last_year = [booking(599, 636, 8), booking(606, 636, 4), booking(607, 636, 20)]
+  this_year = [booking(963, 1000, 5), booking(964, 1000, 2), booking(971, 1000, 40)]
+  Hotel {
+    name: "Harbor",
+    room_counts: [RoomCount { first_night: 0, rooms: 100 }],
+    customer_types: ["leisure"],
+    ledger: Ledger { reservations: last_year[..] + this_year[..] },
+    first_change: 599,
+  }
+}
+
+test "a night has its rooms, its gain, last year's at the same point, and a projection" {
+  expect measure(harbor(), 1000, view).total() == Figures {
+    this_year: Position { booked: Tally { rooms: 7, revenue: 7_00 }, gain: 2 },
+    last_year: Position { booked: Tally { rooms: 12, revenue: 12_00 }, gain: 4 },
+    finish: Finish { last_year: 32, projected: 27 },
+  }
+}
+
+test "there's no comparison with a night before the records begin" {
+  expect measure(harbor(), 598 + 364, Viewpoint { ..view, as_of: 900 }).comparison is none
+  expect measure(harbor(), 599 + 364, Viewpoint { ..view, as_of: 900 }).comparison is not none
+}
+
+test "there's no comparison if the hotel is closed on either night" {
+  closed = each(636, 1000)
+  var hotel = harbor()
+  hotel.room_counts.push(RoomCount { first_night: closed, rooms: 0 })
+  hotel.room_counts.push(RoomCount { first_night: closed + 1, rooms: 100 })
+  total = measure(hotel, 1000, view).total()
+  expect total.this_year.booked.rooms == 7 and total.last_year is none and total.finish is none
+}
+
+test "there's no projection until the comparison night has happened" {
+  expect measure(harbor(), 970 + 364, view).total().finish is not none
+  expect measure(harbor(), 970 + 365, view).total().finish is none
+}
