@@ -1,27 +1,35 @@
 const rooms_header = "hotel,first_night,rooms,changed_on\n"
 const events_header = "event,first_night,last_night,movable,hotel\n"
+const change_columns = "hotel,id,changed_at,status,arrival,departure,rooms,rate,customer_type,group"
+const two_hotels = "{rooms_header}Park,1970-01-01,9,\nHarbor,1970-01-01,5,\n"
 
-fn two_hotels() -> Chain {
-  Chain(File { name: "rooms", text: rooms_header + "Park,1970-01-01,9,\nHarbor,1970-01-01,5,\n" })
+// `rooms` is a whole file, and the others are the rows below the header.
+data Sample { rooms: Text = two_hotels, events: Text = "", holds: Text = "", stays: Text = "" }
+
+fn Sample.hotels(self) -> List<Hotel> {
+  events = "{events_header}{@events}"
+  holds = "{change_columns},release_on\n{@holds}"
+  reservations = "{change_columns}\n{@stays}"
+  read_hotels(Files {
+    room_counts: File { name: "rooms", text: @rooms },
+    events: File { name: "events", text: events },
+    holds: File { name: "holds", text: holds },
+    reservations: File { name: "stays", text: reservations },
+  })
 }
 
-fn problem_of(read: fn() fails rows.BadInput) -> Text {
-  read() catch e { return "{e}" }
+fn Sample.problem(self) -> Text {
+  _ = @hotels() catch e { return "{e}" }
   "accepted"
 }
 
-fn rooms_problem(text: Str) -> Text {
-  problem_of(() => { _ = Chain(File { name: "rooms", text }) })
-}
-
-fn events_problem(lines: Str) -> Text {
-  var chain = two_hotels()
-  problem_of(() => chain.add_events(File { name: "events", text: events_header + lines }))
-}
+fn rooms_problem(rooms: Str) -> Text { Sample { rooms }.problem() }
+fn events_problem(events: Str) -> Text { Sample { events }.problem() }
+fn stays_problem(stays: Str) -> Text { Sample { stays }.problem() }
 
 test "a spreadsheet's export is read, whatever its column order, spaces and extra columns" {
   text = "\u{feff}Rooms, Hotel ,note,changed_on,first_night\r\n12, Park ,x,1970-01-02,1970-01-11\r\n,,,,\r\n"
-  expect Chain(File { name: "rooms", text }).into_hotels() == [
+  expect Sample { rooms: text }.hotels() == [
     Hotel { name: "Park", room_counts: [RoomCount { first_night: 10, rooms: 12, changed_on: 1 }] },
   ]
 }
@@ -42,10 +50,9 @@ test "a bad room count is refused with its line" {
 }
 
 test "an event with no hotel is for all of them" {
-  var chain = two_hotels()
   lines = "Easter,2027-03-26,2027-03-28,yes,\nGala,2027-03-01,2027-03-01,no,Park\n"
-  chain.add_events(File { name: "events", text: events_header + lines })
-  names = chain.into_hotels().map(hotel => hotel.calendar.events.map(event => event.name).join("+"))
+  hotels = Sample { events: lines }.hotels()
+  names = hotels.map(hotel => hotel.calendar.events.map(event => event.name).join("+"))
   expect names == ["Easter", "Easter+Gala"]
 }
 
@@ -54,4 +61,59 @@ test "a bad event is refused with its line" {
     == "events, line 2: last_night is before first_night"
   expect events_problem("Gala,2027-03-01,2027-03-01,no,Prak\n")
     == "events, line 2: the hotel \"Prak\" has no room count"
+}
+
+test "changes apply in order of time, and then in the file's order" {
+  stays = """
+    Park,R1,1970-01-05 10:00,booked,1970-02-01,1970-02-02,3,90,leisure,
+    Park,R1,1970-01-05 09:00,booked,1970-02-01,1970-02-02,2,90,leisure,
+    Park,R1,1970-01-07,booked,1970-02-01,1970-02-02,4,90,leisure,
+    Park,R1,1970-01-07,{each("canceled", "cancelled", "no_show")},,,,,,
+    Park,R1,1970-01-02,booked,1970-02-01,1970-02-02,1,90,leisure,
+    Harbor,R1,1970-01-03,booked,1970-02-01,1970-02-02,7,90,leisure,
+    """
+  [harbor, park] = Sample { stays }.hotels() else panic("there are two hotels")
+  expect [0, 1, 4, 6].map(day => park.ledger.snapshot(31, day).tally(0).rooms) == [0, 1, 3, 0]
+  expect park.first_change == 1
+
+  // The same id at another hotel is another reservation.
+  expect harbor.ledger.snapshot(31, 6).tally(0).rooms == 7
+}
+
+test "a reservation draws on its own group's hold" {
+  holds = """
+    Park,H1,1970-01-01,booked,1970-02-01,1970-02-02,5,70,wedding,Lee,1970-01-21
+    Park,H2,1970-01-01,booked,1970-02-01,1970-02-02,3,60.50,crew,Air,
+    """
+  stays = "Park,R1,1970-01-02,booked,1970-02-01,1970-02-02,2,90,wedding,Lee"
+  park = Sample { holds, stays }.hotels()[1]
+  expect park.customer_types == ["crew", "wedding"]
+  expect park.ledger.snapshot(31, 19).tally(0)
+    == ledger.Tally { rooms: 3, held: 3, revenue: 181_50 }
+  expect park.ledger.snapshot(31, 19).tally(1)
+    == ledger.Tally { rooms: 5, held: 3, revenue: 390_00 }
+  expect park.ledger.snapshot(31, 20).tally(1)
+    == ledger.Tally { rooms: 2, held: 0, revenue: 180_00 }
+}
+
+test "a bad reservation or hold is refused with its line" {
+  good = "Park,R1,2027-01-05,booked,2027-02-01,2027-02-03,1,90.00,leisure,"
+  expect stays_problem(good) == "accepted"
+  expect stays_problem(good.replace("02-03", "02-01")) == "accepted"
+  expect stays_problem(good.replace("02-03", "01-31"))
+    == "stays, line 2: departure is before arrival"
+  expect stays_problem(good.replace("Park", "Prak"))
+    == "stays, line 2: the hotel \"Prak\" has no room count"
+  expect stays_problem(good + "Lee") == "stays, line 2: the group \"Lee\" has no hold at this hotel"
+  expect stays_problem(good.replace("90.00", ""))
+    == "stays, line 2: rate: can't be blank in a booked row"
+  expect stays_problem(good.replace("90.00", each("-1", "9.999")))
+    .starts_with("stays, line 2: rate: ")
+  expect stays_problem(good.replace("booked", "maybe")).starts_with("stays, line 2: status: ")
+  expect stays_problem(good.replace("01-05", "01-05 25:00"))
+    .starts_with("stays, line 2: changed_at: ")
+  expect stays_problem(good + "\nPark,R1,2027-01-04,canceled,,,,,,")
+    == "stays, line 3: \"R1\" is canceled before it's booked"
+  expect Sample { holds: good + "," }.problem()
+    == "holds, line 2: group: can't be blank in a booked row"
 }

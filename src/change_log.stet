@@ -1,0 +1,51 @@
+// Gathers the rows of one hotel's reservations or holds, in any order, into histories.
+import time
+import ./days { Day }
+import ./history { Change, History, Stay }
+
+// When a change was made, by the hotel's own clock.
+pub data Stamp { day: Day, ms_since_midnight: Int }
+
+// Reads a date, with or without a time. A date alone means the start of that day.
+pub fn Stamp.read(text: Str) -> Stamp? {
+  (date, clock) = text.cut(if text.has('T') { 'T' } else { ' ' })
+  day = (try time.Date.parse(date)).day_number()
+  time_of_day = clock else return Stamp { day, ms_since_midnight: 0 }
+  Stamp { day, ms_since_midnight: (try time.TimeOfDay.parse(time_of_day)).ms_since_midnight() }
+}
+
+pub data Entry { made: Stamp, line: Int, stay: Stay? }
+pub type ChangeLog { by_id: Map<Text, List<Entry>> }
+
+// Such a row most likely has the wrong id, which would leave the real booking counted.
+pub data CanceledFirst { id: Text, line: Int }
+
+pub fn ChangeLog.new() -> ChangeLog { ChangeLog { by_id: Map() } }
+
+pub fn ChangeLog.add(edit self, id: Str, entry: Entry) { @by_id.get_or_insert(id, []).push(entry) }
+
+// Returns the histories in order of id, so that the order of the rows can't affect a report.
+pub fn ChangeLog.into_histories(take self) -> List<History> {
+  var named = List<(Text, History)>()
+  for id, entries in take @by_id {
+    in_order =
+      entries.sorted_by(entry => (entry.made.day, entry.made.ms_since_midnight, entry.line))
+    if in_order[0].stay is none { fail CanceledFirst { id, line: in_order[0].line } }
+
+    changes = in_order.map(entry => Change { day: entry.made.day, stay: entry.stay })
+    named.push((id, History { changes }))
+  }
+
+  named.sort_by(((id, _)) => id[..])
+
+  var histories = List<History>()
+  for (_, history) in take named { histories.push(history) }
+  histories
+}
+
+expect Stamp.read("1970-01-03") == Stamp { day: 2, ms_since_midnight: 0 }
+expect Stamp.read("1970-01-03 00:01") == Stamp { day: 2, ms_since_midnight: 60_000 }
+expect Stamp.read("1970-01-03T00:01:02") == Stamp { day: 2, ms_since_midnight: 62_000 }
+
+// With a time zone, the date might not be the hotel's.
+expect Stamp.read("1970-01-03T00:01:02Z") is none
