@@ -20,7 +20,23 @@ pub type Percent = Decimal(1)
 // Returns how many rooms this year is ahead by.
 pub fn Figures.pace(self) -> Int? { @this_year.booked.rooms - (try @last_year).booked.rooms }
 
-pub fn Figures.is_empty(self) -> Bool {
+pub fn Figures.last_year_rate(self) -> Rate? { average_rate((try @last_year).booked) }
+
+pub fn Figures.projected_occupancy(self, capacity: Int) -> Percent? {
+  percent((try @finish).projected, capacity)
+}
+
+// Pairs customer types with their figures, and leaves out the types that have nothing to show.
+pub fn named(customer_types: [Text], by_type: [Figures]) -> List<(Text, Figures)> {
+  var pairs = List<(Text, Figures)>()
+  for kind, part in by_type {
+    if not part.is_empty() { pairs.push((customer_types[kind], part)) }
+  }
+
+  pairs
+}
+
+fn Figures.is_empty(self) -> Bool {
   @this_year == Position {}
     and (@last_year else Position {}) == Position {}
     and (@finish?.last_year else 0) == 0

@@ -13,10 +13,11 @@ pub data Hotel {
   customer_types: List<Text> = [],
   ledger: Ledger = Ledger {},
   first_change: Day? = none,  // of any reservation or hold
+  last_change: Day? = none,
   calendar: Calendar = Calendar {},
 }
 
-pub fn RoomCount.is_known(self, as_of: Day) -> Bool { (@changed_on else as_of) <= as_of }
+fn RoomCount.is_known(self, as_of: Day) -> Bool { (@changed_on else as_of) <= as_of }
 
 // Returns the rooms for sale on a night, as far as was known on the day `as_of`. A hotel has none
 // before its first count.
@@ -35,6 +36,10 @@ pub fn Hotel.capacity(self, night: Day, as_of: Day) -> Rooms {
 // Whether the records had begun by this day. Before then, an empty night only means "unknown".
 pub fn Hotel.has_records_by(self, day: Day) -> Bool {
   @first_change is some(first) and first <= day
+}
+
+pub fn Hotel.is_known(self, as_of: Day) -> Bool {
+  @has_records_by(as_of) or @room_counts.any(count => count.is_known(as_of))
 }
 
 test "a night has the latest room count that was known" {

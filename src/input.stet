@@ -138,6 +138,7 @@ fn Draft.entry_for(edit self, row: ChangeRow, line: Int) -> Entry {
   }
 
   @hotel.first_change = min(@hotel.first_change else made.day, made.day)
+  @hotel.last_change = max(@hotel.last_change else made.day, made.day)
   match row.status {
     :booked => Entry { made, line, stay: @stay_of(row) }
     :canceled | :cancelled | :no_show => Entry { made, line, stay: none }

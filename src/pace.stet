@@ -15,6 +15,9 @@ pub data Viewpoint { as_of: Day, gain_days: GainDays }
 // `by_type` is in the order of the hotel's customer types.
 pub data Night { day: Day, capacity: Size, comparison: Match?, by_type: List<Figures> }
 
+// The nights that a report covers.
+pub data Span { first: Day, last: Day } where first <= last
+
 pub fn Night.total(self) -> Figures { figures.total(@by_type) }
 
 // Returns none if the hotel is closed on either night, or its records don't go back far enough.
@@ -29,7 +32,11 @@ pub fn comparison(hotel: Hotel, night: Day, as_of: Day) -> Match? {
 // Returns the day that was as long before the comparison night as `as_of` is before `night`.
 pub fn same_point(night: Day, as_of: Day, found: Match) -> Day { found.night - (night - as_of) }
 
-pub fn measure(hotel: Hotel, night: Day, view: Viewpoint) -> Night {
+pub fn measure_span(hotel: Hotel, span: Span, view: Viewpoint) -> List<Night> {
+  List.filled_by(span.last - span.first + 1, at => measure(hotel, span.first + at, view))
+}
+
+fn measure(hotel: Hotel, night: Day, view: Viewpoint) -> Night {
   claim before Ledger.snapshot(_, _, seen_on) { seen_on <= view.as_of }
   claim result.by_type.size == hotel.customer_types.size
 

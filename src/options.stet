@@ -1,0 +1,89 @@
+// The command line, and the date, nights and hotels that it selects.
+import cli
+import time
+import ./days { Day }
+import ./hotel { Hotel }
+import ./pace { GainDays, Span, Viewpoint }
+
+const default_nights = 90
+
+// Compares the rooms booked for future nights with the same point last year. FOLDER has
+// reservations.csv, holds.csv, rooms.csv and events.csv.
+pub type Command =
+  | export(folder: cli.File, Selection)  // print each night's figures as CSV
+
+pub data Selection {
+  as_of: time.Date?,        // look from the end of this day (default: the latest change)
+  from: time.Date?,         // the first night (default: the one after --as-of)
+  to: time.Date?,           // the last night (default: 90 nights in all)
+  month: time.YearMonth?,   // one month's nights, such as 2027-02
+  hotels: List<Text>,       // only this hotel
+  gain_days: GainDays = 7,  // how many days count as recent
+  by_type: Bool,            // split each night by customer type
+} where month is none or (from is none and to is none), "--month can't go with --from or --to"
+
+pub Command is cli.Cli
+
+pub Selection is cli.Cli {
+  as_of as "--as-of DATE"
+  from as "--from DATE"
+  to as "--to DATE"
+  month as "--month MONTH"
+  hotels as "--hotel NAME"
+}
+
+// A command line that doesn't fit the data.
+pub data BadRequest { problem: Text }
+
+// Without --as-of, the data sets the date and not the clock. Otherwise an export from last week
+// would look like a week with no bookings.
+pub fn day_seen(as_of: time.Date?, hotels: [Hotel]) -> Day {
+  if as_of is some(date) { return date.day_number() }
+
+  hotels.filter_map(hotel => hotel.last_change).max()
+    else fail BadRequest { problem: "there are no reservations or holds, so --as-of is needed" }
+}
+
+pub fn Selection.viewpoint(self, hotels: [Hotel]) -> Viewpoint {
+  Viewpoint { as_of: day_seen(@as_of, hotels), gain_days: @gain_days }
+}
+
+pub fn Selection.span(self, as_of: Day) -> Span {
+  claim if succeeds { result.first > as_of }
+
+  if @month is some(month) {
+    last = future_night(month.last_day().day_number(), as_of)
+    return Span { first: max(month.first_day().day_number(), as_of + 1), last }
+  }
+
+  first = future_night(@from?.day_number() else (as_of + 1), as_of)
+  last = future_night(@to?.day_number() else (first + default_nights - 1), as_of)
+  if last < first { fail BadRequest { problem: "--to is before --from" } }
+
+  Span { first, last }
+}
+
+pub fn future_night(night: Day, as_of: Day) -> Day {
+  if time.DayNumber.of(night) is none {
+    fail BadRequest { problem: "the nights go past the year 9999" }
+  }
+
+  if night <= as_of {
+    fail BadRequest { problem: "the nights must be after the as-of date, {days.date_of(as_of)}" }
+  }
+
+  night
+}
+
+// Returns the hotels with these names, or all of them if there are no names.
+pub fn choose_hotels(take hotels: List<Hotel>, names: [Text], as_of: Day) -> List<Hotel> {
+  hotels.retain(hotel => hotel.is_known(as_of))
+  for name in names {
+    if not hotels.any(hotel => hotel.name == name) {
+      fail BadRequest { problem: "there's no hotel \"{name}\" as of {days.date_of(as_of)}" }
+    }
+  }
+
+  hotels.retain(hotel => names.is_empty() or names.has(hotel.name))
+  hotels
+}
