@@ -5,6 +5,7 @@ import ./calendar { Basis }
 import ./figures { Figures, Percent }
 import ./history { Rate }
 import ./hotel { Hotel }
+import ./options { Scope }
 import ./pace { Night, Span, Viewpoint }
 import ./days
 
@@ -31,7 +32,8 @@ data Row is csv.Csv {
   events: Text,
 }
 
-pub fn render(hotels: [Hotel], span: Span, view: Viewpoint, by_type: Bool) -> Text {
+pub fn render(scope: Scope) -> Text {
+  Scope { hotels, span, view, by_type } = scope
   var sheet = csv.Writer.for_people(',', line_ending: :lf)
   sheet.write_header<Row>()
   for hotel in hotels {

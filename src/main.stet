@@ -7,6 +7,7 @@ import ./export
 import ./hotel { Hotel }
 import ./input
 import ./options { BadRequest, Command }
+import ./report
 import ./rows { BadInput, File }
 
 const exit_bad_input: u8 = 1
@@ -28,12 +29,8 @@ fn read_folder(folder: Path) -> List<Hotel> {
 
 fn run(command: Command) -> Text {
   match command {
-    :export(folder, selection) => {
-      chain = read_folder(folder.path())
-      view = selection.viewpoint(chain)
-      hotels = options.choose_hotels(chain, selection.hotels, view.as_of)
-      export.render(hotels, selection.span(view.as_of), view, selection.by_type)
-    }
+    :report(folder, selection) => report.render(selection.scope(read_folder(folder.path())))
+    :export(folder, selection) => export.render(selection.scope(read_folder(folder.path())))
   }
 }
 

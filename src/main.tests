@@ -47,6 +47,49 @@ test "a night can be split by customer type" {
   })
 }
 
+// Returns the rows of one of the report's tables, with one space between cells.
+fn reported(arguments: Str, title: Str) -> List<Text> {
+  outcome = run_command("report in {arguments}")
+  expect outcome.exit_code == 0 and outcome.stderr == ""
+  (_, some(rest)) = outcome.stdout.cut_text("== {title} ==\n") else panic("no such section")
+  (section, _) = rest.cut_text("\n\n")
+  section.lines()[1..].map(line => line.words().list().join(" "))
+}
+
+test "the report adds up each month by customer type" {
+  with_example(() => {
+    expect reported("--from 2027-03-30 --to 2027-04-01", "Park, by month") == [
+      "2027-03-30 to 31 all 20 0 33.3% 22 -2 0 0 91.00 88.00 54 86.7%",
+      "business 20 0 33.3% 22 -2 0 0 91.00 88.00 22 33.3%",
+      "leisure 0 0 0.0% 0 0 0 0 - - 32 53.3%",
+      "2027-04-01 all 10 0 33.3% 11 -1 0 0 91.00 88.00 27 86.7%",
+      "business 10 0 33.3% 11 -1 0 0 91.00 88.00 11 33.3%",
+      "leisure 0 0 0.0% 0 0 0 0 - - 16 53.3%",
+    ]
+  })
+}
+
+test "a month is split where last year's records begin" {
+  with_example(() => {
+    expect reported("--as-of 2026-12-31 --month 2027-01", "Park, by month") == [
+      "2027-01-01 to 04 all 0 0 0.0% - - 0 - - - - -",
+      "2027-01-05 to 31 all 0 0 0.0% 0 0 0 0 - - 0 0.0%",
+    ]
+  })
+}
+
+test "each night names its events and any unusual comparison night" {
+  with_example(() => {
+    expect reported("--from 2027-03-28 --to 2027-03-29 --by-type", "Park, by night") == [
+      "Sun 2027-03-28 22 0 55.0% 9 +13 +10 0 105.64 95.00 25 95.0% Easter, vs Sun 2026-04-05",
+      "leisure 22 0 55.0% 9 +13 +10 0 105.64 95.00 25 95.0%",
+      "Mon 2027-03-29 20 0 66.7% 11 +9 +10 0 100.50 88.00 27 100.0%",
+      "business 10 0 33.3% 11 -1 0 0 91.00 88.00 11 33.3%",
+      "leisure 10 0 33.3% 0 +10 +10 0 110.00 - 16 66.7%",
+    ]
+  })
+}
+
 test "the nights are the next 90, or what's left of a month" {
   with_example(() => {
     park = exported("--hotel Park")

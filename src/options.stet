@@ -10,6 +10,7 @@ const default_nights = 90
 // Compares the rooms booked for future nights with the same point last year. FOLDER has
 // reservations.csv, holds.csv, rooms.csv and events.csv.
 pub type Command =
+  | report(folder: cli.File, Selection)  // print the pace report
   | export(folder: cli.File, Selection)  // print each night's figures as CSV
 
 pub data Selection {
@@ -32,6 +33,9 @@ pub Selection is cli.Cli {
   hotels as "--hotel NAME"
 }
 
+// What a report or an export covers.
+pub data Scope { hotels: List<Hotel>, span: Span, view: Viewpoint, by_type: Bool }
+
 // A command line that doesn't fit the data.
 pub data BadRequest { problem: Text }
 
@@ -44,11 +48,17 @@ pub fn day_seen(as_of: time.Date?, hotels: [Hotel]) -> Day {
     else fail BadRequest { problem: "there are no reservations or holds, so --as-of is needed" }
 }
 
-pub fn Selection.viewpoint(self, hotels: [Hotel]) -> Viewpoint {
-  Viewpoint { as_of: day_seen(@as_of, hotels), gain_days: @gain_days }
+pub fn Selection.scope(self, take chain: List<Hotel>) -> Scope {
+  as_of = day_seen(@as_of, chain)
+  Scope {
+    span: @span(as_of),
+    hotels: choose_hotels(chain, @hotels, as_of),
+    view: Viewpoint { as_of, gain_days: @gain_days },
+    by_type: @by_type,
+  }
 }
 
-pub fn Selection.span(self, as_of: Day) -> Span {
+fn Selection.span(self, as_of: Day) -> Span {
   claim if succeeds { result.first > as_of }
 
   if @month is some(month) {
