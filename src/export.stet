@@ -7,6 +7,7 @@ import ./history { Rate }
 import ./hotel { Hotel }
 import ./options { Scope }
 import ./pace { Night, Span, Viewpoint }
+import ./ranking { Score }
 import ./days
 
 data Row is csv.Csv {
@@ -24,6 +25,7 @@ data Row is csv.Csv {
   matched_by: Basis?,
   last_year_rooms: Int?,
   pace: Int?,
+  score: Score?,
   last_year_gain: Int?,
   last_year_average_rate: Rate?,
   last_year_final: Int?,
@@ -33,7 +35,7 @@ data Row is csv.Csv {
 }
 
 pub fn render(scope: Scope) -> Text {
-  Scope { hotels, span, view, by_type } = scope
+  Scope { hotels, span, view, by_type, .. } = scope
   var sheet = csv.Writer.for_people(',', line_ending: :lf)
   sheet.write_header<Row>()
   for hotel in hotels {
@@ -72,6 +74,7 @@ fn row_of(hotel: Hotel, night: Night, view: Viewpoint, part: Figures) -> Row {
     matched_by: night.comparison?.basis,
     last_year_rooms: part.last_year?.booked.rooms,
     pace: part.pace(),
+    score: part.last_year.map(earlier => ranking.score(booked.rooms, earlier.booked.rooms)),
     last_year_gain: part.last_year?.gain,
     last_year_average_rate: part.last_year_rate(),
     last_year_final: part.finish?.last_year,

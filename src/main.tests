@@ -33,7 +33,7 @@ fn refusal(exit_code: u8, message: Str) -> CommandResult {
 test "Good Friday is compared with last Good Friday, 28 days before each" {
   with_example(() => {
     expect exported("--hotel Harbor --from 2027-03-26 --to 2027-03-26") == [
-      "Harbor,2027-03-26,28,,80,20,0,25.0,-15,160.00,2026-04-03,event,40,-20,0,156.75,68,48,60.0,Easter",
+      "Harbor,2027-03-26,28,,80,20,0,25.0,-15,160.00,2026-04-03,event,40,-20,-2.58,0,156.75,68,48,60.0,Easter",
     ]
   })
 }
@@ -41,8 +41,8 @@ test "Good Friday is compared with last Good Friday, 28 days before each" {
 test "a night can be split by customer type" {
   with_example(() => {
     expect exported("--hotel Harbor --from 2027-03-29 --to 2027-03-29 --by-type") == [
-      "Harbor,2027-03-29,31,business,80,16,0,20.0,6,138.00,2026-03-30,weekday,12,4,12,130.00,43,47,58.8,",
-      "Harbor,2027-03-29,31,group,80,30,18,37.5,0,115.00,2026-03-30,weekday,10,20,0,105.00,8,28,35.0,",
+      "Harbor,2027-03-29,31,business,80,16,0,20.0,6,138.00,2026-03-30,weekday,12,4,0.75,12,130.00,43,47,58.8,",
+      "Harbor,2027-03-29,31,group,80,30,18,37.5,0,115.00,2026-03-30,weekday,10,20,3.16,0,105.00,8,28,35.0,",
     ]
   })
 }
@@ -54,6 +54,20 @@ fn reported(arguments: Str, title: Str) -> List<Text> {
   (_, some(rest)) = outcome.stdout.cut_text("== {title} ==\n") else panic("no such section")
   (section, _) = rest.cut_text("\n\n")
   section.lines()[1..].map(line => line.words().list().join(" "))
+}
+
+test "the report ranks the whole chain's unusual nights, and names the main cause" {
+  with_example(() => {
+    expect reported("--top 2", "Unusually behind") == [
+      "Harbor Thu 2027-03-25 -3.74 0 14 -14 0 32.5% business -14",
+      "Harbor Sat 2027-03-27 -3.49 20 49 -29 -15 48.8% leisure -29 Easter, vs Sat 2026-04-04",
+    ]
+    expect reported("--from 2027-03-28 --to 2027-03-29", "Unusually ahead") == [
+      "Harbor Mon 2027-03-29 2.91 46 22 +24 +6 93.8% group +20",
+      "Park Sun 2027-03-28 2.33 22 9 +13 +10 95.0% leisure +13 Easter, vs Sun 2026-04-05",
+    ]
+    expect run_command("report in --month 2027-06").stdout.contains("ahead ==\nNo nights.\n")
+  })
 }
 
 test "the report adds up each month by customer type" {

@@ -7,6 +7,8 @@ import ./pace { GainDays, Span, Viewpoint }
 
 const default_nights = 90
 
+pub type Top = Int where it >= 1
+
 // Compares the rooms booked for future nights with the same point last year. FOLDER has
 // reservations.csv, holds.csv, rooms.csv and events.csv.
 pub type Command =
@@ -21,6 +23,7 @@ pub data Selection {
   hotels: List<Text>,       // only this hotel
   gain_days: GainDays = 7,  // how many days count as recent
   by_type: Bool,            // split each night by customer type
+  top: Top = 10,            // how many nights the report ranks each way
 } where month is none or (from is none and to is none), "--month can't go with --from or --to"
 
 pub Command is cli.Cli
@@ -34,7 +37,7 @@ pub Selection is cli.Cli {
 }
 
 // What a report or an export covers.
-pub data Scope { hotels: List<Hotel>, span: Span, view: Viewpoint, by_type: Bool }
+pub data Scope { hotels: List<Hotel>, span: Span, view: Viewpoint, by_type: Bool, top: Top }
 
 // A command line that doesn't fit the data.
 pub data BadRequest { problem: Text }
@@ -55,6 +58,7 @@ pub fn Selection.scope(self, take chain: List<Hotel>) -> Scope {
     hotels: choose_hotels(chain, @hotels, as_of),
     view: Viewpoint { as_of, gain_days: @gain_days },
     by_type: @by_type,
+    top: @top,
   }
 }
 

@@ -1,10 +1,11 @@
-// The report for people: each hotel's months by customer type, and then its nights.
+// The report for people: the chain's unusual nights, and then each hotel's months and nights.
 import ./days
 import ./figures { Figures }
 import ./hotel { Hotel }
 import ./layout
 import ./options { Scope }
 import ./pace { Night, Span, Viewpoint }
+import ./ranking { Candidate, Direction }
 
 const figure_headings: List<Text> = [
   "Rooms", "Held", "Occ", "LY", "Pace", "Gain", "LY gain", "Rate", "LY rate", "LY final",
@@ -12,24 +13,82 @@ const figure_headings: List<Text> = [
 ]
 
 pub fn render(scope: Scope) -> Text {
-  Scope { hotels, span, view, by_type } = scope
-  var sections = ""
-  for hotel in hotels {
-    nights = pace.measure_span(hotel, span, view)
-    sections.add(layout.heading("{hotel.name}, by month") + period_table(hotel, nights))
-    sections.add(layout.heading("{hotel.name}, by night") + night_table(hotel, nights, by_type))
+  Scope { hotels, span, view, by_type, top } = scope
+  measured = hotels.map(hotel => pace.measure_span(hotel, span, view))
+  candidates = candidates_of(measured)
+
+  var report = introduction(span, view)
+  for direction in Direction.all {
+    ranked = ranking.rank(candidates, direction, top)
+    report.add(layout.heading("Unusually {direction}") + ranking_table(hotels, measured, ranked))
   }
 
-  introduction(span, view) + sections
+  for at, hotel in hotels {
+    nights = measured[at]
+    report.add(layout.heading("{hotel.name}, by month") + period_table(hotel, nights))
+    report.add(layout.heading("{hotel.name}, by night") + night_table(hotel, nights, by_type))
+  }
+
+  report
 }
 
 fn introduction(span: Span, view: Viewpoint) -> Text {
   """
     Booking pace as of {layout.date(view.as_of)}, for {layout.date(span.first)} to {layout.date(span.last)}
     Rooms include those Held for groups. LY is last year, the same number of days before arrival.
-    Gain is over the last {view.gain_days.with_noun("day", "days")}.
+    Gain is over the last {view.gain_days.with_noun("day", "days")}. A Score of 2 or more, either way, is unusual.
 
     """
+}
+
+fn candidates_of(measured: [List<Night>]) -> List<Candidate> {
+  var candidates = List<Candidate>()
+  for hotel, nights in measured {
+    for night in nights {
+      total = night.total()
+      last_year = total.last_year?.booked.rooms else continue
+      rooms = total.this_year.booked.rooms
+      candidates.push(Candidate { hotel, night: night.day, rooms, last_year })
+    }
+  }
+
+  candidates
+}
+
+fn ranking_table(hotels: [Hotel], measured: [List<Night>], ranked: [Candidate]) -> Text {
+  if ranked.is_empty() { return "No nights.\n" }
+
+  var rows: List<List<Text>> = [
+    ["Hotel", "Night", "Score", "Rooms", "LY", "Pace", "Gain", "Proj occ", "Mostly", "Notes"],
+  ]
+  for candidate in ranked {
+    hotel = hotels[candidate.hotel]
+    nights = measured[candidate.hotel]
+    night = nights[candidate.night - nights[0].day]
+    total = night.total()
+    rows.push([
+      hotel.name,
+      layout.date(night.day),
+      "{ranking.score(candidate.rooms, candidate.last_year)}",
+      layout.count(candidate.rooms),
+      layout.count(candidate.last_year),
+      layout.signed(total.pace()),
+      layout.signed(total.this_year.gain),
+      layout.percent(total.projected_occupancy(night.capacity)),
+      main_cause(hotel, night),
+      notes(hotel, night),
+    ])
+  }
+
+  layout.columns(rows, labels: 2, numbers: 6)
+}
+
+// Names the customer type that has moved furthest in the same direction as a ranked night.
+fn main_cause(hotel: Hotel, night: Night) -> Text {
+  gaps = night.by_type.map(part => part.pace() else panic("a ranked night has a comparison"))
+  direction = gaps.sum().sign()
+  kind = gaps.find_max_by(gap => gap * direction) else panic("a ranked night has rooms")
+  "{hotel.customer_types[kind]} {layout.signed(gaps[kind])}"
 }
 
 // A month is split where last year's figures start or stop, so each total compares like with like.
