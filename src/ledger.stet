@@ -83,13 +83,18 @@ pub fn Snapshot.tally(self, customer_type: Size) -> Tally {
   claim result.held == type_rooms(@held, customer_type)
   claim result.rooms == type_rooms(@reserved, customer_type) + result.held
 
-  reserved = @reserved.filter(stay => stay.customer_type == customer_type)
-  held = @held.filter(stay => stay.customer_type == customer_type)
-  held_rooms = held.sum(stay => stay.rooms)
+  Snapshot {
+    reserved: @reserved.filter(stay => stay.customer_type == customer_type),
+    held: @held.filter(stay => stay.customer_type == customer_type),
+  }.total()
+}
+
+pub fn Snapshot.total(self) -> Tally {
+  held = @held.sum(stay => stay.rooms)
   Tally {
-    rooms: reserved.sum(stay => stay.rooms) + held_rooms,
-    held: held_rooms,
-    revenue: revenue_of(reserved) + revenue_of(held),
+    rooms: @reserved.sum(stay => stay.rooms) + held,
+    held,
+    revenue: revenue_of(@reserved) + revenue_of(@held),
   }
 }
 

@@ -3,6 +3,7 @@
 import cli
 import io
 import system
+import ./curve
 import ./export
 import ./hotel { Hotel }
 import ./input
@@ -31,6 +32,12 @@ fn run(command: Command) -> Text {
   match command {
     :report(folder, selection) => report.render(selection.scope(read_folder(folder.path())))
     :export(folder, selection) => export.render(selection.scope(read_folder(folder.path())))
+    :curve(folder, name, night, settings) => {
+      chain = read_folder(folder.path())
+      as_of = options.day_seen(settings.as_of, chain)
+      hotels = options.choose_hotels(chain, [name], as_of)
+      curve.render(hotels[0], night.day_number(), as_of, settings.days)
+    }
   }
 }
 

@@ -47,9 +47,11 @@ test "a night can be split by customer type" {
   })
 }
 
-// Returns the rows of one of the report's tables, with one space between cells.
-fn reported(arguments: Str, title: Str) -> List<Text> {
-  outcome = run_command("report in {arguments}")
+fn reported(arguments: Str, title: Str) -> List<Text> { table_of("report in {arguments}", title) }
+
+// Returns the rows of the table with this title, with one space between cells.
+fn table_of(command: Str, title: Str) -> List<Text> {
+  outcome = run_command(command)
   expect outcome.exit_code == 0 and outcome.stderr == ""
   (_, some(rest)) = outcome.stdout.cut_text("== {title} ==\n") else panic("no such section")
   (section, _) = rest.cut_text("\n\n")
@@ -101,6 +103,30 @@ test "each night names its events and any unusual comparison night" {
       "business 10 0 33.3% 11 -1 0 0 91.00 88.00 11 33.3%",
       "leisure 10 0 33.3% 0 +10 +10 0 110.00 - 16 66.7%",
     ]
+  })
+}
+
+test "a curve stops at the as-of date this year, and goes on last year" {
+  with_example(() => {
+    title = "Harbor, Mon 2027-03-29, LY is Mon 2026-03-30"
+    expect table_of("curve in Harbor 2027-03-29 --days 34", title)[..5] == [
+      "Tue 2027-02-23 34 40 18 120.75 22 2 118.64 +18",
+      "Wed 2027-02-24 33 46 18 123.00 22 2 118.64 +24",
+      "Thu 2027-02-25 32 46 18 123.00 22 2 118.64 +24",
+      "Fri 2027-02-26 31 46 18 123.00 22 2 118.64 +24",
+      "Sat 2027-02-27 30 - - - 22 2 118.64 -",
+    ]
+    whole = table_of("curve in Harbor 2027-03-29", title)
+    expect whole.size == 91 and whole[90] == "Mon 2027-03-29 0 - - - 51 0 132.16 -"
+  })
+}
+
+test "a past night has a curve, even with nothing to compare it with" {
+  with_example(() => {
+    title = "Park, Fri 2026-03-27, with no comparison"
+    expect table_of("curve in Park 2026-03-27", title)[90] == "Fri 2026-03-27 0 17 0 92.50 - - - -"
+    expect run_command("curve in Park 0000-01-05")
+      == refusal(2, "the curve would begin before the year 0")
   })
 }
 

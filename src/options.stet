@@ -1,9 +1,9 @@
 // The command line, and the date, nights and hotels that it selects.
 import cli
 import time
-import ./days { Day }
+import ./days { Day, DayCount }
 import ./hotel { Hotel }
-import ./pace { GainDays, Span, Viewpoint }
+import ./pace { Span, Viewpoint }
 
 const default_nights = 90
 
@@ -14,6 +14,7 @@ pub type Top = Int where it >= 1
 pub type Command =
   | report(folder: cli.File, Selection)  // print the pace report
   | export(folder: cli.File, Selection)  // print each night's figures as CSV
+  | curve(folder: cli.File, hotel: Text, night: time.Date, CurveOptions)  // show a night filling
 
 pub data Selection {
   as_of: time.Date?,        // look from the end of this day (default: the latest change)
@@ -21,12 +22,18 @@ pub data Selection {
   to: time.Date?,           // the last night (default: 90 nights in all)
   month: time.YearMonth?,   // one month's nights, such as 2027-02
   hotels: List<Text>,       // only this hotel
-  gain_days: GainDays = 7,  // how many days count as recent
+  gain_days: DayCount = 7,  // how many days count as recent
   by_type: Bool,            // split each night by customer type
   top: Top = 10,            // how many nights the report ranks each way
 } where month is none or (from is none and to is none), "--month can't go with --from or --to"
 
+pub data CurveOptions {
+  as_of: time.Date?,  // look from the end of this day (default: the latest change)
+  days: DayCount?,    // start this many days before arrival (default: 90, or back to --as-of)
+}
+
 pub Command is cli.Cli
+pub CurveOptions is cli.Cli { as_of as "--as-of DATE" }
 
 pub Selection is cli.Cli {
   as_of as "--as-of DATE"
@@ -77,7 +84,7 @@ fn Selection.span(self, as_of: Day) -> Span {
   Span { first, last }
 }
 
-pub fn future_night(night: Day, as_of: Day) -> Day {
+fn future_night(night: Day, as_of: Day) -> Day {
   if time.DayNumber.of(night) is none {
     fail BadRequest { problem: "the nights go past the year 9999" }
   }

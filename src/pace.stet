@@ -1,16 +1,13 @@
 // Sets each future night beside the same point last year.
 import ./calendar { Match }
-import ./days { Day }
+import ./days { Day, DayCount }
 import ./figures { Figures, Finish, Position }
 import ./hotel { Hotel }
 import ./ledger { Ledger }
 import ./projection { Outlook }
 
-// No two dates are further apart than the upper limit.
-pub type GainDays = Int where 1 <= it <= 3_652_425
-
 // The report is as of the end of the day `as_of`, and its gains are over the last `gain_days`.
-pub data Viewpoint { as_of: Day, gain_days: GainDays }
+pub data Viewpoint { as_of: Day, gain_days: DayCount }
 
 // `by_type` is in the order of the hotel's customer types.
 pub data Night { day: Day, capacity: Size, comparison: Match?, by_type: List<Figures> }
@@ -30,7 +27,7 @@ pub fn comparison(hotel: Hotel, night: Day, as_of: Day) -> Match? {
 }
 
 // Returns the day that was as long before the comparison night as `as_of` is before `night`.
-pub fn same_point(night: Day, as_of: Day, found: Match) -> Day { found.night - (night - as_of) }
+fn same_point(night: Day, as_of: Day, found: Match) -> Day { found.night - (night - as_of) }
 
 pub fn measure_span(hotel: Hotel, span: Span, view: Viewpoint) -> List<Night> {
   List.filled_by(span.last - span.first + 1, at => measure(hotel, span.first + at, view))
