@@ -1,0 +1,100 @@
+#!/usr/bin/env python3
+"""Runs each command on two years of a busy chain, and checks every night's rooms.
+
+HOTELS in the environment sets the size of the chain. Each hotel has 300 rooms.
+"""
+import collections
+import csv
+import datetime
+import io
+import os
+import random
+import subprocess
+import time
+
+HOTELS = int(os.environ.get("HOTELS", 5))
+TODAY = datetime.date(2027, 1, 8).toordinal()
+YEAR = 364
+COLUMNS = "hotel,id,changed_at,status,arrival,departure,rooms,rate,customer_type,group"
+DATES = {day: datetime.date.fromordinal(day).isoformat() for day in range(TODAY - 999, TODAY + 999)}
+
+rng = random.Random(1)
+booked = collections.Counter()  # by (hotel, night, day seen)
+
+
+def write_reservation(out, hotel, number, arrival):
+    made = arrival - min(int(rng.expovariate(1 / 40)), 360)
+    if made > TODAY:
+        return
+    kind = rng.choice(["leisure", "business", "agency", "crew"])
+    changes = [(made, arrival + rng.randint(1, 4))]
+    if rng.random() < 0.4:
+        departure = rng.choice([None, arrival + rng.randint(1, 4)])
+        changes.append((rng.randint(made, min(arrival, TODAY)), departure))
+
+    for hour, (day, departure) in enumerate(changes, 10):
+        start = f"{hotel},R{number},{DATES[day]} {hour}:00"
+        if departure is None:
+            out.write(f"{start},canceled,,,,,,\n")
+        else:
+            rate = rng.randint(80, 240)
+            out.write(f"{start},booked,{DATES[arrival]},{DATES[departure]},1,{rate}.50,{kind},\n")
+
+    for seen in (TODAY, TODAY - YEAR):
+        known = [departure for day, departure in changes if day <= seen]
+        if known and known[-1] is not None:
+            booked.update((hotel, night, seen) for night in range(arrival, known[-1]))
+
+
+def write_group(reservations, holds, hotel, night):
+    """A hold of 30 rooms, of which 20 are taken. It counts as 30 until the night itself."""
+    made = night - 120
+    if made > TODAY:
+        return
+    start = f"{hotel},G{night},{DATES[made]},booked,{DATES[night]},{DATES[night + 1]}"
+    holds.write(f"{start},30,99.00,group,G{night},\n")
+    reservations.write(f"{start},20,99.00,group,G{night}\n")
+    for seen in (TODAY, TODAY - YEAR):
+        if made <= seen:
+            booked[hotel, night, seen] += 30
+
+
+def write_chain():
+    names = [f"Hotel {number:03}" for number in range(HOTELS)]
+    with open("rooms.csv", "w") as out:
+        out.write("hotel,first_night,rooms,changed_on\n")
+        out.writelines(f"{name},2020-01-01,300,\n" for name in names)
+    with open("events.csv", "w") as out:
+        out.write("event,first_night,last_night,movable,hotel\n")
+    with open("reservations.csv", "w") as reservations, open("holds.csv", "w") as holds:
+        reservations.write(f"{COLUMNS}\n")
+        holds.write(f"{COLUMNS},release_on\n")
+        for hotel in names:
+            for arrival in range(TODAY - 600, TODAY + YEAR + 1):
+                for guest in range(120):
+                    write_reservation(reservations, hotel, arrival * 1000 + guest, arrival)
+                if arrival % 5 == 0:
+                    write_group(reservations, holds, hotel, arrival)
+
+
+def run(*arguments):
+    started = time.monotonic()
+    command = [os.environ["PROGRAM"], *arguments, "--as-of", DATES[TODAY]]
+    output = subprocess.run(command, check=True, stdout=subprocess.PIPE, text=True).stdout
+    print(f"{arguments[0]}: {time.monotonic() - started:.1f} s")
+    return output
+
+
+write_chain()
+last_night = DATES[TODAY + YEAR]
+
+rows = list(csv.DictReader(io.StringIO(run("export", ".", "--to", last_night))))
+assert len(rows) == HOTELS * YEAR
+for row in rows:
+    night = datetime.date.fromisoformat(row["night"]).toordinal()
+    assert int(row["rooms"]) == booked[row["hotel"], night, TODAY], row
+    assert int(row["last_year_rooms"]) == booked[row["hotel"], night - YEAR, TODAY - YEAR], row
+    assert 0 <= int(row["projected_rooms"]) <= 300, row
+
+assert run("report", ".", "--to", last_night, "--by-type").count(", by night ==") == HOTELS
+assert len(run("curve", ".", "Hotel 000", DATES[TODAY + 30], "--days", "365").splitlines()) == 370
