@@ -7,6 +7,10 @@ pub type Day = Int
 // No two dates are further apart than the upper limit.
 pub type DayCount = Int where 1 <= it <= 3_652_425
 
+pub data Span { first: Day, last: Day } where first <= last
+
+pub fn Span.has(self, day: Day) -> Bool { @first <= day <= @last }
+
 pub fn date_of(day: Day) -> time.Date {
   number = time.DayNumber.of(day) else panic("only days that have a date are shown")
   time.Date.from_day_number(number)

@@ -6,7 +6,7 @@ import ./figures { Figures, Percent }
 import ./history { Rate }
 import ./hotel { Hotel }
 import ./options { Scope }
-import ./pace { Night, Span, Viewpoint }
+import ./pace { Night, Viewpoint }
 import ./ranking { Score }
 import ./days
 

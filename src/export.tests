@@ -1,5 +1,6 @@
 // Generates small, busy hotels as CSV, and checks what comes out at the other end. The model is
 // written from the spec, and calls none of the program's rules.
+import ./days { Span }
 import ./input
 import ./report
 import ./rows { BadInput, File }

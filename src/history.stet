@@ -1,5 +1,5 @@
 // One reservation or group hold, with every change that was made to it.
-import ./days { Day }
+import ./days { Day, Span }
 
 // The upper limit is far above any hotel's size, and keeps totals from overflowing.
 pub type Rooms = Int where 0 <= it <= 1_000_000
@@ -51,6 +51,14 @@ pub fn History.stay_on(self, night: Day, as_of: Day) -> Stay? {
   latest = try @changes.last_where(change => change.day <= as_of)
   stay = try latest.stay
   if stay.covers(night) { stay } else { none }
+}
+
+// Whether it has ever included a night in any of these spans.
+pub fn History.touches(self, spans: [Span]) -> Bool {
+  @changes.any(change => {
+    change.stay is some(stay)
+      and spans.any(span => stay.arrival <= span.last and span.first < stay.departure)
+  })
 }
 
 // Two histories that differ only in what happened after a day look the same on that day.

@@ -1,5 +1,5 @@
 // A hotel's reservations and group holds, and what they added up to on any day.
-import ./days { Day }
+import ./days { Day, Span }
 import ./history { History, Rooms, Stay }
 
 pub data Ledger { reservations: List<History> = [], holds: List<History> = [] }
@@ -27,6 +27,34 @@ pub fn Ledger.snapshot(self, night: Day, as_of: Day) -> Snapshot {
   reserved = stays_on(@reservations, night, as_of)
   held = untaken(open_holds(@holds, night, as_of), reserved)
   Snapshot { reserved, held }
+}
+
+// Returns a smaller ledger that has the same snapshots for the nights in these spans.
+pub fn Ledger.narrowed(self, spans: [Span]) -> Ledger {
+  Ledger {
+    reservations: @reservations.filter(history => history.touches(spans)),
+    holds: @holds.filter(history => history.touches(spans)),
+  }
+}
+
+pub proof fn narrowing_loses_nothing(whole: Ledger, spans: [Span], night: Day, as_of: Day) {
+  require spans.any(span => span.has(night))
+
+  claim whole.narrowed(spans).snapshot(night, as_of) == whole.snapshot(night, as_of)
+
+  untouched_are_absent(whole.reservations, spans, night, as_of)
+  untouched_are_absent(whole.holds, spans, night, as_of)
+}
+
+proof fn untouched_are_absent(histories: [History], spans: [Span], night: Day, as_of: Day) {
+  require spans.any(span => span.has(night))
+
+  claim stays_on(histories.filter(history => history.touches(spans)), night, as_of)
+    == stays_on(histories, night, as_of)
+
+  if histories.size > 0 {
+    untouched_are_absent(histories[..histories.size - 1], spans, night, as_of)
+  }
 }
 
 fn stays_on(histories: [History], night: Day, as_of: Day) -> List<Stay> {

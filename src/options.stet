@@ -1,9 +1,9 @@
 // The command line, and the date, nights and hotels that it selects.
 import cli
 import time
-import ./days { Day, DayCount }
+import ./days { Day, DayCount, Span }
 import ./hotel { Hotel }
-import ./pace { Span, Viewpoint }
+import ./pace { Viewpoint }
 
 const default_nights = 90
 

@@ -1,19 +1,18 @@
 // Sets each future night beside the same point last year.
 import ./calendar { Match }
-import ./days { Day, DayCount }
+import ./days { Day, DayCount, Span }
 import ./figures { Figures, Finish, Position }
 import ./hotel { Hotel }
 import ./ledger { Ledger }
 import ./projection { Outlook }
+
+const batch_nights = 21  // This only affects speed.
 
 // The report is as of the end of the day `as_of`, and its gains are over the last `gain_days`.
 pub data Viewpoint { as_of: Day, gain_days: DayCount }
 
 // `by_type` is in the order of the hotel's customer types.
 pub data Night { day: Day, capacity: Size, comparison: Match?, by_type: List<Figures> }
-
-// The nights that a report covers.
-pub data Span { first: Day, last: Day } where first <= last
 
 pub fn Night.total(self) -> Figures { figures.total(@by_type) }
 
@@ -29,8 +28,30 @@ pub fn comparison(hotel: Hotel, night: Day, as_of: Day) -> Match? {
 // Returns the day that was as long before the comparison night as `as_of` is before `night`.
 fn same_point(night: Day, as_of: Day, found: Match) -> Day { found.night - (night - as_of) }
 
+// A snapshot reads the whole ledger, so the nights go in batches, each with only the bookings that
+// can affect it.
 pub fn measure_span(hotel: Hotel, span: Span, view: Viewpoint) -> List<Night> {
-  List.filled_by(span.last - span.first + 1, at => measure(hotel, span.first + at, view))
+  var nights = List<Night>(), narrowed = Hotel { ..hotel, ledger: Ledger {} }
+  for first in span.first..=span.last by batch_nights {
+    batch = Span { first, last: min(first + batch_nights - 1, span.last) }
+    narrowed.ledger = hotel.ledger.narrowed([batch, comparison_span(hotel, batch)])
+    for night in batch.first..=batch.last { nights.push(measure(narrowed, night, view)) }
+  }
+
+  nights
+}
+
+fn comparison_span(hotel: Hotel, span: Span) -> Span {
+  claim every night in span.first..=span.last { result.has(hotel.calendar.comparison(night).night) }
+
+  start = hotel.calendar.comparison(span.first).night
+  var found = Span { first: start, last: start }
+  for night in span.first..span.last + 1 {
+    earlier = hotel.calendar.comparison(night).night
+    found = Span { first: min(found.first, earlier), last: max(found.last, earlier) }
+  }
+
+  found
 }
 
 fn measure(hotel: Hotel, night: Day, view: Viewpoint) -> Night {

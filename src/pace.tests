@@ -1,3 +1,4 @@
+import ./calendar { Event }
 import ./history { Change, History, Rooms, Stay }
 import ./hotel { RoomCount }
 import ./ledger { Tally }
@@ -47,4 +48,19 @@ test "there's no comparison if the hotel is closed on either night" {
 test "there's no projection until the comparison night has happened" {
   expect measure(harbor(), 970 + 364, view).total().finish is not none
   expect measure(harbor(), 970 + 365, view).total().finish is none
+}
+
+test "nights come out the same in batches, even if an event moves their comparison far away" {
+  var hotel = harbor()
+  for night in 560..1060 {
+    hotel.ledger.reservations.push(booking(night - 90, night, 1 + night % 5))
+  }
+
+  hotel.calendar.events = [
+    Event { name: "Fair", first_night: 600, last_night: 603, is_movable: true },
+    Event { name: "Fair", first_night: 1011, last_night: 1014, is_movable: true },
+  ]
+
+  expect measure_span(hotel, Span { first: 971, last: 1050 }, view)
+    == List.filled_by(80, at => measure(hotel, 971 + at, view))
 }

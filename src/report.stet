@@ -1,10 +1,10 @@
 // The report for people: the chain's unusual nights, and then each hotel's months and nights.
-import ./days
+import ./days { Span }
 import ./figures { Figures }
 import ./hotel { Hotel }
 import ./layout
 import ./options { Scope }
-import ./pace { Night, Span, Viewpoint }
+import ./pace { Night, Viewpoint }
 import ./ranking { Candidate, Direction }
 
 const figure_headings: List<Text> = [
