@@ -22,3 +22,31 @@
 6. A date that's ranked as ahead really is ahead, one that's ranked as behind really is behind, and
    the most unusual come first.
 7. A row that can't be understood stops the run and is named. It's never skipped.
+
+## Other rules
+- An id belongs to its hotel. To move a reservation to another hotel, cancel it and book it there.
+- A change with no time is made at the start of its day. Changes with the same time apply in the
+  file's order.
+- A cancellation that comes before any booking with its id is refused, and so is a reservation for
+  a group that has no hold at that hotel. Either is most likely a typo that would inflate the rooms.
+- A bad row is refused even if it's dated after the report.
+- Names of hotels, groups, events and customer types must match exactly, including their case.
+- A stay that arrives and departs on the same day is accepted, and has no nights.
+- A row has at most 1,000,000 rooms. A free room counts in the average rate, at 0.
+- A canceled group reservation gives its rooms back to the hold. Canceling a hold doesn't cancel the
+  reservations that were taken from it.
+- A hold is gone by the end of its release day, and at the latest by the end of the night's own day.
+- If a group has several holds on one night, they're used up in order of id, compared as text.
+- A taken room has its reservation's rate and customer type, and an untaken one has its hold's.
+- A movable event pairs with the run of that name that starts nearest to 52 weeks earlier, if that's
+  within 120 days. Nights beyond the length of last year's run go by weekday. Where two events pair
+  one night, the shorter decides.
+- A night has no comparison if the hotel has no rooms on either night, or if last year's night is
+  before the hotel's first recorded change. It has no projection until last year's night has come.
+  A month's total is split at such nights.
+- Pace and the ranking compare rooms, even if the hotel's size has changed since last year.
+- A customer type's expected demand is never below zero. If a night is projected to sell out, booked
+  rooms come first, and the types share the rest by their expected gains. Booked occupancy can be
+  over 100%.
+- A customer type with nothing in either year is left out. There's no total for the chain, since its
+  hotels may use different currencies.
