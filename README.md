@@ -68,8 +68,7 @@ take about 10 seconds and 2.5 GB of memory.
 ## What's proved and what's tested
 These are proved for every input, of the calculations that finish:
 - A reservation or hold is seen as its last change up to the snapshot's date left it, and later
-  changes make no difference. No snapshot is taken after the as-of date, and no room count that was
-  decided after it is used.
+  changes make no difference. No snapshot is taken after the as-of date.
 - A snapshot counts no stay on its departure day.
 - A group counts as the rooms held for it or the rooms that it has taken, whichever is more.
 - A comparison night has the same weekday, or the same place in an earlier run of a movable event.
@@ -81,7 +80,8 @@ These are proved for every input, of the calculations that finish:
   fewer, and they're in order of score.
 
 The rest is only tested: reading the files and putting changes in order, finding every event that
-pairs, choosing the room count, gains, rates, expected demand, the size of a score, totals and all
-that's printed. The tests compare the export with a room-by-room model on generated hotels, check
-that deleting later changes leaves a report as it was, and run the built program on half a million
-changes. How well the projection forecasts a real hotel hasn't been measured.
+pairs, choosing the room count that was known at the time, gains, rates, expected demand, the size
+of a score, totals and all that's printed. The tests compare the export with a room-by-room model on
+generated hotels, check that deleting later changes leaves a report as it was, and run the built
+program on half a million changes. How well the projection forecasts a real hotel hasn't been
+measured.

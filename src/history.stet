@@ -68,8 +68,8 @@ pub proof fn later_changes_are_ignored(a: History, b: History, night: Day, as_of
 
   claim a.stay_on(night, as_of) == b.stay_on(night, as_of)
 
-  last_is_last_of_filter(a.changes, as_of)
-  last_is_last_of_filter(b.changes, as_of)
+  last_is_last_of_filter(a.changes, as_of)  // Each history's deciding change is the last
+  last_is_last_of_filter(b.changes, as_of)  // of the changes that they share.
 }
 
 proof fn last_is_last_of_filter(changes: [Change], as_of: Day) {

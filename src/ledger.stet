@@ -88,11 +88,13 @@ fn untaken(holds: [Stay], reserved: [Stay]) -> List<Stay> {
 
   var remaining = List<Stay>()
   for at, hold in holds {
+    // The holds so far have given up as many of each group's taken rooms as they could.
     invariant every group: Size {
       group_rooms(remaining, group)
         == max(group_rooms(holds[..at], group) - group_rooms(reserved, group), 0)
     }
 
+    // What the group has taken beyond its earlier holds comes out of this one, as far as it goes.
     taken = rooms_with_group(reserved, hold) - rooms_with_group(holds[..at], hold)
     remaining.push(Stay { ..hold, rooms: hold.rooms - taken.clamp(0, hold.rooms) })
   }
