@@ -40,7 +40,8 @@
 - A taken room has its reservation's rate and customer type, and an untaken one has its hold's.
 - A movable event pairs with the run of that name that starts nearest to 52 weeks earlier, if that's
   within 120 days. Nights beyond the length of last year's run go by weekday. Where two events pair
-  one night, the shorter decides.
+  one night, the shorter decides. Of two runs that are equally near, one that's long enough to pair
+  the night is used. Any other tie goes to the earlier row.
 - A night has no comparison if the hotel has no rooms on either night, or if last year's night is
   before the hotel's first recorded change. It has no projection until last year's night has come.
   A month's total is split at such nights.

@@ -71,8 +71,12 @@ fn Calendar.counterpart(self, event: Event, night: Day) -> Day? {
   if not (event.is_movable and event.covers(night)) { return none }
 
   runs = @events.filter(other => other.is_movable and other.name == event.name)
-  earlier = try runs.min_by(other => drift(event, other))
-  paired = earlier.first_night + (night - event.first_night)
+  place = night - event.first_night
+
+  // Of two runs that are equally near, one that's long enough comes first.
+  earlier =
+    try runs.min_by(other => (drift(event, other), not other.covers(other.first_night + place)))
+  paired = earlier.first_night + place
   if drift(event, earlier) <= max_event_drift and earlier.covers(paired) { paired } else { none }
 }
 

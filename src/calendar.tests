@@ -71,3 +71,11 @@ test "the shortest of two events decides, and a longer run's extra nights go by 
   expect calendar.describe("2027-06-11") == "2026-06-12 weekday"
   expect calendar.names_on(day("2027-06-09")) == ["Fair", "Race"]
 }
+
+test "of two runs that are equally near, one that has the night pairs it, in either order" {
+  var calendar = easters()
+  calendar.events.push(event_of("Easter", "2026-04-03", "2026-04-06"))
+  calendar.events.push(event_of("Easter", "2027-03-26", "2027-03-29"))
+  if each(false, true) { calendar.events.reverse() }
+  expect calendar.describe("2027-03-29") == "2026-04-06 event"
+}
