@@ -3,7 +3,8 @@
 ## Open questions about the spec
 - **What should an ordinary night be compared with, if a movable event fell on it last year?** The
   spec only says to match by weekday. Comparing it with last Easter would raise a false alarm, so
-  it takes the nearest night on that weekday that had no movable event, up to four weeks away.
+  it takes the nearest night on that weekday that had no movable event, up to four weeks away, and
+  the earlier of two that are equally near.
 - **What counts as unusual?** We take a gap of at least twice the square root of both years' rooms
   added together, which chance seldom gives if rooms are booked one at a time. One large group can
   be enough, so the ranking names the customer type that accounts for most of each gap.

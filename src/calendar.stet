@@ -17,21 +17,35 @@ pub data Match { night: Day, basis: Basis }
 fn Event.covers(self, night: Day) -> Bool { @first_night <= night <= @last_night }
 
 pub fn Calendar.comparison(self, night: Day) -> Match {
-  claim result.night < night
+  // However the calendar is filled in, it's a night from about a year before.
+  claim 364 - 120 <= night - result.night <= 364 + 120
   claim if result.basis is not :event { (night - result.night) % 7 == 0 }
   claim if result.basis is :weekday { result.night == night - 364 }
-  claim if result.basis is :event {
-    any event in @events {
-      any earlier in @events { pairs(event, earlier, night, result.night) }
+
+  // Every night that the calendar pairs is paired, and by the shortest event that does so.
+  claim (result.basis is :event) == any event in @events { can_pair(@events, event, night) }
+  claim if result.basis is :event { is_best_pairing(@events, night, result.night) }
+
+  // Any other night moves just when it would meet a movable event, and a nearby week is clear.
+  claim if result.basis is not :event {
+    (result.basis is :nearby_weekday)
+      == (is_clear(@events, night)
+        and not is_clear(@events, night - 364)
+        and any weeks in -4..=4 { is_clear(@events, night - 364 + 7 * weeks) })
+  }
+
+  // It moves to the nearest clear week, or the earlier of two.
+  claim if result.basis is :nearby_weekday {
+    spec moved = result.night - (night - 364)
+    is_clear(@events, result.night) and moved.abs() <= 28 and every weeks in -4..=4 {
+      if is_clear(@events, night - 364 + 7 * weeks) {
+        moved.abs() < 7 * weeks.abs() or (moved.abs() == 7 * weeks.abs() and moved <= 7 * weeks)
+      }
     }
   }
 
   // Only a movable event, on this night or 52 weeks before it, ever changes the match.
-  claim if result.basis is not :weekday {
-    any event in @events {
-      event.is_movable and (event.covers(night) or event.covers(night - 364))
-    }
-  }
+  claim if is_clear(@events, night) and is_clear(@events, night - 364) { result.basis is :weekday }
 
   if @paired_night(night) is some(paired) { return Match { night: paired, basis: :event } }
 
@@ -45,18 +59,59 @@ pub fn Calendar.comparison(self, night: Day) -> Match {
   Match { night: plain, basis: :weekday }
 }
 
-// Whether two nights have the same place in two runs of one movable event.
-spec fn pairs(event: Event, earlier: Event, night: Day, earlier_night: Day) -> Bool {
-  event.is_movable
-    and earlier.is_movable
-    and event.name == earlier.name
+spec fn is_clear(events: [Event], night: Day) -> Bool {
+  every event in events {
+    not (event.is_movable and event.first_night <= night <= event.last_night)
+  }
+}
+
+spec fn same_event(a: Event, b: Event) -> Bool {
+  a.is_movable and b.is_movable and a.name == b.name
+}
+
+spec fn days_off_a_year(event: Event, earlier: Event) -> Int {
+  (event.first_night - earlier.first_night - 364).abs()
+}
+
+// Whether `earlier` is last year's run of the event, and both runs have a night in this place.
+spec fn pairs(events: [Event], event: Event, earlier: Event, night: Day) -> Bool {
+  same_event(event, earlier)
     and event.first_night <= night <= event.last_night
-    and earlier.first_night <= earlier_night <= earlier.last_night
-    and night - event.first_night == earlier_night - earlier.first_night
+    and night - event.first_night <= earlier.last_night - earlier.first_night
+    and days_off_a_year(event, earlier) <= 120
+    and every other in events {
+      if same_event(event, other) {
+        days_off_a_year(event, earlier) <= days_off_a_year(event, other)
+      }
+    }
+}
+
+spec fn can_pair(events: [Event], event: Event, night: Day) -> Bool {
+  any earlier in events { pairs(events, event, earlier, night) }
+}
+
+spec fn pairs_with(events: [Event], event: Event, night: Day, earlier_night: Day) -> Bool {
+  any earlier in events {
+    pairs(events, event, earlier, night)
+      and earlier_night - earlier.first_night == night - event.first_night
+  }
+}
+
+spec fn is_best_pairing(events: [Event], night: Day, earlier_night: Day) -> Bool {
+  any event in events {
+    pairs_with(events, event, night, earlier_night) and every other in events {
+      if can_pair(events, other, night) {
+        event.last_night - event.first_night <= other.last_night - other.first_night
+      }
+    }
+  }
 }
 
 // Where events overlap, the shortest one decides, as the one that says most about the night.
 fn Calendar.paired_night(self, night: Day) -> Day? {
+  claim (result is not none) == any event in @events { can_pair(@events, event, night) }
+  claim if result is some(paired) { is_best_pairing(@events, night, paired) }
+
   pairing = @events.filter(event => @counterpart(event, night) is not none)
   event = try pairing.min_by(event => event.last_night - event.first_night)
   @counterpart(event, night)
@@ -64,9 +119,8 @@ fn Calendar.paired_night(self, night: Day) -> Day? {
 
 // Returns the night that has the same place in last year's run of this event.
 fn Calendar.counterpart(self, event: Event, night: Day) -> Day? {
-  claim if result is some(paired) {
-    paired < night and any earlier in @events { pairs(event, earlier, night, paired) }
-  }
+  claim (result is not none) == can_pair(@events, event, night)
+  claim if result is some(paired) { pairs_with(@events, event, night, paired) }
 
   if not (event.is_movable and event.covers(night)) { return none }
 
@@ -85,6 +139,8 @@ fn drift(event: Event, earlier: Event) -> Int {
 }
 
 fn Calendar.has_movable_event(self, night: Day) -> Bool {
+  claim result != is_clear(@events, night)
+
   @events.any(event => event.is_movable and event.covers(night))
 }
 

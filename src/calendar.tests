@@ -79,3 +79,26 @@ test "of two runs that are equally near, one that has the night pairs it, in eit
   if each(false, true) { calendar.events.reverse() }
   expect calendar.describe("2027-03-29") == "2026-04-06 event"
 }
+
+fn fairs(runs: [(Day, Day)]) -> Calendar {
+  Calendar {
+    events: runs.map(((first_night, last_night)) => {
+      Event { name: "Fair", first_night, last_night, is_movable: true }
+    }),
+  }
+}
+
+test "last year's run is the one nearest to 52 weeks back, up to 120 days either way" {
+  starts = [515, 516, 756, 757]
+  expect starts.map(start => fairs([(1000, 1000), (start, start)]).comparison(1000).night)
+    == [636, 516, 756, 636]
+
+  // The nearest run is last year's even where it's too short, and a further one is long enough.
+  quarterly = fairs([(1000, 1001), (550, 551), (640, 640), (730, 731)])
+  expect [1000, 1001].map(night => quarterly.comparison(night).night) == [640, 637]
+}
+
+test "a night moves to the nearest clear week, up to four away, and to the earlier of two" {
+  runs = [(636, 636), (629, 636), (629, 643), (622, 643), (608, 663), (608, 664)]
+  expect runs.map(run => fairs([run]).comparison(1000).night) == [629, 643, 622, 650, 664, 636]
+}
