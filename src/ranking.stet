@@ -14,21 +14,46 @@ const unusual: Score = 2
 pub fn score(rooms: Size, last_year: Size) -> Score {
   claim if result > 0 { rooms > last_year }
   claim if result < 0 { rooms < last_year }
+  claim if rooms == last_year {
+    result == 0
+  } else {
+    spec size = result.units.abs()
+    spec square = 10_000 * (rooms - last_year) * (rooms - last_year)
+    size * size * (rooms + last_year) <= square < (size + 1) * (size + 1) * (rooms + last_year)
+  }
 
   gap = rooms - last_year
   if gap == 0 { return 0 }
 
   square = (gap * 100).mul_div(gap * 100, rooms + last_year, :down)
     else panic("it's at most 10,000 times the gap")
-  Score.units(gap.sign() * square.isqrt())
+  prove square * (rooms + last_year) <= 10_000 * gap * gap < (square + 1) * (rooms + last_year)
+  root = square.isqrt()
+  prove root * root * (rooms + last_year) <= square * (rooms + last_year)
+  prove (square + 1) * (rooms + last_year) <= (root + 1) * (root + 1) * (rooms + last_year)
+  prove (gap.sign() * root).abs() == root
+  Score.units(gap.sign() * root)
 }
 
 // It's negative for a night that's running the other way.
 fn Candidate.strength(self, direction: Direction) -> Score {
+  claim (result >= unusual) == is_unusual(self, direction)
+
   match direction {
     :ahead => score(@rooms, @last_year)
     :behind => score(@last_year, @rooms)
   }
+}
+
+// The gap is in this direction, and at least twice the square root of both years' rooms.
+spec fn is_unusual(night: Candidate, direction: Direction) -> Bool {
+  gap = if direction is :ahead {
+    night.rooms - night.last_year
+  } else {
+    night.last_year - night.rooms
+  }
+
+  gap > 0 and gap * gap >= 4 * (night.rooms + night.last_year)
 }
 
 // Returns the `top` most unusual nights in one direction. Of two that tie, the nearer is first.
@@ -44,14 +69,24 @@ pub fn rank(candidates: [Candidate], direction: Direction, top: Int) -> List<Can
     every night in result { night.rooms < night.last_year }
   }
 
-  claim every at in 1..result.size {
-    result[at - 1].strength(direction) >= result[at].strength(direction)
-  }
+  claim every night in result { is_unusual(night, direction) }
+  claim result.size == min(top, candidates.count(night => is_unusual(night, direction)))
+  claim every at in 1..result.size { not outranks(result[at], result[at - 1], direction) }
 
-  claim result.size == min(top, candidates.count(night => night.strength(direction) >= unusual))
+  // No night is listed twice, or left out for one that it outranks.
+  claim every night in result { result.count_of(night) <= candidates.count_of(night) }
+  claim every night in candidates {
+    result.count_of(night) == candidates.count_of(night)
+      or every listed in result { not outranks(night, listed, direction) }
+  }
 
   var ranked = candidates.filter(night => night.strength(direction) >= unusual)
   ranked.sort_by(night => (-night.strength(direction).units, night.night))
   ranked.truncate(min(top, ranked.size))
   ranked
+}
+
+spec fn outranks(a: Candidate, b: Candidate, direction: Direction) -> Bool {
+  a.strength(direction) > b.strength(direction)
+    or (a.strength(direction) == b.strength(direction) and a.night < b.night)
 }

@@ -24,3 +24,11 @@ test "a night is unusual if its gap is twice the root of both years' rooms" (
   is_unusual = gap > 0 and gap * gap >= 4 * (Int(rooms) + last_year)
   expect rank(nights_of([(rooms, last_year)]), :ahead, 1).is_empty() != is_unusual
 }
+
+test "of nights that tie, the nearer is kept, and then the earlier hotel's" {
+  tied = [(0, 9), (1, 7), (2, 7), (0, 8)].map(((hotel, night)) => {
+    Candidate { hotel, night, rooms: 30, last_year: 10 }
+  })
+
+  expect rank(tied, :ahead, 3).map(each => (each.hotel, each.night)) == [(1, 7), (2, 7), (0, 8)]
+}
