@@ -31,14 +31,68 @@ fn same_point(night: Day, as_of: Day, found: Match) -> Day { found.night - (nigh
 // A snapshot reads the whole ledger, so the nights go in batches, each with only the bookings that
 // can affect it.
 pub fn measure_span(hotel: Hotel, span: Span, view: Viewpoint) -> List<Night> {
+  claim before Ledger.snapshot(_, _, seen_on) { seen_on <= view.as_of }
+
+  // Every night is there, as the whole ledger gives it, so the claims on `measure` hold of each.
+  claim result.size == span.last - span.first + 1
+  claim every at, night in result {
+    if measure(hotel, span.first + at, view) returns whole { night == whole }
+  }
+
   var nights = List<Night>(), narrowed = Hotel { ..hotel, ledger: Ledger {} }
   for first in span.first..=span.last by batch_nights {
+    invariant nights.size == first - span.first
+    invariant every at, night in nights {
+      if measure(hotel, span.first + at, view) returns whole { night == whole }
+    }
+
+    invariant narrowed == Hotel { ..hotel, ledger: narrowed.ledger }
+
     batch = Span { first, last: min(first + batch_nights - 1, span.last) }
-    narrowed.ledger = hotel.ledger.narrowed([batch, comparison_span(hotel, batch)])
-    for night in batch.first..=batch.last { nights.push(measure(narrowed, night, view)) }
+    spans = [batch, comparison_span(hotel, batch)]
+    narrowed.ledger = hotel.ledger.narrowed(spans)
+    for night in batch.first..=batch.last {
+      invariant nights.size == night - span.first
+      invariant every at, each in nights {
+        if measure(hotel, span.first + at, view) returns whole { each == whole }
+      }
+
+      nights.push(measure(narrowed, night, view))
+      proof narrowing_keeps_night(hotel, narrowed, spans, night, view)
+    }
   }
 
   nights
+}
+
+// A night is measured only from snapshots of itself and of its comparison night.
+proof fn narrowing_keeps_night(
+  whole: Hotel,
+  narrowed: Hotel,
+  spans: [Span],
+  night: Day,
+  view: Viewpoint,
+) {
+  require narrowed == Hotel { ..whole, ledger: whole.ledger.narrowed(spans) }
+  require spans.any(span => span.has(night))
+  require spans.any(span => span.has(whole.calendar.comparison(night).night))
+
+  claim if measure(narrowed, night, view) returns a {
+    if measure(whole, night, view) returns b { a == b }
+  }
+
+  earlier = whole.calendar.comparison(night).night
+  prove every day: Day {
+    narrowed.ledger.snapshot(night, day) == whole.ledger.snapshot(night, day)
+  } by {
+    ledger.narrowing_loses_nothing(whole.ledger, spans, night, day)
+  }
+
+  prove every day: Day {
+    narrowed.ledger.snapshot(earlier, day) == whole.ledger.snapshot(earlier, day)
+  } by {
+    ledger.narrowing_loses_nothing(whole.ledger, spans, earlier, day)
+  }
 }
 
 fn comparison_span(hotel: Hotel, span: Span) -> Span {

@@ -11,6 +11,13 @@ fn booking(day: Day, night: Day, rooms: Rooms) -> History {
   History { changes: [Change { day, stay }] }
 }
 
+// A three-night stay for the group 0, which is later moved to begin 30 nights on.
+fn moved_group_stay(day: Day, arrival: Day, rooms: Rooms) -> History {
+  stay = Stay { arrival, departure: arrival + 3, rooms, rate: 2, customer_type: 0, group: 0 }
+  moved = Stay { ..stay, arrival: arrival + 30, departure: arrival + 33 }
+  History { changes: [Change { day, stay }, Change { day: day + 50, stay: moved }] }
+}
+
 fn harbor() -> Hotel {
   last_year = [booking(599, 636, 8), booking(606, 636, 4), booking(607, 636, 20)]
   this_year = [booking(963, 1000, 5), booking(964, 1000, 2), booking(971, 1000, 40)]
@@ -54,6 +61,8 @@ test "nights come out the same in batches, even if an event moves their comparis
   var hotel = harbor()
   for night in 560..1060 {
     hotel.ledger.reservations.push(booking(night - 90, night, 1 + night % 5))
+    hotel.ledger.reservations.push(moved_group_stay(night - 80, night, night % 3))
+    hotel.ledger.holds.push(moved_group_stay(night - 85, night, 3 + night % 4))
   }
 
   hotel.calendar.events = [
@@ -61,6 +70,8 @@ test "nights come out the same in batches, even if an event moves their comparis
     Event { name: "Fair", first_night: 1011, last_night: 1014, is_movable: true },
   ]
 
-  expect measure_span(hotel, Span { first: 971, last: 1050 }, view)
-    == List.filled_by(80, at => measure(hotel, 971 + at, view))
+  count = each(1, batch_nights, batch_nights + 1, 80)
+  nights = measure_span(hotel, Span { first: 971, last: 970 + count }, view)
+  expect nights == List.filled_by(count, at => measure(hotel, 971 + at, view))
+  expect nights.all(night => night.total().this_year.booked.held > 0)
 }
