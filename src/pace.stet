@@ -18,7 +18,14 @@ pub fn Night.total(self) -> Figures { figures.total(@by_type) }
 
 // Returns none if the hotel is closed on either night, or its records don't go back far enough.
 pub fn comparison(hotel: Hotel, night: Day, as_of: Day) -> Match? {
-  claim if result is some(found) { found == hotel.calendar.comparison(night) }
+  spec matched = hotel.calendar.comparison(night)
+  claim if result is some(found) { found == matched }
+  claim (result is not none)
+    == (hotel.capacity(night, as_of) > 0
+      and hotel.capacity(matched.night, as_of) > 0
+      and hotel.first_change is some(first)
+      and first <= matched.night
+      and first <= as_of)
 
   found = hotel.calendar.comparison(night)
   is_open = hotel.capacity(night, as_of) > 0 and hotel.capacity(found.night, as_of) > 0
@@ -110,19 +117,44 @@ fn comparison_span(hotel: Hotel, span: Span) -> Span {
 
 fn measure(hotel: Hotel, night: Day, view: Viewpoint) -> Night {
   claim before Ledger.snapshot(_, _, seen_on) { seen_on <= view.as_of }
+  claim result.day == night and result.capacity == hotel.capacity(night, view.as_of)
+  claim result.comparison == comparison(hotel, night, view.as_of)
   claim result.by_type.size == hotel.customer_types.size
 
   claim every kind, each in result.by_type {
+    spec before_gain = hotel.ledger.snapshot(night, view.as_of - view.gain_days).tally(kind)
     each.this_year.booked == hotel.ledger.snapshot(night, view.as_of).tally(kind)
+      and each.this_year.gain == each.this_year.booked.rooms - before_gain.rooms
+  }
+
+  // A comparison always gives last year's figures, and a projection once that night has come.
+  claim every each in result.by_type {
+    (each.last_year is not none) == (result.comparison is not none)
+      and (each.finish is not none)
+        == (result.comparison is some(found) and found.night <= view.as_of)
   }
 
   // Last year is seen from the same number of days before arrival, and no later.
   claim every kind, each in result.by_type {
     if each.last_year is some(position) {
       spec earlier = hotel.calendar.comparison(night).night
-      position.booked == hotel.ledger.snapshot(earlier, view.as_of - night + earlier).tally(kind)
+      spec seen_on = view.as_of - night + earlier
+      spec before_gain = hotel.ledger.snapshot(earlier, seen_on - view.gain_days).tally(kind)
+      position.booked == hotel.ledger.snapshot(earlier, seen_on).tally(kind)
+        and position.gain == position.booked.rooms - before_gain.rooms
     }
   }
+
+  claim every kind, each in result.by_type {
+    if each.finish is some(end) {
+      spec earlier = hotel.calendar.comparison(night).night
+      end.last_year == hotel.ledger.snapshot(earlier, view.as_of).tally(kind).rooms
+        and end.projected >= 0
+    }
+  }
+
+  claim result.by_type.sum(each => each.finish?.projected else 0)
+    == min(result.by_type.sum(each => expected_demand(each)), result.capacity)
 
   capacity = hotel.capacity(night, view.as_of)
   this_year = positions(hotel, night, view)
@@ -147,7 +179,23 @@ fn measure(hotel: Hotel, night: Day, view: Viewpoint) -> Night {
     finish: finishes.get(kind),
   })
 
+  prove if found.night <= view.as_of {
+    by_type.map(each => expected_demand(each)) == range_list(0, this_year.size).map(kind => {
+      max(this_year[kind].booked.rooms + finishes[kind].last_year - last_year[kind].booked.rooms, 0)
+    })
+  }
+
+  prove if found.night <= view.as_of {
+    by_type.map(each => each.finish?.projected else 0) == finishes.map(end => end.projected)
+  }
+
   Night { day: night, capacity, comparison: found, by_type }
+}
+
+// The rooms booked, plus what last year went on to gain.
+spec fn expected_demand(part: Figures) -> Int {
+  (some(position), some(end)) = (part.last_year, part.finish) else return 0
+  max(part.this_year.booked.rooms + end.last_year - position.booked.rooms, 0)
 }
 
 fn positions(hotel: Hotel, night: Day, view: Viewpoint) -> List<Position> {
@@ -165,6 +213,17 @@ fn finish(
   final_rooms: [Int],
   capacity: Size,
 ) -> List<Finish> {
+  proved require last_year.size == this_year.size and final_rooms.size == this_year.size
+
+  claim result.size == this_year.size
+  claim every kind, end in result { end.last_year == final_rooms[kind] and end.projected >= 0 }
+  claim result.sum(end => end.projected) == min(
+    range_list(0, this_year.size).sum(kind => {
+      max(this_year[kind].booked.rooms + result[kind].last_year - last_year[kind].booked.rooms, 0)
+    }),
+    capacity,
+  )
+
   outlooks = List.filled_by(this_year.size, kind => Outlook {
     booked: this_year[kind].booked.rooms,
     still_to_come: final_rooms[kind] - last_year[kind].booked.rooms,
