@@ -24,6 +24,12 @@ pub fn Ledger.snapshot(self, night: Day, as_of: Day) -> Snapshot {
   claim every stay in result.reserved { stay.arrival <= night < stay.departure }
   claim every hold in result.held { hold.arrival <= night < hold.departure }
 
+  // An untaken room keeps its hold's rate and customer type.
+  spec open = open_holds(@holds, night, as_of)
+  claim result.held.size == open.size and every at, hold in result.held {
+    hold.rooms <= open[at].rooms and hold == Stay { ..open[at], rooms: hold.rooms }
+  }
+
   reserved = stays_on(@reservations, night, as_of)
   held = untaken(open_holds(@holds, night, as_of), reserved)
   Snapshot { reserved, held }
@@ -58,6 +64,12 @@ proof fn untouched_are_absent(histories: [History], spans: [Span], night: Day, a
 }
 
 fn stays_on(histories: [History], night: Day, as_of: Day) -> List<Stay> {
+  // No booking is lost, counted twice or made up.
+  claim result.size == histories.count(history => history.stay_on(night, as_of) is not none)
+  claim every stay: Stay {
+    result.count_of(stay) == histories.count(history => history.stay_on(night, as_of) == stay)
+  }
+
   histories.filter_map(history => history.stay_on(night, as_of))
 }
 
@@ -67,6 +79,12 @@ fn open_holds(holds: [History], night: Day, as_of: Day) -> List<Stay> {
   claim if as_of >= night { result.is_empty() }
   claim every hold in result {
     if hold.release is some(day) { as_of < day }
+  }
+
+  // Until then, it's never left out.
+  claim if as_of < night {
+    result == stays_on(holds, night, as_of)
+      .filter(hold => not (hold.release is some(day) and day <= as_of))
   }
 
   stays_on(holds, night, as_of).filter(hold => as_of < min(hold.release else night, night))
@@ -84,7 +102,9 @@ fn untaken(holds: [Stay], reserved: [Stay]) -> List<Stay> {
   }
 
   claim result.size == holds.size
-  claim every at, hold in holds { result[at] == Stay { ..hold, rooms: result[at].rooms } }
+  claim every at, hold in holds {
+    result[at].rooms <= hold.rooms and result[at] == Stay { ..hold, rooms: result[at].rooms }
+  }
 
   var remaining = List<Stay>()
   for at, hold in holds {
@@ -112,6 +132,8 @@ fn rooms_with_group(stays: [Stay], hold: Stay) -> Int {
 pub fn Snapshot.tally(self, customer_type: Size) -> Tally {
   claim result.held == type_rooms(@held, customer_type)
   claim result.rooms == type_rooms(@reserved, customer_type) + result.held
+  claim result.revenue
+    == type_revenue(@reserved, customer_type) + type_revenue(@held, customer_type)
 
   Snapshot {
     reserved: @reserved.filter(stay => stay.customer_type == customer_type),
@@ -120,6 +142,10 @@ pub fn Snapshot.tally(self, customer_type: Size) -> Tally {
 }
 
 pub fn Snapshot.total(self) -> Tally {
+  claim result.held == @held.sum(stay => stay.rooms)
+  claim result.rooms == (@reserved + @held).sum(stay => stay.rooms)
+  claim result.revenue == (@reserved + @held).sum(stay => stay.rate.units * stay.rooms)
+
   held = @held.sum(stay => stay.rooms)
   Tally {
     rooms: @reserved.sum(stay => stay.rooms) + held,
@@ -132,7 +158,17 @@ spec fn type_rooms(stays: [Stay], customer_type: Size) -> Int {
   stays.sum(stay => if stay.customer_type == customer_type { stay.rooms } else { 0 })
 }
 
+spec fn type_revenue(stays: [Stay], customer_type: Size) -> Int {
+  stays.sum(stay => if stay.customer_type == customer_type {
+    stay.rate.units * stay.rooms
+  } else {
+    0
+  })
+}
+
 fn revenue_of(stays: [Stay]) -> i128 {
+  claim result == stays.sum(stay => stay.rate.units * stay.rooms)
+
   var revenue: i128 = 0
   for stay in stays { revenue += i128(stay.rate.units) * stay.rooms }
   revenue
