@@ -35,6 +35,37 @@ pub fn Ledger.snapshot(self, night: Day, as_of: Day) -> Snapshot {
   Snapshot { reserved, held }
 }
 
+// Deleting the changes made after a day, and the bookings first made after it, leaves that day's
+// snapshots as they were.
+pub proof fn later_bookings_are_ignored(a: Ledger, b: Ledger, night: Day, as_of: Day) {
+  require made_by(a.reservations, as_of) == made_by(b.reservations, as_of)
+  require made_by(a.holds, as_of) == made_by(b.holds, as_of)
+
+  claim a.snapshot(night, as_of) == b.snapshot(night, as_of)
+
+  stays_were_made_by_then(a.reservations, night, as_of)
+  stays_were_made_by_then(b.reservations, night, as_of)
+  stays_were_made_by_then(a.holds, night, as_of)
+  stays_were_made_by_then(b.holds, night, as_of)
+}
+
+spec fn made_by(histories: [History], as_of: Day) -> List<History> {
+  histories
+    .map(whole => History { changes: whole.changes.filter(change => change.day <= as_of) })
+    .filter(cut => not cut.changes.is_empty())
+}
+
+proof fn stays_were_made_by_then(histories: [History], night: Day, as_of: Day) {
+  claim stays_on(histories, night, as_of)
+    == made_by(histories, as_of).filter_map(cut => cut.stay_on(night, as_of))
+
+  if histories.last() is some(whole) {
+    stays_were_made_by_then(histories[..histories.size - 1], night, as_of)
+    cut = History { changes: whole.changes.filter(change => change.day <= as_of) }
+    history.later_changes_are_ignored(whole, cut, night, as_of)
+  }
+}
+
 // Returns a smaller ledger that has the same snapshots for the nights in these spans.
 pub fn Ledger.narrowed(self, spans: [Span]) -> Ledger {
   Ledger {
