@@ -10,6 +10,9 @@ import ./pace
 
 const default_days = 90
 
+// One row of the curve. A year has no tally if its day hasn't come, or there's no night to compare.
+data Point { days_before: Int, this_year: Tally?, last_year: Tally? }
+
 pub fn render(hotel: Hotel, night: Day, as_of: Day, days_back: Int?) -> Text {
   claim before Ledger.snapshot(_, _, seen_on) { seen_on <= as_of }
 
@@ -22,9 +25,7 @@ pub fn render(hotel: Hotel, night: Day, as_of: Day, days_back: Int?) -> Text {
   var rows: List<List<Text>> = [
     ["Seen on", "Days before", "Rooms", "Held", "Rate", "LY", "LY held", "LY rate", "Pace"],
   ]
-  for days_before in reverse 0..=longest {
-    this_year = point(hotel, night, days_before, as_of)
-    last_year = if earlier is some(day) { point(hotel, day, days_before, as_of) } else { none }
+  for Point { days_before, this_year, last_year } in points(hotel, night, as_of, longest) {
     gap = if (this_year, last_year) is (some(a), some(b)) { a.rooms - b.rooms } else { none }
     labels: List<Text> = [layout.date(night - days_before), "{days_before}"]
     rows.push(labels + cells(this_year) + cells(last_year) + [layout.signed(gap)])
@@ -36,8 +37,44 @@ pub fn render(hotel: Hotel, night: Day, as_of: Day, days_back: Int?) -> Text {
     + layout.columns(rows, labels: 1, numbers: 8)
 }
 
+fn points(hotel: Hotel, night: Day, as_of: Day, longest: Int) -> List<Point> {
+  require longest >= 0
+
+  claim result.size == longest + 1
+  claim every at, point in result { point.days_before == longest - at }
+
+  // In both years, a row is the snapshot of its own day, so it uses no change from after that.
+  claim every point in result {
+    spec seen_on = night - point.days_before
+    if seen_on <= as_of {
+      point.this_year == hotel.ledger.snapshot(night, seen_on).total()
+    } else {
+      point.this_year is none
+    }
+  }
+
+  claim every point in result {
+    if pace.comparison(hotel, night, as_of) is some(found)
+        and found.night - point.days_before <= as_of {
+      point.last_year == hotel.ledger.snapshot(found.night, found.night - point.days_before).total()
+    } else {
+      point.last_year is none
+    }
+  }
+
+  earlier = pace.comparison(hotel, night, as_of)?.night
+  List.filled_by(longest + 1, at => {
+    days_before = longest - at
+    Point {
+      days_before,
+      this_year: booked(hotel, night, days_before, as_of),
+      last_year: if earlier is some(day) { booked(hotel, day, days_before, as_of) } else { none },
+    }
+  })
+}
+
 // Returns none for a day that hadn't come by `as_of`.
-fn point(hotel: Hotel, night: Day, days_before: Int, as_of: Day) -> Tally? {
+fn booked(hotel: Hotel, night: Day, days_before: Int, as_of: Day) -> Tally? {
   seen_on = night - days_before
   if seen_on > as_of { return none }
 
