@@ -45,8 +45,13 @@ fn Figures.is_empty(self) -> Bool {
 // A figure that any part lacks is missing from the total too, so that no total mixes a whole
 // period this year with a part of it last year.
 pub fn total(parts: [Figures]) -> Figures {
+  claim adds_up(result, parts)
+
   var sum = parts.first() else return Figures {}
-  for part in parts[1..] {
+  for at in 1..parts.size {
+    invariant adds_up(sum, parts[..at])
+
+    part = parts[at]
     sum = Figures {
       this_year: sum.this_year.plus(part.this_year),
       last_year: if (sum.last_year, part.last_year) is (some(a), some(b)) {
@@ -59,6 +64,28 @@ pub fn total(parts: [Figures]) -> Figures {
   }
 
   sum
+}
+
+pub spec fn adds_up(sum: Figures, parts: [Figures]) -> Bool {
+  positions_add_up(sum.this_year, parts.map(part => part.this_year))
+    and (sum.last_year is not none)
+      == (parts.size > 0 and every part in parts { part.last_year is not none })
+    and (sum.finish is not none)
+      == (parts.size > 0 and every part in parts { part.finish is not none })
+    and if sum.last_year is some(position) {
+      positions_add_up(position, parts.map(part => part.last_year else Position {}))
+    }
+    and if sum.finish is some(end) {
+      end.last_year == parts.sum(part => part.finish?.last_year else 0)
+        and end.projected == parts.sum(part => part.finish?.projected else 0)
+    }
+}
+
+spec fn positions_add_up(sum: Position, parts: [Position]) -> Bool {
+  sum.booked.rooms == parts.sum(part => part.booked.rooms)
+    and sum.booked.held == parts.sum(part => part.booked.held)
+    and sum.booked.revenue == parts.sum(part => part.booked.revenue)
+    and sum.gain == parts.sum(part => part.gain)
 }
 
 fn Position.plus(self, other: Position) -> Position {
@@ -77,6 +104,11 @@ fn Finish.plus(self, other: Finish) -> Finish {
 
 // Returns none if no rooms are booked.
 pub fn average_rate(tally: Tally) -> Rate? {
+  claim if tally.rooms == 0 { result is none }
+  claim if tally.rooms > 0 {
+    result is some(rate) and 2 * (rate.units * tally.rooms - tally.revenue).abs() <= tally.rooms
+  }
+
   Rate.units(Int(try tally.revenue.div_round(tally.rooms, :half_up)))
 }
 

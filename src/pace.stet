@@ -14,7 +14,11 @@ pub data Viewpoint { as_of: Day, gain_days: DayCount }
 // `by_type` is in the order of the hotel's customer types.
 pub data Night { day: Day, capacity: Size, comparison: Match?, by_type: List<Figures> }
 
-pub fn Night.total(self) -> Figures { figures.total(@by_type) }
+pub fn Night.total(self) -> Figures {
+  claim figures.adds_up(result, @by_type)
+
+  figures.total(@by_type)
+}
 
 // Returns none if the hotel is closed on either night, or its records don't go back far enough.
 pub fn comparison(hotel: Hotel, night: Day, as_of: Day) -> Match? {

@@ -42,6 +42,22 @@ fn introduction(span: Span, view: Viewpoint) -> Text {
 }
 
 fn candidates_of(measured: [List<Night>]) -> List<Candidate> {
+  // Every night that has a comparison is offered for ranking, with its own hotel and totals.
+  claim every hotel, nights in measured {
+    every night in nights {
+      if is_compared(night) {
+        any candidate in result { stands_for(candidate, hotel, night) }
+      }
+    }
+  }
+
+  claim every candidate in result {
+    candidate.hotel < measured.size
+      and any night in measured[candidate.hotel] { stands_for(candidate, candidate.hotel, night) }
+  }
+
+  claim result.size == measured.sum(nights => nights.count(night => is_compared(night)))
+
   var candidates = List<Candidate>()
   for hotel, nights in measured {
     for night in nights {
@@ -53,6 +69,17 @@ fn candidates_of(measured: [List<Night>]) -> List<Candidate> {
   }
 
   candidates
+}
+
+spec fn is_compared(night: Night) -> Bool {
+  night.by_type.size > 0 and every part in night.by_type { part.last_year is not none }
+}
+
+spec fn stands_for(candidate: Candidate, hotel: Int, night: Night) -> Bool {
+  candidate.hotel == hotel
+    and candidate.night == night.day
+    and candidate.rooms == night.by_type.sum(part => part.this_year.booked.rooms)
+    and candidate.last_year == night.by_type.sum(part => part.last_year?.booked.rooms else 0)
 }
 
 fn ranking_table(hotels: [Hotel], measured: [List<Night>], ranked: [Candidate]) -> Text {
