@@ -26,8 +26,8 @@
 
 ## Other rules
 - An id belongs to its hotel. To move a reservation to another hotel, cancel it and book it there.
-- A change with no time is made at the start of its day. Changes with the same time apply in the
-  file's order.
+- A change with no time is made at the start of its day. Changes with the same time, to the
+  nanosecond, apply in the file's order.
 - A cancellation that comes before any booking with its id is refused, and so is a reservation for
   a group that has no hold at that hotel. Either is most likely a typo that would inflate the rooms.
 - A bad row is refused even if it's dated after the report.

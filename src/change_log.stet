@@ -4,14 +4,21 @@ import ./days { Day }
 import ./history { Change, History, Stay }
 
 // When a change was made, by the hotel's own clock.
-pub data Stamp { day: Day, ms_since_midnight: Int }
+pub data Stamp { day: Day, ns_since_midnight: Int }
 
 // Reads a date, with or without a time. A date alone means the start of that day.
 pub fn Stamp.read(text: Str) -> Stamp? {
   (date, clock) = text.cut(if text.has('T') { 'T' } else { ' ' })
   day = (try time.Date.parse(date)).day_number()
-  time_of_day = clock else return Stamp { day, ms_since_midnight: 0 }
-  Stamp { day, ms_since_midnight: (try time.TimeOfDay.parse(time_of_day)).ms_since_midnight() }
+  time_of_day = clock else return Stamp { day, ns_since_midnight: 0 }
+  ms = (try time.TimeOfDay.parse(time_of_day)).ms_since_midnight()
+  Stamp { day, ns_since_midnight: ms * 1_000_000 + try ns_past_millisecond(time_of_day) }
+}
+
+// A TimeOfDay stops at milliseconds, but a database's stamps can differ only in the digits after.
+fn ns_past_millisecond(time_of_day: Str) -> Int? {
+  (_, some(fraction)) = time_of_day.cut('.') else return 0
+  (try fraction.pad_end(9, '0').slice(3, 9)).to_int()
 }
 
 pub data Entry { made: Stamp, line: Int, stay: Stay? }
@@ -29,7 +36,7 @@ pub fn ChangeLog.into_histories(take self) -> List<History> {
   var named = List<(Text, History)>()
   for id, entries in take @by_id {
     in_order =
-      entries.sorted_by(entry => (entry.made.day, entry.made.ms_since_midnight, entry.line))
+      entries.sorted_by(entry => (entry.made.day, entry.made.ns_since_midnight, entry.line))
     if in_order[0].stay is none { fail CanceledFirst { id, line: in_order[0].line } }
 
     changes = in_order.map(entry => Change { day: entry.made.day, stay: entry.stay })
@@ -43,9 +50,11 @@ pub fn ChangeLog.into_histories(take self) -> List<History> {
   histories
 }
 
-expect Stamp.read("1970-01-03") == Stamp { day: 2, ms_since_midnight: 0 }
-expect Stamp.read("1970-01-03 00:01") == Stamp { day: 2, ms_since_midnight: 60_000 }
-expect Stamp.read("1970-01-03T00:01:02") == Stamp { day: 2, ms_since_midnight: 62_000 }
+expect Stamp.read("1970-01-03") == Stamp { day: 2, ns_since_midnight: 0 }
+expect Stamp.read("1970-01-03 00:01") == Stamp { day: 2, ns_since_midnight: 60_000_000_000 }
+expect Stamp.read("1970-01-03T00:01:02") == Stamp { day: 2, ns_since_midnight: 62_000_000_000 }
+expect Stamp.read("1970-01-03 00:00:00.1234567899")?.ns_since_midnight == 123_456_789
+expect Stamp.read("1970-01-03 00:00:00.5")?.ns_since_midnight == 500_000_000
 
 // With a time zone, the date might not be the hotel's.
 expect Stamp.read("1970-01-03T00:01:02Z") is none

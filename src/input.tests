@@ -117,3 +117,12 @@ test "a bad reservation or hold is refused with its line" {
   expect Sample { holds: good + "," }.problem()
     == "holds, line 2: group: can't be blank in a booked row"
 }
+
+test "changes within one millisecond apply in order of time" {
+  (later, earlier) = each((".000200", ".000100"), (".0002", ".00019"), (".000000001", ""))
+  stays = """
+    Park,R1,1970-01-05 10:00:00{later},booked,1970-02-01,1970-02-02,2,90,leisure,
+    Park,R1,1970-01-05 10:00:00{earlier},booked,1970-02-01,1970-02-02,1,90,leisure,
+    """
+  expect Sample { stays }.hotels()[1].ledger.snapshot(31, 4).total().rooms == 2
+}
