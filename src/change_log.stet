@@ -34,20 +34,58 @@ pub fn ChangeLog.add(edit self, id: Str, entry: Entry) { @by_id.get_or_insert(id
 // Returns the histories in order of id, so that the order of the rows can't affect a report.
 pub fn ChangeLog.into_histories(take self) -> List<History> {
   var named = List<(Text, History)>()
-  for id, entries in take @by_id {
-    in_order =
-      entries.sorted_by(entry => (entry.made.day, entry.made.ns_since_midnight, entry.line))
-    if in_order[0].stay is none { fail CanceledFirst { id, line: in_order[0].line } }
-
-    changes = in_order.map(entry => Change { day: entry.made.day, stay: entry.stay })
-    named.push((id, History { changes }))
-  }
-
+  for id, entries in take @by_id { named.push((id, history_of(id, entries))) }
   named.sort_by(((id, _)) => id[..])
 
   var histories = List<History>()
   for (_, history) in take named { histories.push(history) }
   histories
+}
+
+fn history_of(id: Str, entries: [Entry]) -> History {
+  require not entries.is_empty()
+
+  claim if succeeds {
+    is_permutation(result.changes, entries.map(entry => entry.change()))
+      and every at in 1..result.changes.size {
+        result.changes[at - 1].day <= result.changes[at].day
+      }
+  }
+
+  // Each day ends with the change that was made last on it, however the rows were ordered.
+  claim if succeeds {
+    every at, change in result.changes {
+      if at + 1 == result.changes.size or result.changes[at + 1].day != change.day {
+        any entry in entries {
+          entry.change() == change and every other in entries {
+            if other.made.day == change.day { not is_before(entry, other) }
+          }
+        }
+      }
+    }
+  }
+
+  claim if fails {
+    any entry in entries {
+      entry.stay is none and every other in entries { not is_before(other, entry) }
+    }
+  } else {
+    result.changes[0].stay is not none
+  }
+
+  in_order = entries.sorted_by(entry => (entry.made.day, entry.made.ns_since_midnight, entry.line))
+  if in_order[0].stay is none { fail CanceledFirst { id, line: in_order[0].line } }
+
+  History { changes: in_order.map(entry => entry.change()) }
+}
+
+fn Entry.change(self) -> Change { Change { day: @made.day, stay: @stay } }
+
+spec fn is_before(a: Entry, b: Entry) -> Bool {
+  if a.made.day != b.made.day { return a.made.day < b.made.day }
+  if a.made != b.made { return a.made.ns_since_midnight < b.made.ns_since_midnight }
+
+  a.line < b.line
 }
 
 expect Stamp.read("1970-01-03") == Stamp { day: 2, ns_since_midnight: 0 }
