@@ -15,11 +15,18 @@ const exit_bad_input: u8 = 1
 const exit_bad_request: u8 = 2
 const exit_output_lost: u8 = 3
 
+fn read_csv(folder: Path, name: Str) -> Text {
+  path: Path = "{folder}/{name}"
+  io.read_text(path) catch io.Error { reason: :not_utf8, .. } {
+    fail rows.bad_encoding(name, io.read(path))
+  }
+}
+
 fn read_folder(folder: Path) -> List<Hotel> {
-  room_counts = io.read_text("{folder}/rooms.csv")
-  events = io.read_text("{folder}/events.csv")
-  holds = io.read_text("{folder}/holds.csv")
-  reservations = io.read_text("{folder}/reservations.csv")
+  room_counts = read_csv(folder, "rooms.csv")
+  events = read_csv(folder, "events.csv")
+  holds = read_csv(folder, "holds.csv")
+  reservations = read_csv(folder, "reservations.csv")
   input.read_hotels(input.Files {
     room_counts: File { name: "rooms.csv", text: room_counts },
     events: File { name: "events.csv", text: events },

@@ -165,6 +165,14 @@ test "a bad row exits with 1, and nothing is printed" {
   })
 }
 
+test "a row that isn't UTF-8 is named like any other bad row" {
+  with_example(() => {
+    latin1: List<u8> = [0xe9]
+    write_file("in/events.csv", concat([events, "Caf", latin1, ",2027-03-01,2027-03-01,no,\n"]))
+    expect run_command("export in") == refusal(1, "events.csv, line 5: it isn't UTF-8 text")
+  })
+}
+
 test "a reader that goes away ends the tool with 141" {
   with_example(() => {
     process = start_command("export in")

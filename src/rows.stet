@@ -34,6 +34,17 @@ pub fn each_row<T: csv.Csv + Owned>(file: File, handle: fn(T, Int) fails BadRow)
   }
 }
 
+// Names the first line of a file that isn't UTF-8, as when a spreadsheet saves "Café" in Latin-1.
+pub fn bad_encoding(name: Str, contents: [u8]) -> BadInput {
+  var line = 1
+  for bytes in contents.split('\n') {
+    if bytes.utf8() is none { break }
+    line += 1
+  }
+
+  BadInput { file: name, line, problem: "it isn't UTF-8 text" }
+}
+
 pub fn File.problem_at(self, line: Int, problem: Str) -> BadInput {
   BadInput { file: @name, line, problem }
 }
