@@ -126,3 +126,51 @@ test "changes within one millisecond apply in order of time" {
     """
   expect Sample { stays }.hotels()[1].ledger.snapshot(31, 4).total().rooms == 2
 }
+
+test "a booked row needs each of its cells, in either file" {
+  (at, column) =
+    each((4, "arrival"), (5, "departure"), (6, "rooms"), (7, "rate"), (8, "customer_type"))
+  var cells = "Park,R1,2027-01-05,booked,2027-02-01,2027-02-03,1,90,leisure,Lee".split(',').list()
+  cells[at] = each("", " ")
+  problem = "line 2: {column}: can't be blank in a booked row"
+  expect stays_problem(cells.join(",")) == "stays, {problem}"
+  expect Sample { holds: cells.join(",") + "," }.problem() == "holds, {problem}"
+}
+
+test "a bad row is found wherever it is, even after blank rows and with a date far ahead" {
+  good = "Park,R1,2027-01-05,booked,2027-02-01,2027-02-03,1,90,leisure,\n"
+  (bad, problem) = each(
+    (good.replace(",1,", ",1000001,"), "rooms: must be 0 to 1000000"),
+    ("Park,R2,9999-01-01,canceled,,,,,,\n", "\"R2\" is canceled before it's booked"),
+    (good.replace("Park", "park"), "the hotel \"park\" has no room count"),
+    (good.replace("leisure", "\"leisure"), "a quote isn't closed"),
+    (",,,,,,,,,Lee\n", "hotel: can't be blank"),
+  )
+
+  blank_rows = each(0, 2)
+  stays = good + ",,,,,,,,,\n".repeat(blank_rows) + bad + good.repeat(each(0, 1))
+  expect stays_problem(stays) == "stays, line {3 + blank_rows}: {problem}"
+}
+
+test "a group belongs to its hotel, and a hold can't begin by being canceled" {
+  stays = "Park,R1,2027-01-05,booked,2027-02-01,2027-02-03,1,90,group,Lee"
+  expect Sample { stays, holds: stays.replace("Park", "Harbor") + "," }.problem()
+    == "stays, line 2: the group \"Lee\" has no hold at this hotel"
+  expect Sample { holds: "Park,H1,2027-01-05,canceled,,,,,,," }.problem()
+    == "holds, line 2: \"H1\" is canceled before it's booked"
+}
+
+test "two columns can't have the same name, even in different cases" {
+  expect rooms_problem("hotel,first_night,rooms,changed_on,Rooms\n")
+    == "rooms, line 1: two columns have the same name"
+}
+
+test "a group's holds are used up in order of id, compared as text" {
+  holds = """
+    Park,9,1970-01-01,booked,1970-02-01,1970-02-02,5,70,group,Lee,
+    Park,10,1970-01-02,booked,1970-02-01,1970-02-02,3,60,group,Lee,
+    """
+  stays = "Park,R1,1970-01-02,booked,1970-02-01,1970-02-02,4,90,group,Lee"
+  held = Sample { holds, stays }.hotels()[1].ledger.snapshot(31, 5).held
+  expect held.map(hold => "{hold.rooms} at {hold.rate}") == ["0 at 60.00", "4 at 70.00"]
+}

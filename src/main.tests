@@ -157,6 +157,43 @@ test "a request that doesn't fit the data exits with 2" {
   })
 }
 
+test "with no bookings at all, the date has to be given, and nothing is compared" {
+  with_example(() => {
+    write_file("in/reservations.csv", reservations.lines()[0])
+    write_file("in/holds.csv", holds.lines()[0])
+    expect run_command("report in")
+      == refusal(2, "there are no reservations or holds, so --as-of is needed")
+    expect reported("--as-of 2027-01-08 --to 2027-01-09", "Park, by night")
+      == ["Sat 2027-01-09 0 0 0.0% - - 0 - - - - -"]
+  })
+}
+
+test "a hotel that was added later isn't in a past report" {
+  with_example(() => {
+    commands = ["report in --as-of 2027-01-08", "export in --as-of 2027-01-08"]
+    before = commands.map(command => run_command(command))
+    write_file("in/rooms.csv", rooms + "Annex,2027-02-01,10,2027-01-09\n")
+    expect commands.map(command => run_command(command)) == before
+    expect run_command("curve in Annex 2027-02-01 --as-of 2027-01-08")
+      == refusal(2, "there's no hotel \"Annex\" as of 2027-01-08")
+    expect exported("--hotel Annex --as-of 2027-01-09").size == 90
+  })
+}
+
+test "the options choose the day seen and the days of a gain" {
+  with_example(() => {
+    night = "--as-of 2027-02-23 --from 2027-03-26 --to 2027-03-26"
+    expect reported("{night} --gain-days 1", "Harbor, by night")[0]
+      .starts_with("Fri 2027-03-26 20 0 25.0% 40 -20 0 0 ")
+    expect reported("{night} --gain-days 2", "Harbor, by night")[0]
+      .starts_with("Fri 2027-03-26 20 0 25.0% 40 -20 -15 0 ")
+
+    title = "Harbor, Mon 2027-03-29, LY is Mon 2026-03-30"
+    expect table_of("curve in Harbor 2027-03-29 --days 34 --as-of 2027-02-23", title)[..2]
+      == ["Tue 2027-02-23 34 40 18 120.75 22 2 118.64 +18", "Wed 2027-02-24 33 - - - 22 2 118.64 -"]
+  })
+}
+
 test "a bad row exits with 1, and nothing is printed" {
   with_example(() => {
     write_file("in/reservations.csv", reservations + "Park,999,2027-02-26,canceled,,,,,,\n")

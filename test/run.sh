@@ -26,5 +26,10 @@ expect_text out 'Harbor,2027-03-29,31,,80,46,18,'
 expect_exit 2 "$PROGRAM" export missing
 expect_text err 'no such file or folder'
 
+if [ -c /dev/full ]; then
+  expect_exit 3 sh -c '"$PROGRAM" export example > /dev/full'
+  expect_text err 'the output is incomplete'
+fi
+
 expect_exit 0 "$PROGRAM" --help
 expect_text out usage
