@@ -1,0 +1,194 @@
+// A slow model of a generated chain, in which every figure is a count of single rooms. It's written
+// from SPEC.md and NOTES.md, and calls none of the program's rules.
+import ./world { Edit, Kind, Run, Site, World, day_at, last_night }
+
+// One room on one night.
+pub data Room { kind: Kind, rate: Int, group: Text, is_held: Bool }
+
+// The rooms at one point, and at the start of the days that count as recent.
+pub data Seen { now: List<Room>, before: List<Room> }
+
+pub data Compared { night: Int, basis: Text, seen: Seen, final: List<Room>, projected: List<Kind> }
+pub data ModelNight { site: Site, day: Int, capacity: Int, seen: Seen, last_year: Compared? }
+
+pub fn Seen.gain(self) -> Int { @now.size - @before.size }
+
+// Replays the edits in order of time, lists every room, and lets each guest claim one held room.
+pub fn rooms(chain: World, site: Site, night: Int, seen_on: Int) -> List<Room> {
+  made = chain.edits.filter(each => each.site == site and chain.made_on(each) <= seen_on)
+  var current = Map<(Bool, Bool, Int), Edit>()
+  for each in made.sorted_by(each => (chain.made_on(each), each.hour.minutes)) {
+    current[(each.is_hold, each.is_last_year, each.id)] = each
+  }
+
+  var guests = List<Room>(), held = List<Room>()
+  for each in current.values().sorted_by(each => (each.is_last_year, each.id)) {
+    is_staying = (each.day(each.arrival) <= night) and night < each.day(each.arrival + each.nights)
+    is_released = seen_on >= night or (each.release is some(offset) and each.day(offset) <= seen_on)
+    if each.cancel_roll == 0 or not is_staying or (each.is_hold and is_released) { continue }
+
+    room = Room {
+      kind: each.kind,
+      rate: each.rate,
+      group: each.group_name(),
+      is_held: each.is_hold,
+    }
+
+    if each.is_hold { held.grow_by(each.rooms, room) } else { guests.grow_by(each.rooms, room) }
+  }
+
+  for guest in guests {
+    if held.find_where(room => room.group == guest.group) is some(at) { _ = held.remove(at) }
+  }
+
+  guests + held
+}
+
+// Applies each known count in turn, by its night and then by its decision.
+fn capacity(chain: World, site: Site, night: Int) -> Int {
+  var size = chain.first_rooms()
+  for count in chain.distinct_counts()
+      .sorted_by(each => (each.first_night(), each.decided else -1)) {
+    is_known = (count.decided else 0) <= chain.today
+    if count.site == site and is_known and count.first_night() <= night { size = count.rooms() }
+  }
+
+  size
+}
+
+fn runs_on(chain: World, site: Site, night: Int) -> List<Run> {
+  chain.runs.filter(
+    run => (run.site else site) == site and 0 <= night - run.first_night() <= run.extra_nights
+  )
+}
+
+pub fn event_names(chain: World, site: Site, night: Int) -> List<Text> {
+  var names = List<Text>()
+  for run in runs_on(chain, site, night) { names.push_unique(run.name()) }
+  names
+}
+
+// Looks for last year's run one day further out at a time.
+fn paired_night(chain: World, site: Site, run: Run, night: Int) -> Int? {
+  others = chain.runs.filter(other => {
+    (other.site else site) == site and other.is_movable() and other.name() == run.name()
+  })
+
+  place = night - run.first_night()
+  for days_off in 0..=120 {
+    found =
+      others.filter(other => (run.first_night() - 364 - other.first_night()).abs() == days_off)
+    if not found.is_empty() {
+      return (try found.first_where(other => place <= other.extra_nights)).first_night() + place
+    }
+  }
+
+  none
+}
+
+fn calendar_match(chain: World, site: Site, night: Int) -> (Int, Text) {
+  movable = runs_on(chain, site, night).filter(run => run.is_movable())
+  for run in movable.sorted_by(run => run.extra_nights) {
+    if paired_night(chain, site, run, night) is some(paired) { return (paired, "event") }
+  }
+
+  if movable.is_empty() {
+    for weeks in [52, 53, 51, 54, 50, 55, 49, 56, 48] {
+      if not runs_on(chain, site, night - 7 * weeks).any(run => run.is_movable()) {
+        return (night - 7 * weeks, if weeks == 52 { "weekday" } else { "nearby_weekday" })
+      }
+    }
+  }
+
+  (night - 364, "weekday")
+}
+
+pub fn comparison(chain: World, site: Site, night: Int) -> (Int, Text)? {
+  (earlier, basis) = calendar_match(chain, site, night)
+  is_closed = capacity(chain, site, night) == 0 or capacity(chain, site, earlier) == 0
+  if is_closed or earlier < chain.records_begin(site) { none } else { (earlier, basis) }
+}
+
+// Keeps at most `limit` of the rooms, evenly spaced, so that each kind keeps its proportion.
+fn thinned(wanted: [Kind], limit: Int) -> List<Kind> {
+  var kept = List<Kind>()
+  for at, kind in wanted {
+    if (at + 1) * limit / wanted.size > at * limit / wanted.size { kept.push(kind) }
+  }
+
+  kept
+}
+
+fn project(now: [Room], last_year: [Room], final: [Room], size: Int) -> List<Kind> {
+  var staying = List<Kind>(), coming = List<Kind>()
+  for kind in Kind.all {
+    booked = now.count(room => room.kind == kind)
+    gained = final.count(room => room.kind == kind) - last_year.count(room => room.kind == kind)
+    for at in 0..booked + gained {
+      if at < booked { staying.push(kind) } else { coming.push(kind) }
+    }
+  }
+
+  kept = thinned(staying, size)
+  kept + thinned(coming, size - kept.size)
+}
+
+fn seen_at(chain: World, site: Site, night: Int, day: Int) -> Seen {
+  Seen {
+    now: rooms(chain, site, night, day),
+    before: rooms(chain, site, night, day - 1 - chain.gain_days),
+  }
+}
+
+fn night_at(chain: World, site: Site, day: Int) -> ModelNight {
+  seen = seen_at(chain, site, day, chain.as_of())
+  size = capacity(chain, site, day)
+  last_year = comparison(chain, site, day).map(((night, basis)) => {
+    then = seen_at(chain, site, night, night - (day - chain.as_of()))
+    final = rooms(chain, site, night, chain.as_of())
+    Compared {
+      night,
+      basis,
+      seen: then,
+      final,
+      projected: project(seen.now, then.now, final, size),
+    }
+  })
+
+  ModelNight { site, day, capacity: size, seen, last_year }
+}
+
+// Every future night of the first hotel, and then of the second.
+pub fn nights(chain: World) -> List<ModelNight> {
+  Site.all.flat_map(site => {
+    List.filled_by(last_night - chain.as_of(), at => night_at(chain, site, chain.as_of() + 1 + at))
+  })
+}
+
+fn hundredths(value: Int) -> Text { "{value / 100}.{(value % 100).zero_pad(2)}" }
+
+pub fn rate(booked: [Room]) -> Text? {
+  if booked.is_empty() { return none }
+
+  hundredths((200 * booked.sum(room => room.rate) + booked.size) / (2 * booked.size))
+}
+
+pub fn percent(part: Int, whole: Int) -> Text? {
+  if whole == 0 { return none }
+
+  tenths = (2000 * part + whole) / (2 * whole)
+  "{tenths / 10}.{tenths % 10}"
+}
+
+// The score in hundredths, without its sign.
+pub fn strength(now: Int, last_year: Int) -> Int {
+  if now == last_year { return 0 }
+
+  var found = 0
+  while (found + 1).pow(2) * (now + last_year) <= (100 * (now - last_year)).pow(2) { found += 1 }
+  found
+}
+
+pub fn score(now: Int, last_year: Int) -> Text {
+  "{if now < last_year { "-" } else { "" }}{hundredths(strength(now, last_year))}"
+}
