@@ -6,7 +6,7 @@ import ./world { Small, World, date }
 
 fn cell(value: Int?) -> Text { "{value else return ""}" }
 
-fn model_row(chain: World, night: ModelNight) -> List<(Text, Text)> {
+fn model_row(chain: World, night: ModelNight, customer_type: Str) -> List<(Text, Text)> {
   now = night.seen.now
   then = night.last_year?.seen
   projected = night.last_year?.projected.size
@@ -14,6 +14,7 @@ fn model_row(chain: World, night: ModelNight) -> List<(Text, Text)> {
     ("hotel", night.site.name),
     ("night", date(night.day)),
     ("days_before", "{night.day - chain.as_of()}"),
+    ("customer_type", customer_type),
     ("capacity", "{night.capacity}"),
     ("rooms", "{now.size}"),
     ("held", "{now.count(room => room.is_held)}"),
@@ -50,8 +51,16 @@ fn expect_rows(text: Str, expected: [List<(Text, Text)>]) {
 }
 
 test "the export matches a room-by-room model" (chain: World) {
-  expected = model.nights(chain).map(night => model_row(chain, night))
+  expected = model.nights(chain).map(night => model_row(chain, night, ""))
   expect_rows(render(chain.scope(chain.texts(), by_type: false)), expected)
+}
+
+test "each customer type's figures match the model" (chain: World) {
+  expected = model.nights(chain).flat_map(night => {
+    night.by_type().map(((kind, part)) => model_row(chain, part, kind.name))
+  })
+
+  expect_rows(render(chain.scope(chain.texts(), by_type: true)), expected)
 }
 
 test "deleting every later change leaves the report and the export as they were" (chain: World) {

@@ -12,6 +12,7 @@ pub data Compared { night: Int, basis: Text, seen: Seen, final: List<Room>, proj
 pub data ModelNight { site: Site, day: Int, capacity: Int, seen: Seen, last_year: Compared? }
 
 pub fn Seen.gain(self) -> Int { @now.size - @before.size }
+fn Seen.has_rooms(self) -> Bool { @now.size + @before.size > 0 }
 
 // Replays the edits in order of time, lists every room, and lets each guest claim one held room.
 pub fn rooms(chain: World, site: Site, night: Int, seen_on: Int) -> List<Room> {
@@ -162,6 +163,32 @@ fn night_at(chain: World, site: Site, day: Int) -> ModelNight {
 pub fn nights(chain: World) -> List<ModelNight> {
   Site.all.flat_map(site => {
     List.filled_by(last_night - chain.as_of(), at => night_at(chain, site, chain.as_of() + 1 + at))
+  })
+}
+
+fn Seen.only(self, kind: Kind) -> Seen {
+  Seen {
+    now: @now.filter(room => room.kind == kind),
+    before: @before.filter(room => room.kind == kind),
+  }
+}
+
+fn ModelNight.only(self, kind: Kind) -> ModelNight {
+  last_year = @last_year.map(found => Compared {
+    ..found,
+    seen: found.seen.only(kind),
+    final: found.final.filter(room => room.kind == kind),
+    projected: found.projected.filter(each => each == kind),
+  })
+
+  ModelNight { ..self, seen: @seen.only(kind), last_year }
+}
+
+// Splits it by customer type, leaving out a type that has no rooms at any point in either year.
+pub fn ModelNight.by_type(self) -> List<(Kind, ModelNight)> {
+  Kind.all.map(kind => (kind, @only(kind))).filter(((_, part)) => {
+    part.seen.has_rooms()
+      or (part.last_year is some(found) and (found.seen.has_rooms() or found.final.size > 0))
   })
 }
 
