@@ -1,6 +1,7 @@
 // These tests run the real main on a simulated machine, with the files in example/.
 import csv
 import server/scenarios { CommandResult, run_command, start_command, write_file }
+import ./printed
 
 const rooms: Str = embed "../example/rooms.csv"
 const events: Str = embed "../example/events.csv"
@@ -49,13 +50,10 @@ test "a night can be split by customer type" {
 
 fn reported(arguments: Str, title: Str) -> List<Text> { table_of("report in {arguments}", title) }
 
-// Returns the rows of the table with this title, with one space between cells.
 fn table_of(command: Str, title: Str) -> List<Text> {
   outcome = run_command(command)
   expect outcome.exit_code == 0 and outcome.stderr == ""
-  (_, some(rest)) = outcome.stdout.cut_text("== {title} ==\n") else panic("no such section")
-  (section, _) = rest.cut_text("\n\n")
-  section.lines()[1..].map(line => line.words().list().join(" "))
+  printed.rows(outcome.stdout, title)
 }
 
 test "the report ranks the whole chain's unusual nights, and names the main cause" {
@@ -90,6 +88,15 @@ test "a month is split where last year's records begin" {
     expect reported("--as-of 2026-12-31 --month 2027-01", "Park, by month") == [
       "2027-01-01 to 04 all 0 0 0.0% - - 0 - - - - -",
       "2027-01-05 to 31 all 0 0 0.0% 0 0 0 0 - - 0 0.0%",
+    ]
+  })
+}
+
+test "a month is split where last year's nights haven't come yet" {
+  with_example(() => {
+    expect reported("--month 2028-02", "Park, by month") == [
+      "2028-02-01 to 25 all 0 0 0.0% 0 0 0 0 - - 0 0.0%",
+      "2028-02-26 to 29 all 0 0 0.0% 0 0 0 0 - - - -",
     ]
   })
 }
