@@ -70,6 +70,19 @@ test "the report ranks the whole chain's unusual nights, and names the main caus
   })
 }
 
+test "the main cause of a gap is a type that moved the same way, even if another moved further" {
+  with_example(() => {
+    added = """
+      Park,301,2026-02-01,booked,2026-05-02,2026-05-03,30,90,crew,
+      Park,302,2027-02-01,booked,2027-05-01,2027-05-02,25,90,business,
+      Park,303,2027-02-01,booked,2027-05-01,2027-05-02,28,90,leisure,
+      """
+    write_file("in/reservations.csv", reservations + added)
+    expect reported("--from 2027-05-01 --to 2027-05-01", "Unusually ahead")
+      == ["Park Sat 2027-05-01 2.52 53 30 +23 0 100.0% leisure +28"]
+  })
+}
+
 test "the report adds up each month by customer type" {
   with_example(() => {
     expect reported("--from 2027-03-30 --to 2027-04-01", "Park, by month") == [
