@@ -43,10 +43,10 @@ pub proof fn later_bookings_are_ignored(a: Ledger, b: Ledger, night: Day, as_of:
 
   claim a.snapshot(night, as_of) == b.snapshot(night, as_of)
 
-  stays_were_made_by_then(a.reservations, night, as_of)
-  stays_were_made_by_then(b.reservations, night, as_of)
-  stays_were_made_by_then(a.holds, night, as_of)
-  stays_were_made_by_then(b.holds, night, as_of)
+  stays_were_made_by_then(a.reservations, night, as_of)  // Both ledgers' reservations come from
+  stays_were_made_by_then(b.reservations, night, as_of)  // the changes that they share,
+  stays_were_made_by_then(a.holds, night, as_of)         // and so do their holds. A snapshot
+  stays_were_made_by_then(b.holds, night, as_of)         // reads nothing else.
 }
 
 spec fn made_by(histories: [History], as_of: Day) -> List<History> {

@@ -57,17 +57,10 @@ pub fn measure_span(hotel: Hotel, span: Span, view: Viewpoint) -> List<Night> {
       if measure(hotel, span.first + at, view) returns whole { night == whole }
     }
 
-    invariant narrowed == Hotel { ..hotel, ledger: narrowed.ledger }
-
     batch = Span { first, last: min(first + batch_nights - 1, span.last) }
     spans = [batch, comparison_span(hotel, batch)]
     narrowed.ledger = hotel.ledger.narrowed(spans)
     for night in batch.first..=batch.last {
-      invariant nights.size == night - span.first
-      invariant every at, each in nights {
-        if measure(hotel, span.first + at, view) returns whole { each == whole }
-      }
-
       nights.push(measure(narrowed, night, view))
       proof narrowing_keeps_night(hotel, narrowed, spans, night, view)
     }

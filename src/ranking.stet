@@ -29,9 +29,6 @@ pub fn score(rooms: Size, last_year: Size) -> Score {
     else panic("it's at most 10,000 times the gap")
   prove square * (rooms + last_year) <= 10_000 * gap * gap < (square + 1) * (rooms + last_year)
   root = square.isqrt()
-  prove root * root * (rooms + last_year) <= square * (rooms + last_year)
-  prove (square + 1) * (rooms + last_year) <= (root + 1) * (root + 1) * (rooms + last_year)
-  prove (gap.sign() * root).abs() == root
   Score.units(gap.sign() * root)
 }
 
