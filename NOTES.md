@@ -46,7 +46,11 @@
 - A night has no comparison if the hotel has no rooms on either night, or if last year's night is
   before the hotel's first recorded change. It has no projection until last year's night has come.
   A month's total is split at such nights.
-- Pace and the ranking compare rooms, even if the hotel's size has changed since last year.
+- Of two room counts from the same night, the later decision applies. A count gives way to one from
+  a later night, whichever was decided first.
+- A hotel is left out of a report from before both its first booking and its first known count.
+- Pace and the ranking compare rooms, even if the hotel's size has changed since last year. Of two
+  nights with the same score, the nearer is ranked first, and then they go by hotel name.
 - A customer type's expected demand is never below zero. If a night is projected to sell out, booked
   rooms come first, and the types share the rest by their expected gains. Booked occupancy can be
   over 100%.

@@ -66,22 +66,48 @@ event of the same name, and so on.
 take about 10 seconds and 2.5 GB of memory.
 
 ## What's proved and what's tested
-These are proved for every input, of the calculations that finish:
-- A reservation or hold is seen as its last change up to the snapshot's date left it, and later
-  changes make no difference. No snapshot is taken after the as-of date.
-- A snapshot counts no stay on its departure day.
-- A group counts as the rooms held for it or the rooms that it has taken, whichever is more.
-- A comparison night has the same weekday, or the same place in an earlier run of a movable event.
-  It's 52 weeks back unless a movable event falls on one of the two nights. Last year's rooms are
-  from the same number of days before arrival.
-- The customer types' projected rooms add up to their expected demand, or to the hotel's rooms if
-  that's less.
-- A night that's ranked as ahead has more rooms than last year, one that's ranked as behind has
-  fewer, and they're in order of score.
+These are proved for every input, of the calculations that finish. They start from rows that have
+been read, and stop at figures that are yet to be printed.
 
-The rest is only tested: reading the files and putting changes in order, finding every event that
-pairs, choosing the room count that was known at the time, gains, rates, expected demand, the size
-of a score, totals and all that's printed. The tests compare the export with a room-by-room model on
-generated hotels, check that deleting later changes leaves a report as it was, and run the built
-program on half a million changes. How well the projection forecasts a real hotel hasn't been
-measured.
+- **Snapshots.** A booking's changes are put in order of time, and it's seen as its last change up
+  to the snapshot's date left it. Later changes and later bookings make no difference, and no
+  snapshot is taken after the as-of date. Gathering the rows by id is only tested.
+- **Rooms.** A reservation counts once on each night from arrival, and never on departure day. A
+  group counts as its unreleased holds or the rooms that it has taken, whichever is more. Which of a
+  group's holds is used up first is only tested.
+- **Room counts.** A night has the latest count that had begun and been decided, or 0 if there's
+  none. Counts decided after the as-of date make no difference.
+- **Comparison nights.** Every night that a movable event can pair is paired, with the same place in
+  last year's run, by the shortest such event. Any other night goes 52 weeks back, except that an
+  ordinary night avoids last year's movable event by the nearest clear week within four, if there is
+  one. A night lacks a comparison only if the hotel is closed on either night, or its records hadn't
+  begun. Finding when they began, and which row wins a tie, are only tested.
+- **Each night of the report and the export.** For each customer type, the rooms, held rooms,
+  revenue and gain are those of that night's snapshots, and last year's are from the same number of
+  days before arrival. Working in batches, for speed, loses no night and changes no figure.
+- **Projections.** A night has one once its comparison night has come. No type's is below zero, and
+  they add up to the types' expected demand, or to the hotel's rooms if that's less. How they're
+  split among the types is only tested.
+- **Totals.** A total is the sum of its parts, and has last year's figures just when all of them do.
+  An average rate is revenue over rooms, to the nearest hundredth. Which nights go into a month's
+  total is only tested.
+- **The ranking.** Every compared night is considered, and a score has the size given above. The
+  nights listed are unusual in the stated direction, and in order of score and then of date. There
+  are as many as were asked for, if that many are unusual. None is listed twice, or left out for a
+  lesser one.
+- **The curve.** It has a row for each day, and in both years a row is the snapshot of its own day,
+  so it uses no change from after that. Only days after the as-of date, or with no comparison, are
+  left blank.
+
+The rest is only tested: reading the files and refusing bad rows, choosing the date, nights and
+hotels, the subtraction that gives Pace, percentages, the Mostly and Notes columns, and passing each
+figure to its place in the output.
+
+The tests generate chains of two hotels, with holds, times of day, dated room counts, closures and
+overlapping events. They compare every column of the export, the report and the curve with a
+room-by-room model (src/model.tests), and check that deleting later changes and room counts leaves
+all three as they were. Those chains cover about a fortnight in each year, with two customer types.
+Longer spans have tests by example, and a script runs the built program on half a million changes.
+
+Checks at run time stop the program if a number overflows. How well the projection forecasts a real
+hotel hasn't been measured.
