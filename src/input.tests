@@ -174,3 +174,21 @@ test "a group's holds are used up in order of id, compared as text" {
   held = Sample { holds, stays }.hotels()[1].ledger.snapshot(31, 5).held
   expect held.map(hold => "{hold.rooms} at {hold.rate}") == ["0 at 60.00", "4 at 70.00"]
 }
+
+test "rooms that were taken from a released hold don't use up the group's next hold too" {
+  (first, second) = each(("1", "2"), ("9", "10"))
+  holds = """
+    Park,{first},1970-01-01,booked,1970-02-01,1970-02-02,30,70,group,Lee,1970-01-11
+    Park,{second},1970-01-{each("08", "13")},booked,1970-02-01,1970-02-02,10,80,group,Lee,
+    """
+  stays = """
+    Park,R1,1970-01-02,booked,1970-02-01,1970-02-02,15,70,group,Lee
+    Park,R2,1970-01-02,booked,1970-02-01,1970-02-02,5,70,group,Lee
+    Park,R3,1970-01-16,booked,1970-02-01,1970-02-02,4,80,group,Lee
+    Park,R2,1970-01-21,canceled,,,,,,
+    Park,R1,1970-01-26,booked,1970-02-01,1970-02-02,16,70,group,Lee
+    """
+  park = Sample { holds, stays }.hotels()[1]
+  totals = [12, 15, 20, 25].map(day => park.ledger.snapshot(31, day).total())
+  expect totals.map(total => (total.rooms, total.held)) == [(30, 10), (30, 6), (25, 6), (25, 5)]
+}
