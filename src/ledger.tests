@@ -60,3 +60,42 @@ test "untaken rooms go on the release day, or else on the night itself" {
   kept = Ledger { holds: [hold_of(10, 1, release: each(none, 60))], reservations }
   expect kept.rooms_on([49, 50, 51]) == [10, 4, 4]
 }
+
+type Early = Int where 0 <= it <= 5
+type Few = Int where 0 <= it <= 9
+
+// A change to a hold or a reservation, for one of two groups.
+data Drawn { day: Early, rooms: Few, is_other_group: Bool, release: Early? }
+
+fn Drawn.change(self, is_hold: Bool) -> Change {
+  group = if @is_other_group { 1 } else { 0 }
+  stay = Stay { arrival: 50, departure: 51, rooms: @rooms, rate: 80, customer_type: 0, group }
+  Change { day: @day, stay: Stay { ..stay, release: if is_hold { @release } else { none } } }
+}
+
+fn histories_of(drawn: [[Drawn; 2]], is_hold: Bool) -> List<History> {
+  drawn.map(pair => History {
+    changes: pair.sorted_by(each => each.day).map(each => each.change(is_hold)),
+  })
+}
+
+test "a release gives up that hold's untaken rooms, and leaves the other holds as they were" (
+  holds: [[Drawn; 2]; 5],
+  reservations: [[Drawn; 2]; 4],
+  today: Early,
+) {
+  ledger = Ledger {
+    holds: histories_of(holds, is_hold: true),
+    reservations: histories_of(reservations, is_hold: false),
+  }
+
+  var extended = copy ledger
+  for edit hold in extended.holds {
+    for edit change in hold.changes {
+      if edit change.stay is some(stay) and stay.release == today { stay.release = 40 }
+    }
+  }
+
+  expect ledger.snapshot(50, today).held
+    == extended.snapshot(50, today).held.filter(hold => hold.release != 40)
+}
