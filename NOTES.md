@@ -10,13 +10,17 @@
   be enough, so the ranking names the customer type that accounts for most of each gap.
 - **Are held rooms booked?** We count them, at the hold's rate, until they're released, and show
   how many of the booked rooms are only held.
+- **Is a group's second hold for a night an addition, even once the first is released?** We take it
+  to be. A released hold keeps the rooms that were taken from it by then, and only other rooms come
+  out of the second. So to extend a hold, change its `release_on`: entering it again under a new id
+  would count its taken rooms twice. A column that named each reservation's hold would settle this.
 - **Is a change to the calendar a "change"?** We take it not to be. Its rows have no date of change,
   so a report for a past date uses the calendar as it is today.
 
 ## Rules that must always hold
 1. A past snapshot never uses a change that was made after its date.
 2. Departure day is never a night stayed.
-3. A room that's taken from a group hold counts once.
+3. A room that's taken from a group hold counts once, and comes out of only one hold.
 4. A night is compared with the same weekday last year, unless the calendar pairs it by a movable
    event, and both are seen from the same number of days before arrival.
 5. A projection is never below zero or above the hotel's rooms, and its customer types add up to it.
@@ -37,7 +41,8 @@
 - A canceled group reservation gives its rooms back to the hold. Canceling a hold doesn't cancel the
   reservations that were taken from it.
 - A hold is gone by the end of its release day, and at the latest by the end of the night's own day.
-- If a group has several holds on one night, they're used up in order of id, compared as text.
+- If a group has several holds on one night, they're used up by the day that they were first made,
+  and then in order of id, compared as text. A canceled hold's rooms move to the others.
 - A taken room has its reservation's rate and customer type, and an untaken one has its hold's.
 - A movable event pairs with the run of that name that starts nearest to 52 weeks earlier, if that's
   within 120 days. Nights beyond the length of last year's run go by weekday. Where two events pair

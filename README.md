@@ -73,8 +73,9 @@ been read, and stop at figures that are yet to be printed.
   to the snapshot's date left it. Later changes and later bookings make no difference, and no
   snapshot is taken after the as-of date. Gathering the rows by id is only tested.
 - **Rooms.** A reservation counts once on each night from arrival, and never on departure day. A
-  group counts as its unreleased holds or the rooms that it has taken, whichever is more. Which of a
-  group's holds is used up first is only tested.
+  group counts as its unreleased holds plus the rooms taken from its released ones, or as all the
+  rooms that it has taken if that's more. No room is taken from two holds. Which of several holds a
+  room was taken from, and so how many stay with a released one, is only tested.
 - **Room counts.** A night has the latest count that had begun and been decided, or 0 if there's
   none. Counts decided after the as-of date make no difference.
 - **Comparison nights.** Every night that a movable event can pair is paired, with the same place in

@@ -180,8 +180,11 @@ fn Draft.into_hotel(take self, files: Files) -> Hotel {
   var new_numbers = List.filled(customer_types.size, Size(0))
   for at, name in customer_types { new_numbers[@customer_types[name]] = at }
 
+  // The oldest holds are used up first, so that a new one isn't filled by rooms already taken.
+  var holds = histories_of(take @holds, new_numbers, files.holds)
+  holds.sort_by(hold => hold.changes[0].day)
   ledger = Ledger {
-    holds: histories_of(take @holds, new_numbers, files.holds),
+    holds,
     reservations: histories_of(take @reservations, new_numbers, files.reservations),
   }
 

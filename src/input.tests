@@ -165,14 +165,16 @@ test "two columns can't have the same name, even in different cases" {
     == "rooms, line 1: two columns have the same name"
 }
 
-test "a group's holds are used up in order of id, compared as text" {
+test "a group's holds are used up oldest first, and then in order of id, compared as text" {
   holds = """
     Park,9,1970-01-01,booked,1970-02-01,1970-02-02,5,70,group,Lee,
-    Park,10,1970-01-02,booked,1970-02-01,1970-02-02,3,60,group,Lee,
+    Park,1,1970-01-02,booked,1970-02-01,1970-02-02,2,50,group,Lee,
+    Park,10,1970-01-01,booked,1970-02-01,1970-02-02,3,60,group,Lee,
     """
   stays = "Park,R1,1970-01-02,booked,1970-02-01,1970-02-02,4,90,group,Lee"
   held = Sample { holds, stays }.hotels()[1].ledger.snapshot(31, 5).held
-  expect held.map(hold => "{hold.rooms} at {hold.rate}") == ["0 at 60.00", "4 at 70.00"]
+  expect held.map(hold => "{hold.rooms} at {hold.rate}")
+    == ["0 at 60.00", "4 at 70.00", "2 at 50.00"]
 }
 
 test "rooms that were taken from a released hold don't use up the group's next hold too" {

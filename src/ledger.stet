@@ -2,6 +2,7 @@
 import ./days { Day, Span }
 import ./history { History, Rooms, Stay }
 
+// The holds are in the order that they're used up.
 pub data Ledger { reservations: List<History> = [], holds: List<History> = [] }
 
 // What was booked for one night. Each of `held` has only the rooms that nobody had taken yet.
@@ -10,13 +11,19 @@ pub data Snapshot { reserved: List<Stay>, held: List<Stay> }
 // `rooms` includes the `held` ones. `revenue` is in hundredths of the hotel's currency.
 pub data Tally { rooms: Int = 0, held: Int = 0, revenue: i128 = 0 }
 
+// A hold, and how many of its group's rooms were taken from it.
+data Share { hold: Stay, taken: Rooms } where taken <= hold.rooms
+
 // Returns what was booked for a night at the end of the day `as_of`.
 pub fn Ledger.snapshot(self, night: Day, as_of: Day) -> Snapshot {
-  // A group counts as the rooms held for it or the rooms that it has taken, whichever is more.
+  // A group counts as its open holds and what it took from released ones, or as all the rooms that
+  // it has taken if that's more.
+  spec shares = @shares(result.reserved, night, as_of)
   claim every group: Size {
     group_rooms(result.reserved, group) + group_rooms(result.held, group) == max(
       group_rooms(stays_on(@reservations, night, as_of), group),
-      group_rooms(open_holds(@holds, night, as_of), group),
+      group_rooms(open_holds(@holds, night, as_of), group)
+        + taken_from_released(shares, group, night, as_of),
     )
   }
 
@@ -31,7 +38,7 @@ pub fn Ledger.snapshot(self, night: Day, as_of: Day) -> Snapshot {
   }
 
   reserved = stays_on(@reservations, night, as_of)
-  held = untaken(open_holds(@holds, night, as_of), reserved)
+  held = untaken(@shares(reserved, night, as_of), night, as_of)
   Snapshot { reserved, held }
 }
 
@@ -58,6 +65,8 @@ spec fn made_by(histories: [History], as_of: Day) -> List<History> {
 proof fn stays_were_made_by_then(histories: [History], night: Day, as_of: Day) {
   claim stays_on(histories, night, as_of)
     == made_by(histories, as_of).filter_map(cut => cut.stay_on(night, as_of))
+  claim histories.filter_map(whole => as_guest(whole, night, as_of))
+    == made_by(histories, as_of).filter_map(cut => as_guest(cut, night, as_of))
 
   if histories.last() is some(whole) {
     stays_were_made_by_then(histories[..histories.size - 1], night, as_of)
@@ -86,8 +95,10 @@ pub proof fn narrowing_loses_nothing(whole: Ledger, spans: [Span], night: Day, a
 proof fn untouched_are_absent(histories: [History], spans: [Span], night: Day, as_of: Day) {
   require spans.any(span => span.has(night))
 
-  claim stays_on(histories.filter(history => history.touches(spans)), night, as_of)
-    == stays_on(histories, night, as_of)
+  spec touching = histories.filter(history => history.touches(spans))
+  claim stays_on(touching, night, as_of) == stays_on(histories, night, as_of)
+  claim touching.filter_map(history => as_guest(history, night, as_of))
+    == histories.filter_map(history => as_guest(history, night, as_of))
 
   if histories.size > 0 {
     untouched_are_absent(histories[..histories.size - 1], spans, night, as_of)
@@ -106,58 +117,146 @@ fn stays_on(histories: [History], night: Day, as_of: Day) -> List<Stay> {
 
 // A hold ends on its release day, and at the latest on the night itself, since a room that's only
 // held isn't stayed in.
-fn open_holds(holds: [History], night: Day, as_of: Day) -> List<Stay> {
-  claim if as_of >= night { result.is_empty() }
-  claim every hold in result {
-    if hold.release is some(day) { as_of < day }
-  }
+fn is_open(hold: Stay, night: Day, as_of: Day) -> Bool {
+  claim result == (as_of < night and not (hold.release is some(day) and day <= as_of))
 
-  // Until then, it's never left out.
-  claim if as_of < night {
-    result == stays_on(holds, night, as_of)
-      .filter(hold => not (hold.release is some(day) and day <= as_of))
-  }
+  as_of < min(hold.release else night, night)
+}
 
-  stays_on(holds, night, as_of).filter(hold => as_of < min(hold.release else night, night))
+spec fn open_holds(holds: [History], night: Day, as_of: Day) -> List<Stay> {
+  holds.filter_map(hold => hold.stay_on(night, as_of)).filter(hold => is_open(hold, night, as_of))
 }
 
 spec fn group_rooms(stays: [Stay], group: Size) -> Int {
   stays.sum(stay => if stay.group == group { stay.rooms } else { 0 })
 }
 
-// Returns each hold less the rooms that were taken from it. If a group has several holds on one
-// night, its reservations use up the earlier ones first.
-fn untaken(holds: [Stay], reserved: [Stay]) -> List<Stay> {
-  claim every group: Size {
-    group_rooms(result, group) == max(group_rooms(holds, group) - group_rooms(reserved, group), 0)
+spec fn group_taken(shares: [Share], group: Size) -> Int {
+  shares.sum(share => if share.hold.group == group { share.taken } else { 0 })
+}
+
+spec fn taken_from_released(shares: [Share], group: Size, night: Day, as_of: Day) -> Int {
+  group_taken(shares.filter(share => not is_open(share.hold, night, as_of)), group)
+}
+
+fn Ledger.shares(self, reserved: [Stay], night: Day, as_of: Day) -> List<Share> {
+  holds = stays_on(@holds, night, as_of)
+
+  // Finding the guests reads the ledger again. When they booked can only affect a snapshot if their
+  // group has both an open hold and a released one.
+  needs_guests = holds.any(hold => {
+    is_open(hold, night, as_of)
+      and holds.any(other => other.group == hold.group and not is_open(other, night, as_of))
+  })
+
+  guests = if needs_guests {
+    @reservations.filter_map(history => as_guest(history, night, as_of))
+  } else {
+    List<History>()
   }
 
-  claim result.size == holds.size
-  claim every at, hold in holds {
-    result[at].rooms <= hold.rooms and result[at] == Stay { ..hold, rooms: result[at].rooms }
+  share_out(holds, reserved, guests, night, as_of)
+}
+
+// Returns a reservation's changes up to `as_of`, if it then had rooms for a group on this night.
+fn as_guest(history: History, night: Day, as_of: Day) -> History? {
+  if history.stay_on(night, as_of)?.group is none { return none }
+
+  History { changes: history.changes.filter(change => change.day <= as_of) }
+}
+
+// A reservation names only its group, so the group's rooms fill its holds in order. A released hold
+// keeps its place, but has none of the rooms that were booked after its release.
+fn share_out(
+  holds: [Stay],
+  reserved: [Stay],
+  guests: [History],
+  night: Day,
+  as_of: Day,
+) -> List<Share> {
+  claim result.map(share => share.hold) == holds
+
+  // No room is taken from two holds, and none is outside the holds while an open one has space.
+  claim every group: Size { is_shared_out(result, reserved, group, night, as_of) }
+
+  var shares = List<Share>()
+  for at, hold in holds {
+    invariant shares.map(share => share.hold) == holds[..at]
+    invariant every group: Size { is_shared_out(shares, reserved, group, night, as_of) }
+
+    booked = reserved.sum(stay => if stay.group == hold.group { stay.rooms } else { 0 })
+    placed = shares.sum(share => if share.hold.group == hold.group { share.taken } else { 0 })
+    wanted = booked - booked_since_release(guests, hold, night, as_of) - placed
+    shares.push(Share { hold, taken: wanted.clamp(0, hold.rooms) })
+  }
+
+  shares
+}
+
+spec fn is_shared_out(
+  shares: [Share],
+  reserved: [Stay],
+  group: Size,
+  night: Day,
+  as_of: Day,
+) -> Bool {
+  group_taken(shares, group) == group_rooms(reserved, group)
+    or (group_taken(shares, group) < group_rooms(reserved, group)
+      and group_space(shares, group, night, as_of) == 0)
+}
+
+spec fn group_space(shares: [Share], group: Size, night: Day, as_of: Day) -> Int {
+  shares.sum(share => if share.hold.group == group and is_open(share.hold, night, as_of) {
+    share.hold.rooms - share.taken
+  } else {
+    0
+  })
+}
+
+// Each reservation is compared with itself, so that another's cancellation can't hide a new room.
+fn booked_since_release(guests: [History], hold: Stay, night: Day, as_of: Day) -> Int {
+  claim result >= 0
+  claim if is_open(hold, night, as_of) { result == 0 }
+
+  release = hold.release else return 0
+  if release >= as_of { return 0 }
+
+  guests.sum(guest => {
+    max(rooms_for(guest, hold, night, as_of) - rooms_for(guest, hold, night, release), 0)
+  })
+}
+
+// Returns the rooms that a reservation had for this hold's group.
+fn rooms_for(guest: History, hold: Stay, night: Day, as_of: Day) -> Rooms {
+  if guest.stay_on(night, as_of) is some(stay) and stay.group == hold.group {
+    stay.rooms
+  } else {
+    0
+  }
+}
+
+// Returns each open hold less the rooms that were taken from it.
+fn untaken(shares: [Share], night: Day, as_of: Day) -> List<Stay> {
+  spec open = shares.map(share => share.hold).filter(hold => is_open(hold, night, as_of))
+  claim result.size == open.size and every at, hold in result {
+    hold.rooms <= open[at].rooms and hold == Stay { ..open[at], rooms: hold.rooms }
+  }
+
+  claim every group: Size {
+    group_rooms(result, group) == group_space(shares, group, night, as_of)
+  }
+
+  claim every group: Size {
+    group_space(shares, group, night, as_of) + group_taken(shares, group)
+      == group_rooms(open, group) + taken_from_released(shares, group, night, as_of)
   }
 
   var remaining = List<Stay>()
-  for at, hold in holds {
-    // The holds so far have given up as many of each group's taken rooms as they could.
-    invariant every group: Size {
-      group_rooms(remaining, group)
-        == max(group_rooms(holds[..at], group) - group_rooms(reserved, group), 0)
-    }
-
-    // What the group has taken beyond its earlier holds comes out of this one, as far as it goes.
-    taken = rooms_with_group(reserved, hold) - rooms_with_group(holds[..at], hold)
-    remaining.push(Stay { ..hold, rooms: hold.rooms - taken.clamp(0, hold.rooms) })
+  for Share { hold, taken } in shares {
+    if is_open(hold, night, as_of) { remaining.push(Stay { ..hold, rooms: hold.rooms - taken }) }
   }
 
   remaining
-}
-
-fn rooms_with_group(stays: [Stay], hold: Stay) -> Int {
-  claim if hold.group is some(group) { result == group_rooms(stays, group) }
-
-  group = hold.group else return 0
-  stays.sum(stay => if stay.group == group { stay.rooms } else { 0 })
 }
 
 pub fn Snapshot.tally(self, customer_type: Size) -> Tally {

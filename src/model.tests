@@ -14,35 +14,54 @@ pub data ModelNight { site: Site, day: Int, capacity: Int, seen: Seen, last_year
 pub fn Seen.gain(self) -> Int { @now.size - @before.size }
 fn Seen.has_rooms(self) -> Bool { @now.size + @before.size > 0 }
 
-// Replays the edits in order of time, lists every room, and lets each guest claim one held room.
-pub fn rooms(chain: World, site: Site, night: Int, seen_on: Int) -> List<Room> {
+// Replays the edits in order of time, and returns those that were left standing for a night.
+fn standing(chain: World, site: Site, night: Int, seen_on: Int) -> List<Edit> {
   made = chain.edits.filter(each => each.site == site and chain.made_on(each) <= seen_on)
   var current = Map<(Bool, Bool, Int), Edit>()
   for each in made.sorted_by(each => (chain.made_on(each), each.hour.minutes)) {
     current[(each.is_hold, each.is_last_year, each.id)] = each
   }
 
-  var guests = List<Room>(), held = List<Room>()
-  for each in current.values().sorted_by(each => (each.is_last_year, each.id)) {
-    is_staying = (each.day(each.arrival) <= night) and night < each.day(each.arrival + each.nights)
-    is_released = seen_on >= night or (each.release is some(offset) and each.day(offset) <= seen_on)
-    if each.cancel_roll == 0 or not is_staying or (each.is_hold and is_released) { continue }
+  current.values().sorted_by(each => (each.is_last_year, each.id)).filter(each => {
+    each.cancel_roll != 0 and each.day(each.arrival) <= night < each.day(each.arrival + each.nights)
+  })
+}
 
-    room = Room {
-      kind: each.kind,
-      rate: each.rate,
-      group: each.group_name(),
-      is_held: each.is_hold,
+fn room_of(each: Edit) -> Room {
+  Room { kind: each.kind, rate: each.rate, group: each.group_name(), is_held: each.is_hold }
+}
+
+// Names each room that a group's guests had booked, by its reservation and its place in that.
+fn guest_rooms(edits: [Edit], group: Str) -> List<(Text, Int)> {
+  edits
+    .filter(each => not each.is_hold and each.group_name() == group)
+    .flat_map(each => List.filled_by(each.rooms, at => (each.key(), Int(at))))
+}
+
+// Lists every room. A held room is filled if its group has a guest left who booked it in time.
+pub fn rooms(chain: World, site: Site, night: Int, seen_on: Int) -> List<Room> {
+  edits = standing(chain, site, night, seen_on)
+  var listed = List<Room>(), filled = List<Text>()
+  for each in edits {
+    if not each.is_hold {
+      listed.grow_by(each.rooms, room_of(each))
+      continue
     }
 
-    if each.is_hold { held.grow_by(each.rooms, room) } else { guests.grow_by(each.rooms, room) }
+    group = each.group_name()
+    ends = min(each.release.map(offset => each.day(offset)) else night, night)
+    in_time = guest_rooms(standing(chain, site, night, min(ends, seen_on)), group)
+    guests = guest_rooms(edits, group).count(room => in_time.has(room))
+    for _ in 0..each.rooms {
+      if filled.count(other => other == group) < guests {
+        filled.push(group)
+      } else if seen_on < ends {
+        listed.push(room_of(each))
+      }
+    }
   }
 
-  for guest in guests {
-    if held.find_where(room => room.group == guest.group) is some(at) { _ = held.remove(at) }
-  }
-
-  guests + held
+  listed
 }
 
 // Applies each known count in turn, by its night and then by its decision.
