@@ -1,3 +1,5 @@
+import ./world { date }
+
 const rooms_header = "hotel,first_night,rooms,changed_on\n"
 const events_header = "event,first_night,last_night,movable,hotel\n"
 const change_columns = "hotel,id,changed_at,status,arrival,departure,rooms,rate,customer_type,group"
@@ -193,4 +195,16 @@ test "rooms that were taken from a released hold don't use up the group's next h
   park = Sample { holds, stays }.hotels()[1]
   totals = [12, 15, 20, 25].map(day => park.ledger.snapshot(31, day).total())
   expect totals.map(total => (total.rooms, total.held)) == [(30, 10), (30, 6), (25, 6), (25, 5)]
+}
+
+test "Easter's nights are paired one by one, however its rows are written" {
+  chain_wide = "Easter,2026-04-03,2026-04-05,yes,\nEaster,2027-03-26,2027-03-28,yes,\n"
+  longer = "Easter,2026-04-02,2026-04-06,yes,Park\nEaster,2027-03-25,2027-03-29,yes,Park\n"
+  nights = "2026-04-03 2026-04-04 2026-04-05 2027-03-26 2027-03-27 2027-03-28"
+  row_per_night = nights.words().map(night => "Easter,{night},{night},yes,").join("\n")
+  park = Sample { events: each(chain_wide + longer, row_per_night) }.hotels()[1]
+
+  good_friday = (time.Date.parse("2027-03-26") else panic("it's a date")).day_number()
+  paired = [0, 1, 2].map(place => park.calendar.comparison(good_friday + place).night)
+  expect paired.map(night => date(night)) == ["2026-04-03", "2026-04-04", "2026-04-05"]
 }
