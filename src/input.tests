@@ -1,4 +1,5 @@
-import ./world { date }
+import random
+import ./world { Small, date }
 
 const rooms_header = "hotel,first_night,rooms,changed_on\n"
 const events_header = "event,first_night,last_night,movable,hotel\n"
@@ -207,4 +208,33 @@ test "Easter's nights are paired one by one, however its rows are written" {
   good_friday = (time.Date.parse("2027-03-26") else panic("it's a date")).day_number()
   paired = [0, 1, 2].map(place => park.calendar.comparison(good_friday + place).night)
   expect paired.map(night => date(night)) == ["2026-04-03", "2026-04-04", "2026-04-05"]
+}
+
+// Another row of an event. It meets the rows so far at `place`, and reaches out from there.
+data Piece { place: u8, before: Small, after: Small }
+
+test "an event that only moves is paired night by night, whatever rows it's cut into" (
+  pieces: [Piece; 5],
+  own_rows: Small,
+  moved: i8,
+  seed: u64,
+) {
+  years_apart = 364 + Int(moved) % 100
+  var first = 20_000, last = 20_000, lines = List<Text>()
+  for at, piece in pieces {
+    meets = if at == 0 { first } else { first - 1 + Int(piece.place) % (last - first + 3) }
+    (from, to) = (meets - piece.before, meets + piece.after)
+    (first, last) = (min(first, from), max(last, to))
+    owner = if at < pieces.size - own_rows { "" } else { "Park" }
+    for back in [0, years_apart] {
+      lines.push("Fair,{date(from - back)},{date(to - back)},yes,{owner}")
+    }
+  }
+
+  var rng = random.new(seed)
+  rng.shuffle(edit lines)
+  park = Sample { events: lines.join("\n") }.hotels()[1]
+  for night in first..=last {
+    expect night - park.calendar.comparison(night).night == years_apart
+  }
 }
