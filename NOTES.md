@@ -48,6 +48,9 @@
   within 120 days. Nights beyond the length of last year's run go by weekday. Where two events pair
   one night, the shorter decides. Of two runs that are equally near, one that's long enough to pair
   the night is used. Any other tie goes to the earlier row.
+- A hotel's own rows for a movable event make a run of their own, with any of the chain's rows that
+  they touch. If last year had both runs, from different nights, the chain's pairs with the chain's
+  and the hotel's with the hotel's.
 - A night has no comparison if the hotel has no rooms on either night, or if last year's night is
   before the hotel's first recorded change. It has no projection until last year's night has come.
   A month's total is split at such nights.

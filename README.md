@@ -60,7 +60,7 @@ Begin each hotel at the first night that your reservations fully cover.
 
 **events.csv** has `event, first_night, last_night, movable, hotel`. A blank hotel means all of
 them. If `movable` is yes, the event's first night is compared with the first night of last year's
-event of the same name, and so on.
+event of the same name, and so on. Rows of that name with no night between them are one run.
 
 [NOTES.md](NOTES.md) has the finer rules. A hundred hotels of 300 rooms, with 11 million changes,
 take about 10 seconds and 2.5 GB of memory.
@@ -82,7 +82,8 @@ been read, and stop at figures that are yet to be printed.
   last year's run, by the shortest such event. Any other night goes 52 weeks back, except that an
   ordinary night avoids last year's movable event by the nearest clear week within four, if there is
   one. A night lacks a comparison only if the hotel is closed on either night, or its records hadn't
-  begun. Finding when they began, and which row wins a tie, are only tested.
+  begun. Finding when they began, joining an event's rows into runs, and which row wins a tie, are
+  only tested.
 - **Each night of the report and the export.** For each customer type, the rooms, held rooms,
   revenue and gain are those of that night's snapshots, and last year's are from the same number of
   days before arrival. Working in batches, for speed, loses no night and changes no figure.

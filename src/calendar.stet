@@ -7,7 +7,14 @@ const max_event_drift = 120  // How many days an event can be from its place in 
 // The weeks to try, counted from 52 weeks back, when that night had a movable event.
 const detours = [-1, 1, -2, 2, -3, 3, -4, 4]
 
-pub data Event { name: Text, first_night: Day, last_night: Day, is_movable: Bool }
+pub data Event {
+  name: Text,
+  first_night: Day,
+  last_night: Day,
+  is_movable: Bool,
+  is_local: Bool = false,  // listed for this hotel, and not for the whole chain
+}
+
 pub data Calendar { events: List<Event> = [] }
 
 // `nearby_weekday` is the same weekday in a week that's clear of last year's movable events.
@@ -15,6 +22,44 @@ pub type Basis = weekday | event | nearby_weekday
 pub data Match { night: Day, basis: Basis }
 
 fn Event.covers(self, night: Day) -> Bool { @first_night <= night <= @last_night }
+
+// A movable event may be listed in several rows, such as one for each night. Nights are paired by
+// their place in a run, so each row is widened to its whole run, which is kept once.
+pub fn Calendar.new(rows: [Event]) -> Calendar {
+  var events = List<Event>()
+  for row in rows {
+    is_kept = events.any(run => run.is_local == row.is_local and run.joins(row))
+    if not is_kept { events.push(whole_run(row, rows)) }
+  }
+
+  Calendar { events }
+}
+
+// A hotel's own run takes in the chain's rows, but the chain's run is the same at every hotel.
+fn whole_run(row: Event, rows: [Event]) -> Event {
+  var run = row
+  loop {
+    more = rows.first_where(other => {
+      run.joins(other)
+        and (run.is_local or not other.is_local)
+        and not (run.covers(other.first_night) and run.covers(other.last_night))
+    }) else return run
+
+    run.first_night = min(run.first_night, more.first_night)
+    run.last_night = max(run.last_night, more.last_night)
+  }
+}
+
+// Whether both are the same movable event, with no night between them.
+fn Event.joins(self, other: Event) -> Bool {
+  claim result == (same_event(self, other) and has_no_gap(self, other))
+
+  @first_night - other.last_night <= 1
+    and other.first_night - @last_night <= 1
+    and @is_movable
+    and other.is_movable
+    and @name == other.name
+}
 
 pub fn Calendar.comparison(self, night: Day) -> Match {
   // However the calendar is filled in, it's a night from about a year before.
@@ -69,18 +114,33 @@ spec fn same_event(a: Event, b: Event) -> Bool {
   a.is_movable and b.is_movable and a.name == b.name
 }
 
+spec fn has_no_gap(a: Event, b: Event) -> Bool {
+  a.first_night <= b.last_night + 1 and b.first_night <= a.last_night + 1
+}
+
+spec fn is_like(events: [Event], event: Event, earlier: Event) -> Bool {
+  same_event(event, earlier)
+    and (earlier.is_local == event.is_local or every twin in events {
+      if twin.is_local == event.is_local
+          and same_event(twin, earlier)
+          and has_no_gap(twin, earlier) {
+        twin.first_night == earlier.first_night
+      }
+    })
+}
+
 spec fn days_off_a_year(event: Event, earlier: Event) -> Int {
   (event.first_night - earlier.first_night - 364).abs()
 }
 
 // Whether `earlier` is last year's run of the event, and both runs have a night in this place.
 spec fn pairs(events: [Event], event: Event, earlier: Event, night: Day) -> Bool {
-  same_event(event, earlier)
+  is_like(events, event, earlier)
     and event.first_night <= night <= event.last_night
     and night - event.first_night <= earlier.last_night - earlier.first_night
     and days_off_a_year(event, earlier) <= 120
     and every other in events {
-      if same_event(event, other) {
+      if is_like(events, event, other) {
         days_off_a_year(event, earlier) <= days_off_a_year(event, other)
       }
     }
@@ -124,7 +184,7 @@ fn Calendar.counterpart(self, event: Event, night: Day) -> Day? {
 
   if not (event.is_movable and event.covers(night)) { return none }
 
-  runs = @events.filter(other => other.is_movable and other.name == event.name)
+  runs = @events.filter(other => @may_pair(event, other))
   place = night - event.first_night
 
   // Of two runs that are equally near, one that's long enough comes first.
@@ -132,6 +192,19 @@ fn Calendar.counterpart(self, event: Event, night: Day) -> Day? {
     try runs.min_by(other => (drift(event, other), not other.covers(other.first_night + place)))
   paired = earlier.first_night + place
   if drift(event, earlier) <= max_event_drift and earlier.covers(paired) { paired } else { none }
+}
+
+// Where the chain and the hotel both list a run, from different nights, like is paired with like.
+fn Calendar.may_pair(self, event: Event, earlier: Event) -> Bool {
+  claim result == is_like(@events, event, earlier)
+
+  if not (event.is_movable and earlier.is_movable and earlier.name == event.name) { return false }
+
+  earlier.is_local == event.is_local or not @events.any(twin => {
+    twin.is_local == event.is_local
+      and twin.joins(earlier)
+      and twin.first_night != earlier.first_night
+  })
 }
 
 fn drift(event: Event, earlier: Event) -> Int {

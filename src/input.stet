@@ -2,7 +2,7 @@
 import csv
 import format { Flat }
 import time
-import ./calendar { Event }
+import ./calendar { Calendar, Event }
 import ./change_log { ChangeLog, Entry, Stamp }
 import ./history { History, Rate, Rooms, Stay }
 import ./hotel { Hotel, RoomCount }
@@ -49,6 +49,7 @@ data HoldRow is csv.Csv { change: Flat<ChangeRow>, release_on: time.Date? }
 // A hotel whose rows are still being read. Its groups and customer types are numbered as they come.
 type Draft {
   hotel: Hotel,
+  events: List<Event> = [],
   groups: Map<Text, Size> = Map(),
   customer_types: Map<Text, Size> = Map(),
   holds: ChangeLog = ChangeLog(),
@@ -97,13 +98,14 @@ fn Chain.add_event(edit self, row: EventRow) {
     first_night: row.first_night.day_number(),
     last_night: row.last_night.day_number(),
     is_movable: row.movable,
+    is_local: row.hotel is not none,
   }
 
   if row.hotel is some(name) {
     edit draft = @drafts.get(name) else fail unknown_hotel(name)
-    draft.hotel.calendar.events.push(event)
+    draft.events.push(event)
   } else {
-    for _, edit draft in @drafts { draft.hotel.calendar.events.push(event) }
+    for _, edit draft in @drafts { draft.events.push(event) }
   }
 }
 
@@ -188,7 +190,7 @@ fn Draft.into_hotel(take self, files: Files) -> Hotel {
     reservations: histories_of(take @reservations, new_numbers, files.reservations),
   }
 
-  Hotel { ..@hotel, customer_types, ledger }
+  Hotel { ..@hotel, customer_types, ledger, calendar: Calendar(@events) }
 }
 
 fn histories_of(take log: ChangeLog, new_numbers: [Size], file: File) -> List<History> {

@@ -198,16 +198,20 @@ test "rooms that were taken from a released hold don't use up the group's next h
   expect totals.map(total => (total.rooms, total.held)) == [(30, 10), (30, 6), (25, 6), (25, 5)]
 }
 
+const last_easter: List<Text> = ["2026-04-03", "2026-04-04", "2026-04-05"]
+
+fn easter_pairing(park: Hotel) -> List<Text> {
+  good_friday = (time.Date.parse("2027-03-26") else panic("it's a date")).day_number()
+  [0, 1, 2].map(place => date(park.calendar.comparison(good_friday + place).night))
+}
+
 test "Easter's nights are paired one by one, however its rows are written" {
   chain_wide = "Easter,2026-04-03,2026-04-05,yes,\nEaster,2027-03-26,2027-03-28,yes,\n"
   longer = "Easter,2026-04-02,2026-04-06,yes,Park\nEaster,2027-03-25,2027-03-29,yes,Park\n"
   nights = "2026-04-03 2026-04-04 2026-04-05 2027-03-26 2027-03-27 2027-03-28"
   row_per_night = nights.words().map(night => "Easter,{night},{night},yes,").join("\n")
   park = Sample { events: each(chain_wide + longer, row_per_night) }.hotels()[1]
-
-  good_friday = (time.Date.parse("2027-03-26") else panic("it's a date")).day_number()
-  paired = [0, 1, 2].map(place => park.calendar.comparison(good_friday + place).night)
-  expect paired.map(night => date(night)) == ["2026-04-03", "2026-04-04", "2026-04-05"]
+  expect easter_pairing(park) == last_easter
 }
 
 // Another row of an event. It meets the rows so far at `place`, and reaches out from there.
@@ -237,4 +241,15 @@ test "an event that only moves is paired night by night, whatever rows it's cut 
   for night in first..=last {
     expect night - park.calendar.comparison(night).night == years_apart
   }
+}
+
+test "a night that one hotel adds in only one year doesn't shift the chain's nights" {
+  added = each("2026-04-02", "2026-04-06", "2027-03-25", "2027-03-29")
+  events = """
+    Easter,{added},{added},yes,Park
+    Easter,2026-04-03,2026-04-05,yes,
+    Easter,2027-03-26,2027-03-28,yes,
+    """
+  park = Sample { events }.hotels()[1]
+  expect easter_pairing(park) == last_easter
 }

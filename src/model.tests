@@ -76,30 +76,50 @@ fn capacity(chain: World, site: Site, night: Int) -> Int {
   size
 }
 
-fn runs_on(chain: World, site: Site, night: Int) -> List<Run> {
-  chain.runs.filter(
-    run => (run.site else site) == site and 0 <= night - run.first_night() <= run.extra_nights
-  )
+// A row of events.csv, with the first and last nights of the whole run that it's part of.
+data Whole { row: Run, first: Int, last: Int }
+
+// Walks out from each movable row, a night at a time, for as long as its event is listed.
+fn whole_runs(chain: World, site: Site) -> List<Whole> {
+  chain.runs.filter(row => (row.site else site) == site).map(row => {
+    listed = chain.runs
+      .filter(other => row.is_movable() and other.is_movable() and other.name() == row.name())
+      .filter(other => other.site is none or other.site == row.site)
+      .flat_map(other => List.filled_by(other.extra_nights + 1, at => other.first_night() + at))
+
+    var first = row.first_night(), last = row.first_night() + row.extra_nights
+    while listed.has(first - 1) { first -= 1 }
+    while listed.has(last + 1) { last += 1 }
+    Whole { row, first, last }
+  })
+}
+
+fn runs_on(chain: World, site: Site, night: Int) -> List<Whole> {
+  whole_runs(chain, site).filter(run => run.first <= night <= run.last)
 }
 
 pub fn event_names(chain: World, site: Site, night: Int) -> List<Text> {
   var names = List<Text>()
-  for run in runs_on(chain, site, night) { names.push_unique(run.name()) }
+  for run in runs_on(chain, site, night) { names.push_unique(run.row.name()) }
   names
 }
 
 // Looks for last year's run one day further out at a time.
-fn paired_night(chain: World, site: Site, run: Run, night: Int) -> Int? {
-  others = chain.runs.filter(other => {
-    (other.site else site) == site and other.is_movable() and other.name() == run.name()
+fn paired_night(chain: World, site: Site, run: Whole, night: Int) -> Int? {
+  named = whole_runs(chain, site)
+    .filter(other => other.row.is_movable() and other.row.name() == run.row.name())
+  alike = named.filter(other => other.row.site == run.row.site)
+  others = named.filter(other => {
+    alike.all(
+      twin => twin.first == other.first or twin.last < other.first or other.last < twin.first
+    )
   })
 
-  place = night - run.first_night()
+  place = night - run.first
   for days_off in 0..=120 {
-    found =
-      others.filter(other => (run.first_night() - 364 - other.first_night()).abs() == days_off)
+    found = others.filter(other => (run.first - 364 - other.first).abs() == days_off)
     if not found.is_empty() {
-      return (try found.first_where(other => place <= other.extra_nights)).first_night() + place
+      return (try found.first_where(other => other.first + place <= other.last)).first + place
     }
   }
 
@@ -107,14 +127,14 @@ fn paired_night(chain: World, site: Site, run: Run, night: Int) -> Int? {
 }
 
 fn calendar_match(chain: World, site: Site, night: Int) -> (Int, Text) {
-  movable = runs_on(chain, site, night).filter(run => run.is_movable())
-  for run in movable.sorted_by(run => run.extra_nights) {
+  movable = runs_on(chain, site, night).filter(run => run.row.is_movable())
+  for run in movable.sorted_by(run => run.last - run.first) {
     if paired_night(chain, site, run, night) is some(paired) { return (paired, "event") }
   }
 
   if movable.is_empty() {
     for weeks in [52, 53, 51, 54, 50, 55, 49, 56, 48] {
-      if not runs_on(chain, site, night - 7 * weeks).any(run => run.is_movable()) {
+      if not runs_on(chain, site, night - 7 * weeks).any(run => run.row.is_movable()) {
         return (night - 7 * weeks, if weeks == 52 { "weekday" } else { "nearby_weekday" })
       }
     }
