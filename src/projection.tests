@@ -14,6 +14,11 @@ test "a night that would sell out shares its last rooms by expected gain" {
   expect project_pairs([(60, 0), (10, 30), (10, 10)], 100) == [60, 25, 15]
 }
 
+test "the last room goes to the type that expects to gain the most, whatever their order" {
+  expect project_pairs([(0, 90), (99, 0), (0, 1)], 100) == [1, 99, 0]
+  expect project_pairs([(0, 1), (99, 0), (0, 90)], 100) == [0, 99, 1]
+}
+
 test "an overbooked night is projected full, and a closed one empty" {
   expect project_pairs([(90, 0), (30, 50)], 100) == [75, 25]
   expect project_pairs([(5, 5)], 0) == [0]
