@@ -34,6 +34,13 @@ fn share(rooms: Size, weights: [Size]) -> List<Size> {
 
   claim result.size == weights.size and result.sum() == rooms
 
+  // No room could change hands and leave the shares nearer to their exact proportions.
+  claim every a in 0..weights.size {
+    every b in 0..weights.size {
+      shortfall(rooms, weights, result, a) - shortfall(rooms, weights, result, b) <= weights.sum()
+    }
+  }
+
   whole = weights.sum()
   var shares = List<Size>(), carry = 0
   for at, weight in weights {
@@ -45,4 +52,11 @@ fn share(rooms: Size, weights: [Size]) -> List<Size> {
   }
 
   shares
+}
+
+// How far a share is below its exact proportion, where one room is `weights.sum()`.
+spec fn shortfall(rooms: Int, weights: [Size], shares: [Size], at: Int) -> Int {
+  require 0 <= at < weights.size and at < shares.size
+
+  rooms * weights[at] - shares[at] * weights.sum()
 }
