@@ -60,7 +60,7 @@
 - Pace and the ranking compare rooms, even if the hotel's size has changed since last year. Of two
   nights with the same score, the nearer is ranked first, and then they go by hotel name.
 - A customer type's expected demand is never below zero. If a night is projected to sell out, booked
-  rooms come first, and the types share the rest by their expected gains. Booked occupancy can be
-  over 100%.
+  rooms come first, and the types share the rest by their expected gains. Odd rooms go to the
+  largest remainders, and then by name. Booked occupancy can be over 100%.
 - A customer type with nothing in either year is left out. There's no total for the chain, since its
   hotels may use different currencies.

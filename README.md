@@ -88,8 +88,9 @@ been read, and stop at figures that are yet to be printed.
   revenue and gain are those of that night's snapshots, and last year's are from the same number of
   days before arrival. Working in batches, for speed, loses no night and changes no figure.
 - **Projections.** A night has one once its comparison night has come. No type's is below zero, and
-  they add up to the types' expected demand, or to the hotel's rooms if that's less. How they're
-  split among the types is only tested.
+  they add up to the types' expected demand, or to the hotel's rooms if that's less. Rooms that are
+  shared out are as near to their exact proportions as whole rooms can be. Which rooms are shared,
+  and in what proportions, is only tested.
 - **Totals.** A total is the sum of its parts, and has last year's figures just when all of them do.
   An average rate is revenue over rooms, to the nearest hundredth. Which nights go into a month's
   total is only tested.

@@ -149,14 +149,12 @@ pub fn comparison(chain: World, site: Site, night: Int) -> (Int, Text)? {
   if is_closed or earlier < chain.records_begin(site) { none } else { (earlier, basis) }
 }
 
-// Keeps at most `limit` of the rooms, evenly spaced, so that each kind keeps its proportion.
+// Keeps at most `limit` of the rooms. The first kind's part is rounded to the nearest, or else up.
 fn thinned(wanted: [Kind], limit: Int) -> List<Kind> {
-  var kept = List<Kind>()
-  for at, kind in wanted {
-    if (at + 1) * limit / wanted.size > at * limit / wanted.size { kept.push(kind) }
-  }
+  if wanted.size <= limit { return wanted }
 
-  kept
+  business = (2 * limit * wanted.count(kind => kind is :business) + wanted.size) / (2 * wanted.size)
+  List.filled(business, Kind.business) + List.filled(limit - business, Kind.leisure)
 }
 
 fn project(now: [Room], last_year: [Room], final: [Room], size: Int) -> List<Kind> {

@@ -28,7 +28,7 @@ pub fn project(outlooks: [Outlook], capacity: Size) -> List<Size> {
   projected
 }
 
-// Splits whole rooms in proportion to the weights, carrying each remainder to the next share.
+// Splits whole rooms in proportion to the weights. Those left over go to the largest remainders.
 fn share(rooms: Size, weights: [Size]) -> List<Size> {
   proved require weights.sum() > 0
 
@@ -42,13 +42,27 @@ fn share(rooms: Size, weights: [Size]) -> List<Size> {
   }
 
   whole = weights.sum()
-  var shares = List<Size>(), carry = 0
+  var shares = List<Size>(), owed = List<Int>()
   for at, weight in weights {
-    invariant 0 <= carry < whole and shares.sum() * whole + carry == rooms * weights[..at].sum()
+    invariant shares.sum() * whole <= rooms * weights[..at].sum()
+    invariant every a in 0..at {
+      0 <= owed[a] < whole and owed[a] == shortfall(rooms, weights, shares, a)
+    }
 
-    due = rooms * weight + carry
-    shares.push(due / whole)
-    carry = due % whole
+    shares.push(rooms * weight / whole)
+    owed.push(rooms * weight % whole)
+  }
+
+  for given in shares.sum()..rooms {
+    invariant shares.sum() == given
+    invariant every a in 0..weights.size { owed[a] == shortfall(rooms, weights, shares, a) }
+    invariant every a in 0..weights.size {
+      every b in 0..weights.size { owed[a] - owed[b] <= whole }
+    }
+
+    at = owed.find_max_by(remainder => remainder) else panic("there's at least one weight")
+    shares[at] += 1
+    owed[at] -= whole
   }
 
   shares
