@@ -35,6 +35,7 @@ pub fn score(rooms: Size, last_year: Size) -> Score {
 // It's negative for a night that's running the other way.
 fn Candidate.strength(self, direction: Direction) -> Score {
   claim (result >= unusual) == is_unusual(self, direction)
+  claim if score(@rooms, @last_year) returns shown { result.units.abs() == shown.units.abs() }
 
   match direction {
     :ahead => score(@rooms, @last_year)
