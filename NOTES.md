@@ -4,7 +4,19 @@
 - **What should an ordinary night be compared with, if a movable event fell on it last year?** The
   spec only says to match by weekday. Comparing it with last Easter would raise a false alarm, so
   it takes the nearest night on that weekday that had no movable event, up to four weeks away, and
-  the earlier of two that are equally near.
+  the earlier of two that are equally near. That night may have had a fixed event, and if the hotel
+  was closed on it there's no comparison. A night whose own movable event is new doesn't move.
+- **Is an event on two weekends one event or two?** We take each run by itself, which suits one that
+  recurs. If both weekends move by a week, both pair with the same one last year, unless they have
+  different names. Pairing them in order would mend that, but would shift when a run is added.
+- **Had last year no rooms before the hotel's first recorded change, or are they unknown?** We show
+  0, as long as the night itself is after that change. If older bookings were loaded with a later
+  date, nights then look unusually ahead. The other choice is to leave them uncompared.
+- **Can a change made after a stay alter it?** It does in LY final, and so in the projection, which
+  lets a late no-show count. So does reusing an id, which erases the earlier stay from LY final.
+  The other choice is to stop at the night itself, as the curve does.
+- **Should a change that's dated in the future be refused?** We never read the clock, so one
+  mistyped year moves the default as-of date for the whole chain.
 - **What counts as unusual?** We take a gap of at least twice the square root of both years' rooms
   added together, which chance seldom gives if rooms are booked one at a time. One large group can
   be enough, so the ranking names the customer type that accounts for most of each gap.
@@ -35,6 +47,7 @@
 - A cancellation that comes before any booking with its id is refused, and so is a reservation for
   a group that has no hold at that hotel. Either is most likely a typo that would inflate the rooms.
 - A bad row is refused even if it's dated after the report.
+- A file can't have two columns with the same name, even ones that aren't used.
 - Names of hotels, groups, events and customer types must match exactly, including their case.
 - A stay that arrives and departs on the same day is accepted, and has no nights.
 - A row has at most 1,000,000 rooms. A free room counts in the average rate, at 0.

@@ -14,10 +14,11 @@ rate and projected occupancy, by hotel and customer type.
 - `export` prints each night's figures as CSV.
 - `curve` shows what one night had at each number of days before arrival, in both years.
 
-Each looks from the end of the day of the latest change in the data, or of `--as-of DATE`. The
-report and the export cover the next 90 nights unless you choose others. `pace report --help` lists
-the options. The exit code is 1 for a bad row, 2 for a bad command line or a file that can't be
-read, and 3 if output was lost.
+Each looks from the end of `--as-of DATE`, or else of the day of the chain's latest change to a
+reservation or a hold. A room count that was decided after that day isn't used. The report and the
+export cover the next 90 nights unless you choose others. `pace report --help` lists the options.
+The exit code is 1 for a bad row, 2 for a bad command line or a file that can't be read, 3 if output
+was lost, and 141 if a pipe's reader stopped early.
 
 The first example has this ranking:
 
@@ -39,7 +40,8 @@ The first example has this ranking:
 
 ## Input
 A folder has four UTF-8 CSV files, as [example/](example) does. Each needs all of its columns, in
-any order, and may have others, or no rows. Dates are written as 2027-03-26.
+any order, and may have others, or no rows. None can be a link out of the folder. Dates are written
+as 2027-03-26.
 
 **reservations.csv** has a row for each booking, change and cancellation, going back to the first
 bookings for last year's nights: `hotel, id, changed_at, status, arrival, departure, rooms, rate,
