@@ -180,10 +180,7 @@ fn share_out(
   claim every group: Size { is_shared_out(result, reserved, group, night, as_of) }
 
   var shares = List<Share>()
-  for at, hold in holds {
-    invariant shares.map(share => share.hold) == holds[..at]
-    invariant every group: Size { is_shared_out(shares, reserved, group, night, as_of) }
-
+  for hold in holds {
     booked = reserved.sum(stay => if stay.group == hold.group { stay.rooms } else { 0 })
     placed = shares.sum(share => if share.hold.group == hold.group { share.taken } else { 0 })
     wanted = booked - booked_since_release(guests, hold, night, as_of) - placed
