@@ -237,3 +237,46 @@ test "a reader that goes away ends the tool with 141" {
     expect process.wait_for_exit(1m) == 141
   })
 }
+
+// Runs a scene on one hotel of 100 rooms, which has these rows and no holds.
+fn with_bay(stay_rows: Str, event_rows: Str, scene: fn()) {
+  with_example(() => {
+    write_file("in/rooms.csv", "{rooms.lines()[0]}\nBay,2026-01-01,100,\n")
+    write_file("in/events.csv", "{events.lines()[0]}\n{event_rows}")
+    write_file("in/holds.csv", holds.lines()[0])
+    write_file("in/reservations.csv", "{reservations.lines()[0]}\n{stay_rows}")
+    scene()
+  })
+}
+
+const loaded_in_march = """
+  Bay,1,2026-03-01,booked,2026-03-04,2026-03-05,40,100.00,leisure,
+  Bay,2,2026-03-03,booked,2026-03-04,2026-03-05,10,150.00,leisure,
+  Bay,3,2027-01-10,booked,2027-03-03,2027-03-04,40,120.00,leisure,
+  """
+
+test "a night isn't compared until last year is seen from the hotel's first change" {
+  with_bay(loaded_in_march, "", () => {
+    night = "--from 2027-03-03 --to 2027-03-03"
+    expect exported("--as-of 2027-02-27 {night}")
+      == ["Bay,2027-03-03,4,,100,40,0,40.0,0,120.00,,,,,,,,,,,"]
+    expect run_command("report in --as-of 2027-02-27").stdout.contains("ahead ==\nNo nights.\n")
+    expect exported("--as-of 2027-02-28 {night}") == [
+      "Bay,2027-03-03,3,,100,40,0,40.0,0,120.00,2026-03-04,weekday,40,0,0.00,40,100.00,50,50,50.0,",
+    ]
+  })
+}
+
+test "a curve leaves last year blank on just the days before the hotel's first change" {
+  with_bay(loaded_in_march, "", () => {
+    title = "Bay, Wed 2027-03-03, LY is Wed 2026-03-04"
+    expect table_of("curve in Bay 2027-03-03 --as-of 2027-02-27 --days 5", title) == [
+      "Fri 2027-02-26 5 40 0 120.00 - - - -",
+      "Sat 2027-02-27 4 40 0 120.00 - - - -",
+      "Sun 2027-02-28 3 - - - 40 0 100.00 -",
+      "Mon 2027-03-01 2 - - - 40 0 100.00 -",
+      "Tue 2027-03-02 1 - - - 50 0 110.00 -",
+      "Wed 2027-03-03 0 - - - 50 0 110.00 -",
+    ]
+  })
+}
