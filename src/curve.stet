@@ -62,6 +62,15 @@ fn points(hotel: Hotel, night: Day, as_of: Day, longest: Int) -> List<Point> {
     }
   }
 
+  // No pace rests on a day before the hotel's records began.
+  claim every point in result {
+    if point.last_year is not none {
+      hotel.first_change is some(first)
+        and first <= night - point.days_before
+        and first <= hotel.calendar.comparison(night).night - point.days_before
+    }
+  }
+
   earlier = pace.comparison(hotel, night, as_of)?.night
   List.filled_by(longest + 1, at => {
     days_before = longest - at

@@ -131,6 +131,15 @@ fn measure(hotel: Hotel, night: Day, view: Viewpoint) -> Night {
         == (result.comparison is some(found) and found.night <= view.as_of)
   }
 
+  // No pace, score or projection rests on a day before the hotel's records began.
+  claim every each in result.by_type {
+    if each.last_year is not none or each.finish is not none {
+      hotel.first_change is some(first)
+        and first <= view.as_of
+        and first <= view.as_of - night + hotel.calendar.comparison(night).night
+    }
+  }
+
   // Last year is seen from the same number of days before arrival, and no later.
   claim every kind, each in result.by_type {
     if each.last_year is some(position) {
