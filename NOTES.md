@@ -9,9 +9,6 @@
 - **Is an event on two weekends one event or two?** We take each run by itself, which suits one that
   recurs. If both weekends move by a week, both pair with the same one last year, unless they have
   different names. Pairing them in order would mend that, but would shift when a run is added.
-- **Had last year no rooms before the hotel's first recorded change, or are they unknown?** We show
-  0, as long as the night itself is after that change. If older bookings were loaded with a later
-  date, nights then look unusually ahead. The other choice is to leave them uncompared.
 - **Can a change made after a stay alter it?** It does in LY final, and so in the projection, which
   lets a late no-show count. So does reusing an id, which erases the earlier stay from LY final.
   The other choice is to stop at the night itself, as the curve does.
@@ -39,6 +36,7 @@
 6. A date that's ranked as ahead really is ahead, one that's ranked as behind really is behind, and
    the most unusual come first.
 7. A row that can't be understood stops the run and is named. It's never skipped.
+8. No pace, score or projection rests on a day before the hotel's records began.
 
 ## Other rules
 - An id belongs to its hotel. To move a reservation to another hotel, cancel it and book it there.
@@ -64,9 +62,12 @@
 - A hotel's own rows for a movable event make a run of their own, with any of the chain's rows that
   they touch. If last year had both runs, from different nights, the chain's pairs with the chain's
   and the hotel's with the hotel's.
-- A night has no comparison if the hotel has no rooms on either night, or if last year's night is
-  before the hotel's first recorded change. It has no projection until last year's night has come.
-  A month's total is split at such nights.
+- A night has no comparison if the hotel has no rooms on either night. In the report and the export,
+  it also has none if the day that last year would be seen from is before the hotel's first recorded
+  change. The gain's window plays no part in that. It has no projection until last year's night has
+  come. A month's total is split at such nights.
+- A curve names last year's night unless that night itself, or the as-of date, is before the hotel's
+  first recorded change. It shows "-" for last year and Pace on the rows from before that change.
 - Of two room counts from the same night, the later decision applies. A count gives way to one from
   a later night, whichever was decided first.
 - A hotel is left out of a report from before both its first booking and its first known count.

@@ -83,9 +83,10 @@ been read, and stop at figures that are yet to be printed.
 - **Comparison nights.** Every night that a movable event can pair is paired, with the same place in
   last year's run, by the shortest such event. Any other night goes 52 weeks back, except that an
   ordinary night avoids last year's movable event by the nearest clear week within four, if there is
-  one. A night lacks a comparison only if the hotel is closed on either night, or its records hadn't
-  begun. Finding when they began, joining an event's rows into runs, and which row wins a tie, are
-  only tested.
+  one. Joining an event's rows into runs, and which row wins a tie, are only tested.
+- **Unknown days.** No pace, score or projection rests on a day before the hotel's records began. A
+  night of the report or the export lacks a comparison only if last year would be seen from such a
+  day, or the hotel is closed on either night. Finding when the records began is only tested.
 - **Each night of the report and the export.** For each customer type, the rooms, held rooms,
   revenue and gain are those of that night's snapshots, and last year's are from the same number of
   days before arrival. Working in batches, for speed, loses no night and changes no figure.
@@ -101,8 +102,8 @@ been read, and stop at figures that are yet to be printed.
   are as many as were asked for, if that many are unusual. None is listed twice, or left out for a
   lesser one.
 - **The curve.** It has a row for each day, and in both years a row is the snapshot of its own day,
-  so it uses no change from after that. Only days after the as-of date, or with no comparison, are
-  left blank.
+  so it uses no change from after that. Only days after the as-of date are left blank, and last
+  year's if there's no comparison or the records hadn't begun.
 
 The rest is only tested: reading the files and refusing bad rows, choosing the date, nights and
 hotels, the subtraction that gives Pace, percentages, the Mostly and Notes columns, and passing each

@@ -10,7 +10,8 @@ import ./pace
 
 const default_days = 90
 
-// One row of the curve. A year has no tally if its day hasn't come, or there's no night to compare.
+// One row of the curve. A year has no tally if its day hasn't come. Nor has last year if there's no
+// night to compare, or its day is before the hotel's records began.
 data Point { days_before: Int, this_year: Tally?, last_year: Tally? }
 
 pub fn render(hotel: Hotel, night: Day, as_of: Day, days_back: Int?) -> Text {
@@ -55,7 +56,8 @@ fn points(hotel: Hotel, night: Day, as_of: Day, longest: Int) -> List<Point> {
 
   claim every point in result {
     if pace.comparison(hotel, night, as_of) is some(found)
-        and found.night - point.days_before <= as_of {
+        and hotel.first_change is some(first)
+        and first <= found.night - point.days_before <= as_of {
       point.last_year == hotel.ledger.snapshot(found.night, found.night - point.days_before).total()
     } else {
       point.last_year is none
@@ -77,7 +79,11 @@ fn points(hotel: Hotel, night: Day, as_of: Day, longest: Int) -> List<Point> {
     Point {
       days_before,
       this_year: booked(hotel, night, days_before, as_of),
-      last_year: if earlier is some(day) { booked(hotel, day, days_before, as_of) } else { none },
+      last_year: if earlier is some(day) and hotel.has_records_by(day - days_before) {
+        booked(hotel, day, days_before, as_of)
+      } else {
+        none
+      },
     }
   })
 }

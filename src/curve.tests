@@ -26,7 +26,8 @@ test "a curve matches a room-by-room model" (chain: World, site: Site, offset: O
   expected = List.filled_by(days_back + 1, at => {
     days_before = days_back - at
     now = model_rooms(chain, site, night, days_before)
-    then = model_rooms(chain, site, earlier, days_before)
+    is_known = earlier is some(day) and day - days_before >= chain.records_begin(site)
+    then = if is_known { model_rooms(chain, site, earlier, days_before) } else { none }
     gap = if (now, then) is (some(a), some(b)) { signed(a.size - b.size) } else { "-" }
     "{weekday_date(night - days_before)} {days_before} {model_cells(now)} {model_cells(then)} {gap}"
   })

@@ -98,9 +98,15 @@ test "the report adds up each month by customer type" {
 
 test "a month is split where last year's records begin" {
   with_example(() => {
-    expect reported("--as-of 2026-12-31 --month 2027-01", "Park, by month") == [
-      "2027-01-01 to 04 all 0 0 0.0% - - 0 - - - - -",
-      "2027-01-05 to 31 all 0 0 0.0% 0 0 0 0 - - 0 0.0%",
+    expect reported("--as-of 2026-12-31 --month 2027-01", "Park, by month")
+      == ["2027-01-01 to 31 all 0 0 0.0% - - 0 - - - - -"]
+
+    // Easter was a week later last year, so only its nights are seen from after 2026-01-06.
+    expect reported("--as-of 2026-12-31 --month 2027-03", "Park, by month") == [
+      "2027-03-01 to 25 all 0 0 0.0% - - 0 - - - - -",
+      "2027-03-26 to 28 all 36 0 30.0% 27 +9 0 +27 102.00 95.00 75 70.0%",
+      "leisure 36 0 30.0% 27 +9 0 +27 102.00 95.00 75 70.0%",
+      "2027-03-29 to 31 all 0 0 0.0% - - 0 - - - - -",
     ]
   })
 }

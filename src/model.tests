@@ -181,7 +181,12 @@ fn seen_at(chain: World, site: Site, night: Int, day: Int) -> Seen {
 fn night_at(chain: World, site: Site, day: Int) -> ModelNight {
   seen = seen_at(chain, site, day, chain.as_of())
   size = capacity(chain, site, day)
-  last_year = comparison(chain, site, day).map(((night, basis)) => {
+  var compared = comparison(chain, site, day)
+  if compared is some((night, _)) and night - (day - chain.as_of()) < chain.records_begin(site) {
+    compared = none
+  }
+
+  last_year = compared.map(((night, basis)) => {
     then = seen_at(chain, site, night, night - (day - chain.as_of()))
     final = rooms(chain, site, night, chain.as_of())
     Compared {

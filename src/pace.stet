@@ -39,6 +39,12 @@ pub fn comparison(hotel: Hotel, night: Day, as_of: Day) -> Match? {
 // Returns the day that was as long before the comparison night as `as_of` is before `night`.
 fn same_point(night: Day, as_of: Day, found: Match) -> Day { found.night - (night - as_of) }
 
+// A curve can show just the days that have records, but a report sees last year from one day.
+fn comparison_at_same_point(hotel: Hotel, night: Day, as_of: Day) -> Match? {
+  found = try comparison(hotel, night, as_of)
+  if hotel.has_records_by(same_point(night, as_of, found)) { found } else { none }
+}
+
 // A snapshot reads the whole ledger, so the nights go in batches, each with only the bookings that
 // can affect it.
 pub fn measure_span(hotel: Hotel, span: Span, view: Viewpoint) -> List<Night> {
@@ -115,8 +121,16 @@ fn comparison_span(hotel: Hotel, span: Span) -> Span {
 fn measure(hotel: Hotel, night: Day, view: Viewpoint) -> Night {
   claim before Ledger.snapshot(_, _, seen_on) { seen_on <= view.as_of }
   claim result.day == night and result.capacity == hotel.capacity(night, view.as_of)
-  claim result.comparison == comparison(hotel, night, view.as_of)
   claim result.by_type.size == hotel.customer_types.size
+
+  // A night is compared from the very day on which last year's records begin.
+  claim if comparison(hotel, night, view.as_of) is some(found)
+      and hotel.first_change is some(first)
+      and first <= view.as_of - night + found.night {
+    result.comparison == found
+  } else {
+    result.comparison is none
+  }
 
   claim every kind, each in result.by_type {
     spec before_gain = hotel.ledger.snapshot(night, view.as_of - view.gain_days).tally(kind)
@@ -164,7 +178,7 @@ fn measure(hotel: Hotel, night: Day, view: Viewpoint) -> Night {
 
   capacity = hotel.capacity(night, view.as_of)
   this_year = positions(hotel, night, view)
-  found = comparison(hotel, night, view.as_of) else {
+  found = comparison_at_same_point(hotel, night, view.as_of) else {
     by_type = this_year.map(position => Figures { this_year: position })
     return Night { day: night, capacity, comparison: none, by_type }
   }

@@ -39,8 +39,15 @@ test "a night has its rooms, its gain, last year's at the same point, and a proj
 }
 
 test "there's no comparison with a night before the records begin" {
-  expect measure(harbor(), 598 + 364, Viewpoint { ..view, as_of: 900 }).comparison is none
-  expect measure(harbor(), 599 + 364, Viewpoint { ..view, as_of: 900 }).comparison is not none
+  expect comparison(harbor(), 598 + 364, 900) is none
+  expect comparison(harbor(), 599 + 364, 900) is not none
+}
+
+test "last year isn't seen from before the records begin, wherever the gain's window starts" {
+  gain_days = each(1, 7, 400)
+  expect measure(harbor(), 1000, Viewpoint { as_of: 598 + 364, gain_days }).comparison is none
+  total = measure(harbor(), 1000, Viewpoint { as_of: 599 + 364, gain_days }).total()
+  expect total.last_year == Position { booked: Tally { rooms: 8, revenue: 8_00 }, gain: 8 }
 }
 
 test "there's no comparison if the hotel is closed on either night" {
