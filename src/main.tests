@@ -286,3 +286,21 @@ test "a curve leaves last year blank on just the days before the hotel's first c
     ]
   })
 }
+
+test "a night with a new event still avoids last Easter" {
+  stay_rows = """
+    Bay,1,2026-01-05,booked,2026-04-04,2026-04-05,80,180.00,leisure,
+    Bay,2,2026-01-06,booked,2026-03-28,2026-03-29,20,100.00,leisure,
+    Bay,3,2027-01-10,booked,2027-04-03,2027-04-04,29,120.00,leisure,
+    """
+  event_rows = """
+    Easter,2026-04-03,2026-04-05,yes,
+    Easter,2027-03-26,2027-03-28,yes,
+    Gig,2027-04-03,2027-04-03,yes,
+    """
+  with_bay(stay_rows, event_rows, () => {
+    expect exported("--as-of 2027-02-26 --from 2027-04-03 --to 2027-04-03") == [
+      "Bay,2027-04-03,36,,100,29,0,29.0,0,120.00,2026-03-28,nearby_weekday,20,9,1.28,0,100.00,20,29,29.0,Gig",
+    ]
+  })
+}
