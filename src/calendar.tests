@@ -1,4 +1,5 @@
 import time
+import ./world { Small }
 
 fn day(text: Str) -> Day { (time.Date.read(text) else panic("not a date")).day_number() }
 
@@ -101,4 +102,34 @@ test "last year's run is the one nearest to 52 weeks back, up to 120 days either
 test "a night moves to the nearest clear week, up to four away, and to the earlier of two" {
   runs = [(636, 636), (629, 636), (629, 643), (622, 643), (608, 663), (608, 664)]
   expect runs.map(run => fairs([run]).comparison(1000).night) == [629, 643, 622, 650, 664, 636]
+}
+
+// An event in the five weeks from night 1000, or from 52 weeks before it.
+data Listing { start: u8, extra_nights: Small, is_race: Bool, is_local: Bool }
+
+fn Listing.event(self, years_back: Int) -> Event {
+  first_night = 1000 - 364 * years_back + Int(@start) % 35
+  Event {
+    name: if @is_race { "Race" } else { "Fair" },
+    first_night,
+    last_night: first_night + 2 * @extra_nights,
+    is_movable: true,
+    is_local: @is_local,
+  }
+}
+
+test "an event that wasn't held last year changes no night's comparison" (
+  last_year: [Listing; 4],
+  this_year: [Listing; 2],
+  added: Listing,
+  was_held_before: Bool,
+) {
+  rows = last_year.map(each => each.event(1)) + this_year.map(each => each.event(0))
+  var gigs: List<Event> = [Event { ..added.event(0), name: "Gig" }]
+  if was_held_before { gigs.push(Event { ..added.event(2), name: "Gig" }) }
+
+  (without_gig, with_gig) = (Calendar(rows), Calendar(gigs + rows))
+  for night in 1000..1042 {
+    expect with_gig.comparison(night) == without_gig.comparison(night)
+  }
 }
