@@ -5,7 +5,7 @@
   spec only says to match by weekday. Comparing it with last Easter would raise a false alarm, so
   it takes the nearest night on that weekday that had no movable event, up to four weeks away, and
   the earlier of two that are equally near. That night may have had a fixed event, and if the hotel
-  was closed on it there's no comparison. A night whose own movable event is new doesn't move.
+  was closed on it there's no comparison.
 - **Is an event on two weekends one event or two?** We take each run by itself, which suits one that
   recurs. If both weekends move by a week, both pair with the same one last year, unless they have
   different names. Pairing them in order would mend that, but would shift when a run is added.
@@ -37,6 +37,7 @@
    the most unusual come first.
 7. A row that can't be understood stops the run and is named. It's never skipped.
 8. No pace, score or projection rests on a day before the hotel's records began.
+9. A night is never compared with last year's movable event just because it has a new one.
 
 ## Other rules
 - An id belongs to its hotel. To move a reservation to another hotel, cancel it and book it there.
@@ -59,6 +60,9 @@
   within 120 days. Nights beyond the length of last year's run go by weekday. Where two events pair
   one night, the shorter decides. Of two runs that are equally near, one that's long enough to pair
   the night is used. Any other tie goes to the earlier row.
+- A movable event with no run to pair with last year leaves its nights ordinary, so they avoid last
+  year's movable events. A night beyond the length of last year's run doesn't avoid them, even if it
+  has a new event too.
 - A hotel's own rows for a movable event make a run of their own, with any of the chain's rows that
   they touch. If last year had both runs, from different nights, the chain's pairs with the chain's
   and the hotel's with the hotel's.

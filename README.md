@@ -83,7 +83,8 @@ been read, and stop at figures that are yet to be printed.
 - **Comparison nights.** Every night that a movable event can pair is paired, with the same place in
   last year's run, by the shortest such event. Any other night goes 52 weeks back, except that an
   ordinary night avoids last year's movable event by the nearest clear week within four, if there is
-  one. Joining an event's rows into runs, and which row wins a tie, are only tested.
+  one. A night whose movable events had no run last year is ordinary. Joining an event's rows into
+  runs, and which row wins a tie, are only tested.
 - **Unknown days.** No pace, score or projection rests on a day before the hotel's records began. A
   night of the report or the export lacks a comparison only if last year would be seen from such a
   day, or the hotel is closed on either night. Finding when the records began is only tested.

@@ -71,10 +71,11 @@ pub fn Calendar.comparison(self, night: Day) -> Match {
   claim (result.basis is :event) == any event in @events { can_pair(@events, event, night) }
   claim if result.basis is :event { is_best_pairing(@events, night, result.night) }
 
-  // Any other night moves just when it would meet a movable event, and a nearby week is clear.
+  // Any other night moves just when it would meet a movable event, and a nearby week is clear,
+  // unless it's beyond the length of last year's run of its own event.
   claim if result.basis is not :event {
     (result.basis is :nearby_weekday)
-      == (is_clear(@events, night)
+      == (not recurs_on(@events, night)
         and not is_clear(@events, night - 364)
         and any weeks in -4..=4 { is_clear(@events, night - 364 + 7 * weeks) })
   }
@@ -95,7 +96,7 @@ pub fn Calendar.comparison(self, night: Day) -> Match {
   if @paired_night(night) is some(paired) { return Match { night: paired, basis: :event } }
 
   plain = night - year_of_weeks
-  if not @has_movable_event(night) and @has_movable_event(plain) {
+  if @has_movable_event(plain) and not @has_recurring_event(night) {
     if detours.first_where(weeks => not @has_movable_event(plain + 7 * weeks)) is some(weeks) {
       return Match { night: plain + 7 * weeks, basis: :nearby_weekday }
     }
@@ -131,6 +132,15 @@ spec fn is_like(events: [Event], event: Event, earlier: Event) -> Bool {
 
 spec fn days_off_a_year(event: Event, earlier: Event) -> Int {
   (event.first_night - earlier.first_night - 364).abs()
+}
+
+// Whether the night is in a movable event that had a run last year, however short.
+spec fn recurs_on(events: [Event], night: Day) -> Bool {
+  any event in events {
+    event.first_night <= night <= event.last_night and any earlier in events {
+      is_like(events, event, earlier) and days_off_a_year(event, earlier) <= 120
+    }
+  }
 }
 
 // Whether `earlier` is last year's run of the event, and both runs have a night in this place.
@@ -215,6 +225,15 @@ fn Calendar.has_movable_event(self, night: Day) -> Bool {
   claim result != is_clear(@events, night)
 
   @events.any(event => event.is_movable and event.covers(night))
+}
+
+fn Calendar.has_recurring_event(self, night: Day) -> Bool {
+  claim result == recurs_on(@events, night)
+
+  @events.any(event => {
+    event.covers(night)
+      and @events.any(other => @may_pair(event, other) and drift(event, other) <= max_event_drift)
+  })
 }
 
 pub fn Calendar.names_on(self, night: Day) -> List<Text> {

@@ -104,6 +104,18 @@ test "a night moves to the nearest clear week, up to four away, and to the earli
   expect runs.map(run => fairs([run]).comparison(1000).night) == [629, 643, 622, 650, 664, 636]
 }
 
+test "an event's nights avoid last year's events only if it has no run within 120 days" {
+  starts = [515, 516, 756, 757]
+  easter = Event { name: "Easter", first_night: 637, last_night: 637, is_movable: true }
+  second_nights = starts.map(start => {
+    Calendar { events: fairs([(1000, 1001), (start, start)]).events + [easter] }.comparison(
+      1001
+    ).night
+  })
+
+  expect second_nights == [630, 637, 637, 630]
+}
+
 // An event in the five weeks from night 1000, or from 52 weeks before it.
 data Listing { start: u8, extra_nights: Small, is_race: Bool, is_local: Bool }
 

@@ -105,7 +105,7 @@ pub fn event_names(chain: World, site: Site, night: Int) -> List<Text> {
 }
 
 // Looks for last year's run one day further out at a time.
-fn paired_night(chain: World, site: Site, run: Whole, night: Int) -> Int? {
+fn nearest_runs(chain: World, site: Site, run: Whole) -> List<Whole> {
   named = whole_runs(chain, site)
     .filter(other => other.row.is_movable() and other.row.name() == run.row.name())
   alike = named.filter(other => other.row.site == run.row.site)
@@ -115,15 +115,18 @@ fn paired_night(chain: World, site: Site, run: Whole, night: Int) -> Int? {
     )
   })
 
-  place = night - run.first
   for days_off in 0..=120 {
     found = others.filter(other => (run.first - 364 - other.first).abs() == days_off)
-    if not found.is_empty() {
-      return (try found.first_where(other => other.first + place <= other.last)).first + place
-    }
+    if not found.is_empty() { return found }
   }
 
-  none
+  []
+}
+
+fn paired_night(chain: World, site: Site, run: Whole, night: Int) -> Int? {
+  place = night - run.first
+  found = nearest_runs(chain, site, run)
+  (try found.first_where(other => other.first + place <= other.last)).first + place
 }
 
 fn calendar_match(chain: World, site: Site, night: Int) -> (Int, Text) {
@@ -132,7 +135,7 @@ fn calendar_match(chain: World, site: Site, night: Int) -> (Int, Text) {
     if paired_night(chain, site, run, night) is some(paired) { return (paired, "event") }
   }
 
-  if movable.is_empty() {
+  if movable.all(run => nearest_runs(chain, site, run).is_empty()) {
     for weeks in [52, 53, 51, 54, 50, 55, 49, 56, 48] {
       if not runs_on(chain, site, night - 7 * weeks).any(run => run.row.is_movable()) {
         return (night - 7 * weeks, if weeks == 52 { "weekday" } else { "nearby_weekday" })
