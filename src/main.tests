@@ -304,3 +304,46 @@ test "a night with a new event still avoids last Easter" {
     ]
   })
 }
+
+const booked_for_march = """
+  Bay,1,2026-01-05,booked,2026-03-04,2026-03-05,30,100.00,leisure,
+  Bay,2,2027-01-10,booked,2027-03-03,2027-03-04,40,120.00,leisure,
+
+  """
+
+fn late_change(place: Str, day: Str) -> CommandResult {
+  problem = "the latest change, on {day}, is more than 30 days after departure"
+  refusal(1, "{place}: {problem}, so correct it or give --as-of")
+}
+
+test "a mistyped year is refused, unless the date is given" {
+  mistyped = "Bay,3,2072-01-11,booked,2027-03-03,2027-03-04,5,120.00,leisure,"
+  with_bay(booked_for_march + mistyped, "", () => {
+    for command in ["export in", "report in", "curve in Bay 2027-03-03"] {
+      expect run_command(command) == late_change("reservations.csv, line 4", "2072-01-11")
+      expect run_command("{command} --as-of 2027-01-10").exit_code == 0
+    }
+
+    expect exported("--as-of 2072-01-11").size == 90
+  })
+}
+
+test "a cancellation can't set the date from 31 days after departure" {
+  with_bay(booked_for_march + "Bay,2,2027-04-04,canceled,,,,,,", "", () => {
+    expect run_command("export in") == late_change("reservations.csv, line 4", "2027-04-04")
+  })
+}
+
+test "a no-show can set the date from 30 days after departure" {
+  with_bay(booked_for_march + "Bay,2,2027-04-03,no_show,,,,,,", "", () => {
+    expect exported("--to 2027-04-04")
+      == ["Bay,2027-04-04,1,,100,0,0,0.0,0,,2026-04-05,weekday,0,0,0.00,0,,0,0,0.0,"]
+  })
+}
+
+test "a hold's mistyped year is refused too, even for another hotel's report" {
+  with_example(() => {
+    write_file("in/holds.csv", holds.replace("2027-01-20", "2072-01-20"))
+    expect run_command("report in --hotel Park") == late_change("holds.csv, line 4", "2072-01-20")
+  })
+}
