@@ -12,8 +12,6 @@
 - **Can a change made after a stay alter it?** It does in LY final, and so in the projection, which
   lets a late no-show count. So does reusing an id, which erases the earlier stay from LY final.
   The other choice is to stop at the night itself, as the curve does.
-- **Should a change that's dated in the future be refused?** We never read the clock, so one
-  mistyped year moves the default as-of date for the whole chain.
 - **What counts as unusual?** We take a gap of at least twice the square root of both years' rooms
   added together, which chance seldom gives if rooms are booked one at a time. One large group can
   be enough, so the ranking names the customer type that accounts for most of each gap.
@@ -46,6 +44,9 @@
 - A cancellation that comes before any booking with its id is refused, and so is a reservation for
   a group that has no hold at that hotel. Either is most likely a typo that would inflate the rooms.
 - A bad row is refused even if it's dated after the report.
+- Without `--as-of`, a run is refused if every change on the chain's latest day is more than 30 days
+  after its reservation's or hold's departure, whichever hotels were asked for. A cancellation or a
+  no-show goes by the departure that was last booked before it. The clock is never read.
 - A file can't have two columns with the same name, even ones that aren't used.
 - Names of hotels, groups, events and customer types must match exactly, including their case.
 - A stay that arrives and departs on the same day is accepted, and has no nights.

@@ -15,8 +15,11 @@ rate and projected occupancy, by hotel and customer type.
 - `curve` shows what one night had at each number of days before arrival, in both years.
 
 Each looks from the end of `--as-of DATE`, or else of the day of the chain's latest change to a
-reservation or a hold. A room count that was decided after that day isn't used. The report and the
-export cover the next 90 nights unless you choose others. `pace report --help` lists the options.
+reservation or a hold. If all of that day's changes are more than 30 days after their departures,
+one of them is named as a bad row: correct it, or give `--as-of`. A room count that was decided
+after the as-of date isn't used. The report and the export cover the next 90 nights unless you
+choose others. `pace report --help` lists the options.
+
 The exit code is 1 for a bad row, 2 for a bad command line or a file that can't be read, 3 if output
 was lost, and 141 if a pipe's reader stopped early.
 

@@ -61,6 +61,35 @@ pub fn History.touches(self, spans: [Span]) -> Bool {
   })
 }
 
+// Whether a change on this day was at most `max_days` after departure. A cancellation goes by the
+// departure that was last booked before it.
+pub fn History.has_timely_change(self, day: Day, max_days: Int) -> Bool {
+  claim result == any at in 0..@changes.size { is_timely(@changes, at, day, max_days) }
+
+  var departure: Day? = none
+  for at, change in @changes {
+    invariant departure == last_departure(@changes, at)
+    invariant every earlier in 0..at { not is_timely(@changes, earlier, day, max_days) }
+
+    if change.stay is some(stay) { departure = stay.departure }
+    if change.day == day and departure is some(due) and day - due <= max_days { return true }
+  }
+
+  false
+}
+
+spec fn is_timely(changes: [Change], at: Int, day: Day, max_days: Int) -> Bool {
+  changes.get(at)?.day == day
+    and last_departure(changes, at + 1) is some(departure)
+    and day <= departure + max_days
+}
+
+// The departure that was last booked in the first `count` changes.
+spec fn last_departure(changes: [Change], count: Int) -> Day? {
+  change = try changes.get(count - 1)
+  change.stay?.departure else last_departure(changes, count - 1)
+}
+
 // Two histories that differ only in what happened after a day look the same on that day.
 pub proof fn later_changes_are_ignored(a: History, b: History, night: Day, as_of: Day) {
   require a.changes.filter(change => change.day <= as_of)

@@ -7,13 +7,16 @@ import ./ledger { Ledger }
 // The rooms for sale from `first_night` on. With no `changed_on`, it has always been known.
 pub data RoomCount { first_night: Day, rooms: Rooms, changed_on: Day? = none }
 
+// The day of a hotel's latest change, and one of that day's rows.
+pub data LastChange { day: Day, file: Text, line: Int }
+
 pub data Hotel {
   name: Text,
   room_counts: List<RoomCount> = [],
   customer_types: List<Text> = [],
   ledger: Ledger = Ledger {},
   first_change: Day? = none,  // of any reservation or hold
-  last_change: Day? = none,
+  last_change: LastChange? = none,
   calendar: Calendar = Calendar {},
 }
 

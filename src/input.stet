@@ -5,7 +5,7 @@ import time
 import ./calendar { Calendar, Event }
 import ./change_log { ChangeLog, Entry, Stamp }
 import ./history { History, Rate, Rooms, Stay }
-import ./hotel { Hotel, RoomCount }
+import ./hotel { Hotel, LastChange, RoomCount }
 import ./ledger { Ledger }
 import ./rows { BadRow, File }
 
@@ -64,8 +64,10 @@ pub fn read_hotels(files: Files) -> List<Hotel> {
   var chain = Chain {}
   rows.each_row<RoomsRow>(files.room_counts, (row, _) => chain.add_room_count(row))
   rows.each_row<EventRow>(files.events, (row, _) => chain.add_event(row))
-  rows.each_row<HoldRow>(files.holds, (row, line) => chain.add_hold(row, line))
-  rows.each_row<ChangeRow>(files.reservations, (row, line) => chain.add_reservation(row, line))
+  rows.each_row<HoldRow>(files.holds, (row, line) => chain.add_hold(row, files.holds, line))
+  rows.each_row<ChangeRow>(files.reservations, (row, line) => {
+    chain.add_reservation(row, files.reservations, line)
+  })
 
   var hotels = List<Hotel>()
   for _, draft in take chain.drafts { hotels.push(draft.into_hotel(files)) }
@@ -109,10 +111,10 @@ fn Chain.add_event(edit self, row: EventRow) {
   }
 }
 
-fn Chain.add_hold(edit self, hold: HoldRow, line: Int) {
+fn Chain.add_hold(edit self, hold: HoldRow, file: File, line: Int) {
   row = hold.change.value
   edit draft = @drafts.get(row.hotel) else fail unknown_hotel(row.hotel)
-  var entry = draft.entry_for(row, line)
+  var entry = draft.entry_for(row, file, line)
   if edit entry.stay is some(stay) {
     stay.group = number_of(edit draft.groups, row.group else fail blank("group"))
     stay.release = hold.release_on?.day_number()
@@ -121,9 +123,9 @@ fn Chain.add_hold(edit self, hold: HoldRow, line: Int) {
   draft.holds.add(row.id, entry)
 }
 
-fn Chain.add_reservation(edit self, row: ChangeRow, line: Int) {
+fn Chain.add_reservation(edit self, row: ChangeRow, file: File, line: Int) {
   edit draft = @drafts.get(row.hotel) else fail unknown_hotel(row.hotel)
-  var entry = draft.entry_for(row, line)
+  var entry = draft.entry_for(row, file, line)
   if edit entry.stay is some(stay) and row.group is some(name) {
     // If a misspelled group were accepted, its rooms would count again on top of the hold's.
     group = draft.groups.get(name)
@@ -134,13 +136,16 @@ fn Chain.add_reservation(edit self, row: ChangeRow, line: Int) {
   draft.reservations.add(row.id, entry)
 }
 
-fn Draft.entry_for(edit self, row: ChangeRow, line: Int) -> Entry {
+fn Draft.entry_for(edit self, row: ChangeRow, file: File, line: Int) -> Entry {
   made = Stamp.read(row.changed_at) else fail BadRow {
     problem: "changed_at: must be a local date or time, such as 2026-01-02 or 2026-01-02 15:04",
   }
 
   @hotel.first_change = min(@hotel.first_change else made.day, made.day)
-  @hotel.last_change = max(@hotel.last_change else made.day, made.day)
+  if not (@hotel.last_change is some(last) and last.day >= made.day) {
+    @hotel.last_change = LastChange { day: made.day, file: file.name, line }
+  }
+
   match row.status {
     :booked => Entry { made, line, stay: @stay_of(row) }
     :canceled | :cancelled | :no_show => Entry { made, line, stay: none }

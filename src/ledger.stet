@@ -75,6 +75,11 @@ proof fn stays_were_made_by_then(histories: [History], night: Day, as_of: Day) {
   }
 }
 
+pub fn Ledger.has_timely_change(self, day: Day, max_days: Int) -> Bool {
+  @reservations.any(history => history.has_timely_change(day, max_days))
+    or @holds.any(history => history.has_timely_change(day, max_days))
+}
+
 // Returns a smaller ledger that has the same snapshots for the nights in these spans.
 pub fn Ledger.narrowed(self, spans: [Span]) -> Ledger {
   Ledger {

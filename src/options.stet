@@ -4,8 +4,10 @@ import time
 import ./days { Day, DayCount, Span }
 import ./hotel { Hotel }
 import ./pace { Viewpoint }
+import ./rows { BadInput }
 
 const default_nights = 90
+const max_days_late = 30  // How long after departure a change can still set the as-of date.
 
 pub type Top = Int where it >= 1
 
@@ -54,8 +56,18 @@ pub data BadRequest { problem: Text }
 pub fn day_seen(as_of: time.Date?, hotels: [Hotel]) -> Day {
   if as_of is some(date) { return date.day_number() }
 
-  hotels.filter_map(hotel => hotel.last_change).max()
+  changes = hotels.filter_map(hotel => hotel.last_change)
+  latest = changes.max_by(change => change.day)
     else fail BadRequest { problem: "there are no reservations or holds, so --as-of is needed" }
+
+  // Otherwise one mistyped year would move the date for the whole chain.
+  if not hotels.any(hotel => hotel.ledger.has_timely_change(latest.day, max_days_late)) {
+    problem = "the latest change, on {days.date_of(latest.day)}, is more than {max_days_late} days "
+      + "after departure, so correct it or give --as-of"
+    fail BadInput { file: latest.file, line: latest.line, problem }
+  }
+
+  latest.day
 }
 
 pub fn Selection.scope(self, take chain: List<Hotel>) -> Scope {
