@@ -347,3 +347,20 @@ test "a hold's mistyped year is refused too, even for another hotel's report" {
     expect run_command("report in --hotel Park") == late_change("holds.csv, line 4", "2072-01-20")
   })
 }
+
+test "a cancellation with no time is refused beside a change that has one" {
+  same_day = """
+    Bay,2,2027-02-01 09:00,booked,2027-03-03,2027-03-04,35,120.00,leisure,
+    Bay,2,2027-02-01,canceled,,,,,,
+    """
+  problem = "changed_at needs a time, since \"2\" is also booked at a time on that day"
+  with_bay(booked_for_march + same_day, "", () => {
+    for options in [
+      "--as-of 2027-02-26 --from 2027-03-03 --to 2027-03-03",
+      "--as-of 2027-01-10",
+      "",
+    ] {
+      expect run_command("export in {options}") == refusal(1, "reservations.csv, line 5: {problem}")
+    }
+  })
+}
