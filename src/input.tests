@@ -1,5 +1,5 @@
 import random
-import ./world { Small, date }
+import ./world { Hour, Small, date }
 
 const rooms_header = "hotel,first_night,rooms,changed_on\n"
 const events_header = "event,first_night,last_night,movable,hotel\n"
@@ -252,4 +252,45 @@ test "a night that one hotel adds in only one year doesn't shift the chain's nig
     """
   park = Sample { events }.hotels()[1]
   expect easter_pairing(park) == last_easter
+}
+
+// A row for one of two ids, on one of two days. A booking has one room.
+data Timed { is_second: Bool, is_next_day: Bool, hour: Hour, is_canceled: Bool }
+
+fn Timed.day(self) -> Int {
+  if @is_next_day { 11 } else { 10 }
+}
+
+// Whether the row is a cancellation that could be before or after a booking on its day.
+fn Timed.is_in_doubt(self, edits: [Timed]) -> Bool {
+  @is_canceled and @hour is :not_given and edits.any(other => {
+    (other.is_second, other.day()) == (@is_second, @day())
+      and not other.is_canceled
+      and other.hour is not :not_given
+  })
+}
+
+test "a file is refused just if a cancellation's place among its day's bookings is in doubt" (
+  edits: [Timed; 6],
+  is_hold: Bool,
+  is_no_show: Bool,
+) {
+  cells = "1970-02-01,1970-02-02,1,90,leisure,{if is_hold { "Lee," } else { "" }}"
+  cancellation = if is_no_show { "no_show" } else { "canceled" }
+  var lines = ""
+  for row in edits {
+    status = if row.is_canceled { cancellation } else { "booked" }
+    lines.add("Park,{row.is_second},{date(row.day())}{row.hour.suffix},{status},{cells}\n")
+  }
+
+  for id in [false, true] { lines.add("Park,{id},1970-01-01 12:00,booked,{cells}\n") }
+
+  problem = if is_hold { Sample { holds: lines }.problem() } else { stays_problem(lines) }
+  file = if is_hold { "holds" } else { "stays" }
+  in_doubt = List.filled_by(edits.size, at => at).filter(at => edits[at].is_in_doubt(edits))
+  if in_doubt.is_empty() {
+    expect problem == "accepted"
+  } else {
+    expect in_doubt.any(at => problem.starts_with("{file}, line {at + 2}: changed_at needs a time"))
+  }
 }
