@@ -36,11 +36,14 @@
 7. A row that can't be understood stops the run and is named. It's never skipped.
 8. No pace, score or projection rests on a day before the hotel's records began.
 9. A night is never compared with last year's movable event just because it has a new one.
+10. A cancellation with no time is never silently undone by a timed change on its day.
 
 ## Other rules
 - An id belongs to its hotel. To move a reservation to another hotel, cancel it and book it there.
 - A change with no time is made at the start of its day. Changes with the same time, to the
   nanosecond, apply in the file's order.
+- A cancellation or a no-show with no time is refused if its reservation or hold has a `booked` row
+  on that day with a time, even 00:00. That applies with or without `--as-of`.
 - A cancellation that comes before any booking with its id is refused, and so is a reservation for
   a group that has no hold at that hotel. Either is most likely a typo that would inflate the rooms.
 - A bad row is refused even if it's dated after the report.

@@ -51,7 +51,8 @@ bookings for last year's nights: `hotel, id, changed_at, status, arrival, depart
 customer_type, group`.
 - A `booked` row gives the whole reservation as it then stood. A `canceled`, `cancelled` or
   `no_show` row can leave the cells after the status blank.
-- `changed_at` is the hotel's local date, with or without a time, as in 2027-01-08 14:30.
+- `changed_at` is the hotel's local date, with or without a time, as in 2027-01-08 14:30. A
+  cancellation or a no-show needs a time if its id has a `booked` row with one on the same day.
 - `rate` is for one room for one night, with up to two decimal places.
 - `group` is blank unless the rooms are taken from that group's holds.
 
@@ -76,7 +77,8 @@ been read, and stop at figures that are yet to be printed.
 
 - **Snapshots.** A booking's changes are put in order of time, and it's seen as its last change up
   to the snapshot's date left it. Later changes and later bookings make no difference, and no
-  snapshot is taken after the as-of date. Gathering the rows by id is only tested.
+  snapshot is taken after the as-of date. A booking is refused if it has a cancellation with no time
+  on the day of a timed `booked` row. Reading the times and gathering the rows by id are only tested.
 - **Rooms.** A reservation counts once on each night from arrival, and never on departure day. A
   group counts as its unreleased holds plus the rooms taken from its released ones, or as all the
   rooms that it has taken if that's more. No room is taken from two holds. Which of several holds a

@@ -4,13 +4,13 @@ import ./days { Day }
 import ./history { Change, History, Stay }
 
 // When a change was made, by the hotel's own clock.
-pub data Stamp { day: Day, ns_since_midnight: Int }
+pub data Stamp { day: Day, ns_since_midnight: Int? }
 
-// Reads a date, with or without a time. A date alone means the start of that day.
+// Reads a date, with or without a time.
 pub fn Stamp.read(text: Str) -> Stamp? {
   (date, clock) = text.cut(if text.has('T') { 'T' } else { ' ' })
   day = (try time.Date.parse(date)).day_number()
-  time_of_day = clock else return Stamp { day, ns_since_midnight: 0 }
+  time_of_day = clock else return Stamp { day, ns_since_midnight: none }
   ms = (try time.TimeOfDay.parse(time_of_day)).ms_since_midnight()
   Stamp { day, ns_since_midnight: ms * 1_000_000 + try ns_past_millisecond(time_of_day) }
 }
@@ -26,6 +26,9 @@ pub type ChangeLog { by_id: Map<Text, List<Entry>> }
 
 // Such a row most likely has the wrong id, which would leave the real booking counted.
 pub data CanceledFirst { id: Text, line: Int }
+
+// A cancellation with no time, which may have come before or after a timed booking on its day.
+pub data NeedsTime { id: Text, line: Int }
 
 pub fn ChangeLog.new() -> ChangeLog { ChangeLog { by_id: Map() } }
 
@@ -65,30 +68,61 @@ fn history_of(id: Str, entries: [Entry]) -> History {
     }
   }
 
-  claim if fails {
+  // A cancellation with no time is never undone by a timed change on its day.
+  claim (fails NeedsTime(_)) == any entry in entries { is_in_doubt(entry, entries) }
+
+  claim if fails CanceledFirst(_) {
     any entry in entries {
       entry.stay is none and every other in entries { not is_before(other, entry) }
     }
-  } else {
-    result.changes[0].stay is not none
   }
 
-  in_order = entries.sorted_by(entry => (entry.made.day, entry.made.ns_since_midnight, entry.line))
+  claim if succeeds { result.changes[0].stay is not none }
+
+  if line_in_doubt(entries) is some(line) { fail NeedsTime { id, line } }
+
+  // A change with no time is made at the start of its day.
+  in_order =
+    entries.sorted_by(entry => (entry.made.day, entry.made.ns_since_midnight else 0, entry.line))
   if in_order[0].stay is none { fail CanceledFirst { id, line: in_order[0].line } }
 
   History { changes: in_order.map(entry => entry.change()) }
+}
+
+fn line_in_doubt(entries: [Entry]) -> Int? {
+  claim (result is not none) == any entry in entries { is_in_doubt(entry, entries) }
+  claim if result is some(line) {
+    any entry in entries { entry.line == line and is_in_doubt(entry, entries) }
+  }
+
+  untimed = entries.filter(entry => entry.stay is none and entry.made.ns_since_midnight is none)
+  if untimed.is_empty() { return none }
+
+  timed =
+    entries.filter(entry => entry.stay is not none and entry.made.ns_since_midnight is not none)
+  timed_days = Set.of(timed.map(entry => entry.made.day))
+  untimed.first_where(entry => timed_days.has(entry.made.day))?.line
+}
+
+spec fn is_in_doubt(entry: Entry, entries: [Entry]) -> Bool {
+  entry.stay is none and entry.made.ns_since_midnight is none and any other in entries {
+    other.stay is not none
+      and other.made.day == entry.made.day
+      and other.made.ns_since_midnight is not none
+  }
 }
 
 fn Entry.change(self) -> Change { Change { day: @made.day, stay: @stay } }
 
 spec fn is_before(a: Entry, b: Entry) -> Bool {
   if a.made.day != b.made.day { return a.made.day < b.made.day }
-  if a.made != b.made { return a.made.ns_since_midnight < b.made.ns_since_midnight }
 
-  a.line < b.line
+  (a_time, b_time) = (a.made.ns_since_midnight else 0, b.made.ns_since_midnight else 0)
+  a_time < b_time or (a_time == b_time and a.line < b.line)
 }
 
-expect Stamp.read("1970-01-03") == Stamp { day: 2, ns_since_midnight: 0 }
+expect Stamp.read("1970-01-03") == Stamp { day: 2, ns_since_midnight: none }
+expect Stamp.read("1970-01-03 00:00") == Stamp { day: 2, ns_since_midnight: 0 }
 expect Stamp.read("1970-01-03 00:01") == Stamp { day: 2, ns_since_midnight: 60_000_000_000 }
 expect Stamp.read("1970-01-03T00:01:02") == Stamp { day: 2, ns_since_midnight: 62_000_000_000 }
 expect Stamp.read("1970-01-03 00:00:00.1234567899")?.ns_since_midnight == 123_456_789

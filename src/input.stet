@@ -3,7 +3,7 @@ import csv
 import format { Flat }
 import time
 import ./calendar { Calendar, Event }
-import ./change_log { ChangeLog, Entry, Stamp }
+import ./change_log { CanceledFirst, ChangeLog, Entry, NeedsTime, Stamp }
 import ./history { History, Rate, Rooms, Stay }
 import ./hotel { Hotel, LastChange, RoomCount }
 import ./ledger { Ledger }
@@ -199,8 +199,14 @@ fn Draft.into_hotel(take self, files: Files) -> Hotel {
 }
 
 fn histories_of(take log: ChangeLog, new_numbers: [Size], file: File) -> List<History> {
-  var histories = log.into_histories() catch e {
-    fail file.problem_at(e.line, "\"{e.id}\" is canceled before it's booked")
+  var histories = log.into_histories() catch failure {
+    fail match failure {
+      CanceledFirst(e) => file.problem_at(e.line, "\"{e.id}\" is canceled before it's booked")
+      NeedsTime(e) => file.problem_at(
+        e.line,
+        "changed_at needs a time, since \"{e.id}\" is also booked at a time on that day",
+      )
+    }
   }
 
   for edit history in histories {

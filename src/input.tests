@@ -254,6 +254,15 @@ test "a night that one hotel adds in only one year doesn't shift the chain's nig
   expect easter_pairing(park) == last_easter
 }
 
+test "a cancellation with no time is asked for one, even beside the first booking" {
+  stays = """
+    Park,R1,1970-01-05 {each("00:00", "09:00")},booked,1970-02-01,1970-02-02,1,90,leisure,
+    Park,R1,1970-01-05,canceled,,,,,,
+    """
+  expect stays_problem(stays).starts_with("stays, line 3: changed_at needs a time")
+  expect stays_problem(stays.replace("05,canceled", "05 09:00,canceled")) == "accepted"
+}
+
 // A row for one of two ids, on one of two days. A booking has one room.
 data Timed { is_second: Bool, is_next_day: Bool, hour: Hour, is_canceled: Bool }
 

@@ -114,6 +114,18 @@ fn optional_date(offset: Offset?, is_last_year: Bool) -> Text {
   date(day_at(offset else return "", is_last_year))
 }
 
+// A cancellation is refused if it has no time and a booking on its day has one. Midnight keeps its
+// place in the order.
+fn World.written_hour(self, each: Edit, edits: [Edit]) -> Hour {
+  needs_time = each.cancel_roll == 0 and each.hour is :not_given and edits.any(other => {
+    (other.site, other.key(), @made_on(other)) == (each.site, each.key(), @made_on(each))
+      and other.cancel_roll != 0
+      and other.hour is not :not_given
+  })
+
+  if needs_time { :midnight } else { each.hour }
+}
+
 // Every id and group starts with an empty booking, since a file can't begin one by canceling it.
 fn World.change_file(self, edits: [Edit]) -> Text {
   var text =
@@ -129,7 +141,8 @@ fn World.change_file(self, edits: [Edit]) -> Text {
     status = if each.cancel_roll == 0 { "canceled" } else { "booked" }
     nights = "{date(each.day(each.arrival))},{date(each.day(each.arrival + each.nights))}"
     release = optional_date(each.release, each.is_last_year)
-    text.add("{each.site},{each.key()},{date(@made_on(each))}{each.hour.suffix},{status},{nights},")
+    made = "{date(@made_on(each))}{@written_hour(each, edits).suffix}"
+    text.add("{each.site},{each.key()},{made},{status},{nights},")
     text.add("{each.rooms},{each.rate},{each.kind},{each.group_name()},{release}\n")
   }
 
