@@ -1,28 +1,9 @@
 # Notes
 
 ## Open questions about the spec
-- **What should an ordinary night be compared with, if a movable event fell on it last year?** The
-  spec only says to match by weekday. Comparing it with last Easter would raise a false alarm, so
-  it takes the nearest night on that weekday that had no movable event, up to four weeks away, and
-  the earlier of two that are equally near. That night may have had a fixed event, and if the hotel
-  was closed on it there's no comparison.
-- **Is an event on two weekends one event or two?** We take each run by itself, which suits one that
-  recurs. If both weekends move by a week, both pair with the same one last year, unless they have
-  different names. Pairing them in order would mend that, but would shift when a run is added.
-- **Can a change made after a stay alter it?** It does in LY final, and so in the projection, which
-  lets a late no-show count. So does reusing an id, which erases the earlier stay from LY final.
-  The other choice is to stop at the night itself, as the curve does.
-- **What counts as unusual?** We take a gap of at least twice the square root of both years' rooms
-  added together, which chance seldom gives if rooms are booked one at a time. One large group can
-  be enough, so the ranking names the customer type that accounts for most of each gap.
-- **Are held rooms booked?** We count them, at the hold's rate, until they're released, and show
-  how many of the booked rooms are only held.
-- **Is a group's second hold for a night an addition, even once the first is released?** We take it
-  to be. A released hold keeps the rooms that were taken from it by then, and only other rooms come
-  out of the second. So to extend a hold, change its `release_on`: entering it again under a new id
-  would count its taken rooms twice. A column that named each reservation's hold would settle this.
-- **Is a change to the calendar a "change"?** We take it not to be. Its rows have no date of change,
-  so a report for a past date uses the calendar as it is today.
+- **Should a `booked` row with no time be refused too, if its day has a timed change?** Only a
+  cancellation is. The booking is taken to come first, so a reservation that's canceled at 09:00,
+  and booked again that day with no time, stays canceled.
 
 ## Rules that must always hold
 1. A past snapshot never uses a change that was made after its date.
@@ -56,14 +37,21 @@
 - A row has at most 1,000,000 rooms. A free room counts in the average rate, at 0.
 - A canceled group reservation gives its rooms back to the hold. Canceling a hold doesn't cancel the
   reservations that were taken from it.
+- Held rooms count as booked, at the hold's rate, until they're released.
+- A group's second hold for a night is an addition, even once the first is released. A released hold
+  keeps the rooms that were taken from it by then, and only other rooms come out of the second.
 - A hold is gone by the end of its release day, and at the latest by the end of the night's own day.
 - If a group has several holds on one night, they're used up by the day that they were first made,
   and then in order of id, compared as text. A canceled hold's rooms move to the others.
 - A taken room has its reservation's rate and customer type, and an untaken one has its hold's.
-- A movable event pairs with the run of that name that starts nearest to 52 weeks earlier, if that's
-  within 120 days. Nights beyond the length of last year's run go by weekday. Where two events pair
-  one night, the shorter decides. Of two runs that are equally near, one that's long enough to pair
-  the night is used. Any other tie goes to the earlier row.
+- The calendar is used as it is today, even in a report for a past date.
+- An ordinary night avoids last year's movable event. It takes the nearest night on that weekday
+  that had none, up to four weeks away, and the earlier of two that are equally near. That night may
+  have had a fixed event, and if the hotel was closed on it there's no comparison.
+- Each run of a movable event is paired by itself, with the run of that name that starts nearest to
+  52 weeks earlier, if that's within 120 days. Nights beyond the length of last year's run go by
+  weekday. Where two events pair one night, the shorter decides. Of two runs that are equally near,
+  one that's long enough to pair the night is used. Any other tie goes to the earlier row.
 - A movable event with no run to pair with last year leaves its nights ordinary, so they avoid last
   year's movable events. A night beyond the length of last year's run doesn't avoid them, even if it
   has a new event too.
@@ -76,9 +64,11 @@
   come. A month's total is split at such nights.
 - A curve names last year's night unless that night itself, or the as-of date, is before the hotel's
   first recorded change. It shows "-" for last year and Pace on the rows from before that change.
+- A change made after a stay, such as a late no-show, counts in LY final and so in the projection.
 - Of two room counts from the same night, the later decision applies. A count gives way to one from
   a later night, whichever was decided first.
 - A hotel is left out of a report from before both its first booking and its first known count.
+- A score of 2 is unusual, however few rooms or bookings it comes from.
 - Pace and the ranking compare rooms, even if the hotel's size has changed since last year. Of two
   nights with the same score, the nearer is ranked first, and then they go by hotel name.
 - A customer type's expected demand is never below zero. If a night is projected to sell out, booked

@@ -71,6 +71,19 @@ event of the same name, and so on. Rows of that name with no night between them 
 [NOTES.md](NOTES.md) has the finer rules. A hundred hotels of 300 rooms, with 11 million changes,
 take about 10 seconds and 2.5 GB of memory.
 
+## Limits to work around
+- **Name an event's two weekends differently.** Each run is paired by itself, so if both move by a
+  week, both can pair with the same weekend last year.
+- **Never reuse an id.** The new booking replaces the old one, whose stay then drops out of LY final
+  and the projection.
+- **Extend a hold by changing its `release_on`.** A hold with a new id is an addition, so the rooms
+  that were taken from the first would count twice.
+- **Last year's gain includes any bookings that were loaded within its window.** If a hotel's
+  existing bookings were all loaded on one day, they look like that day's gain.
+- **The check on the latest day doesn't catch every mistyped date.** It looks only at that day, only
+  without `--as-of`, and one change within 30 days after departure, or before it, is enough to pass.
+  A date that's too early isn't caught either, and can make a hotel's records seem to begin sooner.
+
 ## What's proved and what's tested
 These are proved for every input, of the calculations that finish. They start from rows that have
 been read, and stop at figures that are yet to be printed.
