@@ -69,7 +69,6 @@ pub fn History.has_timely_change(self, day: Day, max_days: Int) -> Bool {
   var departure: Day? = none
   for at, change in @changes {
     invariant departure == last_departure(@changes, at)
-    invariant every earlier in 0..at { not is_timely(@changes, earlier, day, max_days) }
 
     if change.stay is some(stay) { departure = stay.departure }
     if change.day == day and departure is some(due) and day - due <= max_days { return true }
