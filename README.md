@@ -91,7 +91,7 @@ been read, and stop at figures that are yet to be printed.
 - **Snapshots.** A booking's changes are put in order of time, and it's seen as its last change up
   to the snapshot's date left it. Later changes and later bookings make no difference, and no
   snapshot is taken after the as-of date. A booking is refused if it has a cancellation with no time
-  on the day of a timed `booked` row. Reading the times and gathering the rows by id are only tested.
+  on the day of a timed `booked` row. Reading times and gathering the rows by id are only tested.
 - **Rooms.** A reservation counts once on each night from arrival, and never on departure day. A
   group counts as its unreleased holds plus the rooms taken from its released ones, or as all the
   rooms that it has taken if that's more. No room is taken from two holds. Which of several holds a

@@ -305,6 +305,17 @@ test "a night with a new event still avoids last Easter" {
   })
 }
 
+test "adding a new event to the example changes only its night's list of events" {
+  with_example(() => {
+    night = "--hotel Harbor --from 2027-04-03 --to 2027-04-03"
+    figures =
+      "Harbor,2027-04-03,36,,80,13,0,16.3,0,128.00,2026-03-28,nearby_weekday,0,13,3.60,0,,0,13,16.3"
+    expect exported(night) == ["{figures},"]
+    write_file("in/events.csv", events + "Gig,2027-04-03,2027-04-03,yes,\n")
+    expect exported(night) == ["{figures},Gig"]
+  })
+}
+
 const booked_for_march = """
   Bay,1,2026-01-05,booked,2026-03-04,2026-03-05,30,100.00,leisure,
   Bay,2,2027-01-10,booked,2027-03-03,2027-03-04,40,120.00,leisure,
