@@ -1,9 +1,7 @@
 # Notes
 
 ## Open questions about the spec
-- **Should a `booked` row with no time be refused too, if its day has a timed change?** Only a
-  cancellation is. The booking is taken to come first, so a reservation that's canceled at 09:00,
-  and booked again that day with no time, stays canceled.
+None.
 
 ## Rules that must always hold
 1. A past snapshot never uses a change that was made after its date.
@@ -18,11 +16,16 @@
 8. No pace, score or projection rests on a day before the hotel's records began.
 9. A night is never compared with last year's movable event just because it has a new one.
 10. A cancellation with no time is never silently undone by a timed change on its day.
+11. For any nights, a hotel's Rooms with `--no-groups`, plus its groups' Taken and Held, equal its
+    Rooms in the ordinary report.
+12. With `--no-groups`, changing a hold's rooms never changes a pace, a score or the ranking's
+    order.
 
 ## Other rules
 - An id belongs to its hotel. To move a reservation to another hotel, cancel it and book it there.
 - A change with no time is made at the start of its day. Changes with the same time, to the
-  nanosecond, apply in the file's order.
+  nanosecond, apply in the file's order. So a reservation that's canceled at 09:00, and booked again
+  that day with no time, stays canceled.
 - A cancellation or a no-show with no time is refused if its reservation or hold has a `booked` row
   on that day with a time, even 00:00. That applies with or without `--as-of`.
 - A cancellation that comes before any booking with its id is refused, and so is a reservation for
@@ -76,3 +79,17 @@
   largest remainders, and then by name. Booked occupancy can be over 100%.
 - A customer type with nothing in either year is left out. There's no total for the chain, since its
   hotels may use different currencies.
+- A group room is a held room, or one whose reservation names a group on the day that it's seen
+  from. Customer type plays no part. With `--no-groups`, a reservation that joins a group is a loss
+  on that day, and one that leaves is a gain. LY final is seen from the as-of date.
+- With `--no-groups`, a projection's limit is the hotel's rooms less the night's group rooms at the
+  as-of date. If the night's other rooms are more, they're the limit, up to the hotel's rooms.
+  Customer types share it as they share a sold-out night. Percentages are of the whole hotel.
+- `--no-groups` doesn't affect the default as-of date, the day the records began, the comparison
+  nights or which rows are refused. So a hold's row can still set the default as-of date.
+- With `--no-groups`, a night's Notes end with the group rooms left out, as in "groups 60, LY groups
+  10". Last year's are from the same point. Either is omitted if it's 0, and last year's if there's
+  no comparison.
+- `groups` has a row for each hotel's group that has a chosen night on which Block, Taken or Gain
+  isn't 0, even if the hotel is closed then or the nights' gains cancel out. The rows go by Release,
+  with "-" last, and then by first night, hotel and group, whose names are compared as text.
