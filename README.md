@@ -53,6 +53,8 @@ customer_type, group`.
   `no_show` row can leave the cells after the status blank.
 - `changed_at` is the hotel's local date, with or without a time, as in 2027-01-08 14:30. A
   cancellation or a no-show needs a time if its id has a `booked` row with one on the same day.
+  A row with no time comes first on its day, so rebooking after a timed cancellation that day needs
+  a time too.
 - `rate` is for one room for one night, with up to two decimal places.
 - `group` is blank unless the rooms are taken from that group's holds.
 

@@ -263,6 +263,16 @@ test "a cancellation with no time is asked for one, even beside the first bookin
   expect stays_problem(stays.replace("05,canceled", "05 09:00,canceled")) == "accepted"
 }
 
+test "rebooking on the day of a timed cancellation counts only if it has a time" {
+  (clock, rooms) = each(("", 0), (" 10:00", 2))
+  stays = """
+    Park,R1,1970-01-02,booked,1970-02-01,1970-02-02,1,90,leisure,
+    Park,R1,1970-01-05 09:00,canceled,,,,,,
+    Park,R1,1970-01-05{clock},booked,1970-02-01,1970-02-02,2,90,leisure,
+    """
+  expect Sample { stays }.hotels()[1].ledger.snapshot(31, 4).total().rooms == rooms
+}
+
 // A row for one of two ids, on one of two days. A booking has one room.
 data Timed { is_second: Bool, is_next_day: Bool, hour: Hour, is_canceled: Bool }
 
