@@ -14,7 +14,7 @@ const default_days = 90
 // night to compare, or its day is before the hotel's records began.
 data Point { days_before: Int, this_year: Tally?, last_year: Tally? }
 
-pub fn render(hotel: Hotel, night: Day, as_of: Day, days_back: Int?) -> Text {
+pub fn render(hotel: Hotel, night: Day, as_of: Day, days_back: Int?, no_groups: Bool) -> Text {
   claim before Ledger.snapshot(_, _, seen_on) { seen_on <= as_of }
 
   earlier = pace.comparison(hotel, night, as_of)?.night
@@ -26,19 +26,20 @@ pub fn render(hotel: Hotel, night: Day, as_of: Day, days_back: Int?) -> Text {
   var rows: List<List<Text>> = [
     ["Seen on", "Days before", "Rooms", "Held", "Rate", "LY", "LY held", "LY rate", "Pace"],
   ]
-  for Point { days_before, this_year, last_year } in points(hotel, night, as_of, longest) {
+  curve = points(hotel, night, as_of, longest, no_groups)
+  for Point { days_before, this_year, last_year } in curve {
     gap = if (this_year, last_year) is (some(a), some(b)) { a.rooms - b.rooms } else { none }
     labels: List<Text> = [layout.date(night - days_before), "{days_before}"]
     rows.push(labels + cells(this_year) + cells(last_year) + [layout.signed(gap)])
   }
 
   against = if earlier is some(day) { "LY is {layout.date(day)}" } else { "with no comparison" }
-  "Booking curve as of {layout.date(as_of)}\n"
+  "Booking curve as of {layout.date(as_of)}{layout.groups_remark(no_groups)}\n"
     + layout.heading("{hotel.name}, {layout.date(night)}, {against}")
     + layout.columns(rows, labels: 1, numbers: 8)
 }
 
-fn points(hotel: Hotel, night: Day, as_of: Day, longest: Int) -> List<Point> {
+fn points(hotel: Hotel, night: Day, as_of: Day, longest: Int, no_groups: Bool) -> List<Point> {
   require longest >= 0
 
   claim result.size == longest + 1
@@ -48,7 +49,7 @@ fn points(hotel: Hotel, night: Day, as_of: Day, longest: Int) -> List<Point> {
   claim every point in result {
     spec seen_on = night - point.days_before
     if seen_on <= as_of {
-      point.this_year == hotel.ledger.snapshot(night, seen_on).total()
+      point.this_year == hotel.ledger.snapshot(night, seen_on).counted(no_groups).total()
     } else {
       point.this_year is none
     }
@@ -58,7 +59,8 @@ fn points(hotel: Hotel, night: Day, as_of: Day, longest: Int) -> List<Point> {
     if pace.comparison(hotel, night, as_of) is some(found)
         and hotel.first_change is some(first)
         and first <= found.night - point.days_before <= as_of {
-      point.last_year == hotel.ledger.snapshot(found.night, found.night - point.days_before).total()
+      spec seen_on = found.night - point.days_before
+      point.last_year == hotel.ledger.snapshot(found.night, seen_on).counted(no_groups).total()
     } else {
       point.last_year is none
     }
@@ -78,9 +80,9 @@ fn points(hotel: Hotel, night: Day, as_of: Day, longest: Int) -> List<Point> {
     days_before = longest - at
     Point {
       days_before,
-      this_year: booked(hotel, night, days_before, as_of),
+      this_year: booked(hotel, night, days_before, as_of, no_groups),
       last_year: if earlier is some(day) and hotel.has_records_by(day - days_before) {
-        booked(hotel, day, days_before, as_of)
+        booked(hotel, day, days_before, as_of, no_groups)
       } else {
         none
       },
@@ -89,11 +91,11 @@ fn points(hotel: Hotel, night: Day, as_of: Day, longest: Int) -> List<Point> {
 }
 
 // Returns none for a day that hadn't come by `as_of`.
-fn booked(hotel: Hotel, night: Day, days_before: Int, as_of: Day) -> Tally? {
+fn booked(hotel: Hotel, night: Day, days_before: Int, as_of: Day, no_groups: Bool) -> Tally? {
   seen_on = night - days_before
   if seen_on > as_of { return none }
 
-  hotel.ledger.snapshot(night, seen_on).total()
+  hotel.ledger.snapshot(night, seen_on).counted(no_groups).total()
 }
 
 fn cells(tally: Tally?) -> List<Text> {

@@ -20,6 +20,11 @@ pub fn rate(value: Rate?) -> Text { (value else return missing).text().with_comm
 
 pub fn percent(value: Percent?) -> Text { "{value else return missing}%" }
 
+// Ends the first line of the report and of the curve.
+pub fn groups_remark(no_groups: Bool) -> Str {
+  if no_groups { ", without groups" } else { "" }
+}
+
 // The title may hold a name from the input, so it's made safe to show.
 pub fn heading(title: Str) -> Text { "\n== {printf.replace_control_chars(title)} ==\n" }
 

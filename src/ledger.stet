@@ -261,6 +261,22 @@ fn untaken(shares: [Share], night: Day, as_of: Day) -> List<Stay> {
   remaining
 }
 
+// With `no_groups`, this leaves out the held rooms and those whose reservation names a group.
+pub fn Snapshot.counted(take self, no_groups: Bool) -> Snapshot {
+  claim if no_groups {
+    result.held.is_empty() and every stay: Stay {
+      result.reserved.count_of(stay)
+        == if stay.group is none { @reserved.count_of(stay) } else { 0 }
+    }
+  } else {
+    result == self
+  }
+
+  if not no_groups { return self }
+
+  Snapshot { reserved: @reserved.filter(stay => stay.group is none), held: [] }
+}
+
 pub fn Snapshot.tally(self, customer_type: Size) -> Tally {
   claim result.held == type_rooms(@held, customer_type)
   claim result.rooms == type_rooms(@reserved, customer_type) + result.held

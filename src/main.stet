@@ -43,7 +43,7 @@ fn run(command: Command) -> Text {
       chain = read_folder(folder.path())
       as_of = options.day_seen(settings.as_of, chain)
       hotels = options.choose_hotels(chain, [name], as_of)
-      curve.render(hotels[0], night.day_number(), as_of, settings.days)
+      curve.render(hotels[0], night.day_number(), as_of, settings.days, settings.no_groups)
     }
   }
 }

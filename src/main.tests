@@ -375,3 +375,49 @@ test "a cancellation with no time is refused beside a change that has one" {
     }
   })
 }
+
+// Runs a scene on Harbor, with 100 rooms, and Park, with 40 if any of these rows are its own.
+fn with_groups(stay_rows: Str, hold_rows: Str, scene: fn()) {
+  with_example(() => {
+    park = if hold_rows.contains("Park,") { "Park,2025-01-01,40,\n" } else { "" }
+    write_file("in/rooms.csv", "{rooms.lines()[0]}\nHarbor,2025-01-01,100,\n{park}")
+    write_file("in/events.csv", events.lines()[0])
+    write_file("in/holds.csv", "{holds.lines()[0]}\n{hold_rows}")
+    write_file("in/reservations.csv", "{reservations.lines()[0]}\n{stay_rows}")
+    scene()
+  })
+}
+
+fn output_of(command: Str) -> Text {
+  outcome = run_command(command)
+  expect outcome.exit_code == 0 and outcome.stderr == ""
+  outcome.stdout
+}
+
+test "without groups, a curve loses a reservation that joins one and gains one that leaves" {
+  stay_rows = """
+    Harbor,1,2026-03-20,booked,2026-03-30,2026-03-31,20,130,leisure,
+    Harbor,2,2026-03-20,booked,2026-03-30,2026-03-31,5,100,leisure,Dentists
+    Harbor,2,2026-03-29,booked,2026-03-30,2026-03-31,5,150,leisure,
+    Harbor,4,2027-03-01,booked,2027-03-29,2027-03-30,10,140,leisure,
+    Harbor,5,2027-03-01,booked,2027-03-29,2027-03-30,4,175,leisure,
+    Harbor,5,2027-03-27,booked,2027-03-29,2027-03-30,4,115,leisure,Boat Builders
+    """
+  hold_rows = """
+    Harbor,H1,2025-11-03,booked,2026-03-30,2026-03-31,10,100,group,Dentists,
+    Harbor,H2,2026-10-12,booked,2027-03-29,2027-03-30,30,115,group,Boat Builders,
+    """
+  with_groups(stay_rows, hold_rows, () => {
+    expect output_of("curve in Harbor 2027-03-29 --as-of 2027-03-28 --days 3 --no-groups") == """
+      Booking curve as of Sun 2027-03-28, without groups
+
+      == Harbor, Mon 2027-03-29, LY is Mon 2026-03-30 ==
+      Seen on         Days before  Rooms  Held    Rate  LY  LY held  LY rate  Pace
+      Fri 2027-03-26            3     14     0  150.00  20        0   130.00    -6
+      Sat 2027-03-27            2     10     0  140.00  20        0   130.00   -10
+      Sun 2027-03-28            1     10     0  140.00  25        0   134.00   -15
+      Mon 2027-03-29            0      -     -       -  25        0   134.00     -
+
+      """
+  })
+}

@@ -64,6 +64,18 @@ pub fn rooms(chain: World, site: Site, night: Int, seen_on: Int) -> List<Room> {
   listed
 }
 
+fn Room.is_for_group(self) -> Bool { @is_held or @group != "" }
+
+pub fn counted_rooms(
+  chain: World,
+  site: Site,
+  night: Int,
+  seen_on: Int,
+  no_groups: Bool,
+) -> List<Room> {
+  rooms(chain, site, night, seen_on).filter(room => not (no_groups and room.is_for_group()))
+}
+
 // Applies each known count in turn, by its night and then by its decision.
 fn capacity(chain: World, site: Site, night: Int) -> Int {
   var size = chain.first_rooms()

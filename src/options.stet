@@ -32,6 +32,7 @@ pub data Selection {
 pub data CurveOptions {
   as_of: time.Date?,  // look from the end of this day (default: the latest change)
   days: DayCount?,    // start this many days before arrival (default: 90, or back to --as-of)
+  no_groups: Bool,    // leave out held rooms, and reservations that name a group
 }
 
 pub Command is cli.Cli
