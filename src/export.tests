@@ -51,21 +51,24 @@ fn expect_rows(text: Str, expected: [List<(Text, Text)>]) {
 }
 
 test "the export matches a room-by-room model" (chain: World) {
-  expected = model.nights(chain).map(night => model_row(chain, night, ""))
-  expect_rows(render(chain.scope(chain.texts(), by_type: false)), expected)
+  no_groups = each(false, true)
+  expected = model.nights(chain, no_groups).map(night => model_row(chain, night, ""))
+  expect_rows(render(chain.scope(chain.texts(), by_type: false, no_groups)), expected)
 }
 
 test "each customer type's figures match the model" (chain: World) {
-  expected = model.nights(chain).flat_map(night => {
+  no_groups = each(false, true)
+  expected = model.nights(chain, no_groups).flat_map(night => {
     night.by_type().map(((kind, part)) => model_row(chain, part, kind.name))
   })
 
-  expect_rows(render(chain.scope(chain.texts(), by_type: true)), expected)
+  expect_rows(render(chain.scope(chain.texts(), by_type: true, no_groups)), expected)
 }
 
 test "deleting every later change leaves the report and the export as they were" (chain: World) {
-  whole = chain.scope(chain.texts(), by_type: true)
-  cut = chain.scope(chain.texts(until: chain.as_of()), by_type: true)
+  no_groups = each(false, true)
+  whole = chain.scope(chain.texts(), by_type: true, no_groups)
+  cut = chain.scope(chain.texts(until: chain.as_of()), by_type: true, no_groups)
   expect render(whole) == render(cut)
   expect report.render(whole) == report.render(cut)
 }

@@ -277,6 +277,14 @@ pub fn Snapshot.counted(take self, no_groups: Bool) -> Snapshot {
   Snapshot { reserved: @reserved.filter(stay => stay.group is none), held: [] }
 }
 
+// Returns the held rooms plus those whose reservation names a group.
+pub fn Snapshot.rooms_for_groups(self) -> Size {
+  claim result + @counted(no_groups: true).total().rooms == @total().rooms
+
+  @held.sum(stay => stay.rooms)
+    + @reserved.sum(stay => if stay.group is none { 0 } else { stay.rooms })
+}
+
 pub fn Snapshot.tally(self, customer_type: Size) -> Tally {
   claim result.held == type_rooms(@held, customer_type)
   claim result.rooms == type_rooms(@reserved, customer_type) + result.held

@@ -421,3 +421,66 @@ test "without groups, a curve loses a reservation that joins one and gains one t
       """
   })
 }
+
+test "a group room is told by its reservation's group on the day seen, and not by its type" {
+  stay_rows = """
+    Harbor,1,2026-02-01,booked,2026-03-30,2026-03-31,20,130,leisure,
+    Harbor,2,2026-02-01,booked,2026-03-30,2026-03-31,6,100,leisure,
+    Harbor,2,2026-03-10,booked,2026-03-30,2026-03-31,6,100,leisure,Dentists
+    Harbor,3,2026-03-20,booked,2026-03-30,2026-03-31,15,150,leisure,
+    Harbor,4,2027-01-10,booked,2027-03-29,2027-03-30,10,140,leisure,
+    Harbor,5,2027-01-10,booked,2027-03-29,2027-03-30,4,140,leisure,
+    Harbor,5,2027-02-24,booked,2027-03-29,2027-03-30,4,115,leisure,Boat Builders
+    Harbor,6,2027-02-25,booked,2027-03-29,2027-03-30,3,120,group,
+    Harbor,7,2027-02-01,booked,2027-03-29,2027-03-30,5,115,business,Boat Builders
+    """
+  hold_rows = """
+    Harbor,H1,2025-11-03,booked,2026-03-30,2026-03-31,10,100,group,Dentists,2026-03-16
+    Harbor,H2,2026-10-12,booked,2027-03-29,2027-03-30,30,115,group,Boat Builders,2027-03-15
+    """
+  with_groups(stay_rows, hold_rows, () => {
+    expect exported("--as-of 2027-02-26 --from 2027-03-29 --to 2027-03-29 --by-type --no-groups")
+      == [
+        "Harbor,2027-03-29,31,group,100,3,0,3.0,3,120.00,2026-03-30,weekday,0,3,1.73,0,,0,3,3.0,",
+        "Harbor,2027-03-29,31,leisure,100,10,0,10.0,-4,140.00,2026-03-30,weekday,26,-16,-2.66,0,123.08,35,19,19.0,",
+      ]
+  })
+}
+
+test "without groups, a projection stops at the rooms that they leave, or at those booked" {
+  stay_rows = """
+    Harbor,1,2026-03-01,booked,2026-03-30,2026-04-03,50,130,leisure,
+    Harbor,2,2027-01-10,booked,2027-03-29,2027-04-02,20,140,leisure,
+    Harbor,3,2027-01-10,booked,2027-04-01,2027-04-02,90,140,leisure,
+    Harbor,4,2027-01-10,booked,2027-03-30,2027-03-31,15,115,group,Boat Builders
+    """
+  hold_rows = """
+    Harbor,H0,2025-11-03,booked,2026-01-10,2026-01-11,10,100,group,Dentists,
+    Harbor,H1,2026-10-12,booked,2027-03-29,2027-03-30,10,115,group,Boat Builders,2027-03-15
+    Harbor,H2,2026-10-12,booked,2027-03-30,2027-03-31,60,115,group,Boat Builders,2027-03-15
+    Harbor,H3,2026-10-12,booked,2027-03-31,2027-04-02,95,115,group,Boat Builders,2027-03-15
+    """
+  with_groups(stay_rows, hold_rows, () => {
+    expect exported("--as-of 2027-02-26 --from 2027-03-29 --to 2027-04-01 --no-groups") == [
+      "Harbor,2027-03-29,31,,100,20,0,20.0,0,140.00,2026-03-30,weekday,0,20,4.47,0,,50,70,70.0,",
+      "Harbor,2027-03-30,32,,100,20,0,20.0,0,140.00,2026-03-31,weekday,0,20,4.47,0,,50,40,40.0,",
+      "Harbor,2027-03-31,33,,100,20,0,20.0,0,140.00,2026-04-01,weekday,0,20,4.47,0,,50,20,20.0,",
+      "Harbor,2027-04-01,34,,100,110,0,110.0,0,140.00,2026-04-02,weekday,0,110,10.48,0,,50,100,100.0,",
+    ]
+  })
+}
+
+test "without groups, a hold's rows still set the date, begin the records and can be refused" {
+  hold_rows = """
+    Harbor,H1,2026-01-05,booked,2026-03-04,2026-03-05,10,100,group,Choir,
+    Harbor,H2,2027-02-26,booked,2027-03-03,2027-03-04,30,100,group,Choir,
+    """
+  with_groups("", hold_rows, () => {
+    expect exported("--no-groups --from 2027-03-03 --to 2027-03-03")
+      == ["Harbor,2027-03-03,5,,100,0,0,0.0,0,,2026-03-04,weekday,0,0,0.00,0,,0,0,0.0,"]
+
+    write_file("in/holds.csv", "{holds.lines()[0]}\nHarbor,H3,2027-02-26,canceled,,,,,,,")
+    expect run_command("export in --no-groups")
+      == refusal(1, "holds.csv, line 2: \"H3\" is canceled before it's booked")
+  })
+}

@@ -186,30 +186,33 @@ fn project(now: [Room], last_year: [Room], final: [Room], size: Int) -> List<Kin
   kept + thinned(coming, size - kept.size)
 }
 
-fn seen_at(chain: World, site: Site, night: Int, day: Int) -> Seen {
+fn seen_at(chain: World, site: Site, night: Int, day: Int, no_groups: Bool) -> Seen {
   Seen {
-    now: rooms(chain, site, night, day),
-    before: rooms(chain, site, night, day - 1 - chain.gain_days),
+    now: counted_rooms(chain, site, night, day, no_groups),
+    before: counted_rooms(chain, site, night, day - 1 - chain.gain_days, no_groups),
   }
 }
 
-fn night_at(chain: World, site: Site, day: Int) -> ModelNight {
-  seen = seen_at(chain, site, day, chain.as_of())
+fn night_at(chain: World, site: Site, day: Int, no_groups: Bool) -> ModelNight {
+  seen = seen_at(chain, site, day, chain.as_of(), no_groups)
   size = capacity(chain, site, day)
+  var limit = size - (rooms(chain, site, day, chain.as_of()).size - seen.now.size)
+  while limit < seen.now.size and limit < size { limit += 1 }
+
   var compared = comparison(chain, site, day)
   if compared is some((night, _)) and night - (day - chain.as_of()) < chain.records_begin(site) {
     compared = none
   }
 
   last_year = compared.map(((night, basis)) => {
-    then = seen_at(chain, site, night, night - (day - chain.as_of()))
-    final = rooms(chain, site, night, chain.as_of())
+    then = seen_at(chain, site, night, night - (day - chain.as_of()), no_groups)
+    final = counted_rooms(chain, site, night, chain.as_of(), no_groups)
     Compared {
       night,
       basis,
       seen: then,
       final,
-      projected: project(seen.now, then.now, final, size),
+      projected: project(seen.now, then.now, final, limit),
     }
   })
 
@@ -217,9 +220,11 @@ fn night_at(chain: World, site: Site, day: Int) -> ModelNight {
 }
 
 // Every future night of the first hotel, and then of the second.
-pub fn nights(chain: World) -> List<ModelNight> {
+pub fn nights(chain: World, no_groups: Bool) -> List<ModelNight> {
   Site.all.flat_map(site => {
-    List.filled_by(last_night - chain.as_of(), at => night_at(chain, site, chain.as_of() + 1 + at))
+    List.filled_by(last_night - chain.as_of(), at => {
+      night_at(chain, site, chain.as_of() + 1 + at, no_groups)
+    })
   })
 }
 

@@ -26,6 +26,7 @@ pub data Selection {
   hotels: List<Text>,       // only this hotel
   gain_days: DayCount = 7,  // how many days count as recent
   by_type: Bool,            // split each night by customer type
+  no_groups: Bool,          // leave out held rooms, and reservations that name a group
   top: Top = 10,            // how many nights the report ranks each way
 } where month is none or (from is none and to is none), "--month can't go with --from or --to"
 
@@ -76,7 +77,7 @@ pub fn Selection.scope(self, take chain: List<Hotel>) -> Scope {
   Scope {
     span: @span(as_of),
     hotels: choose_hotels(chain, @hotels, as_of),
-    view: Viewpoint { as_of, gain_days: @gain_days },
+    view: Viewpoint { as_of, gain_days: @gain_days, no_groups: @no_groups },
     by_type: @by_type,
     top: @top,
   }

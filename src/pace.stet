@@ -3,13 +3,14 @@ import ./calendar { Match }
 import ./days { Day, DayCount, Span }
 import ./figures { Figures, Finish, Position }
 import ./hotel { Hotel }
-import ./ledger { Ledger }
+import ./ledger { Ledger, Snapshot }
 import ./projection { Outlook }
 
 const batch_nights = 21  // This only affects speed.
 
 // The report is as of the end of the day `as_of`, and its gains are over the last `gain_days`.
-pub data Viewpoint { as_of: Day, gain_days: DayCount }
+// With `no_groups`, every figure leaves out group rooms.
+pub data Viewpoint { as_of: Day, gain_days: DayCount, no_groups: Bool = false }
 
 // `by_type` is in the order of the hotel's customer types.
 pub data Night { day: Day, capacity: Size, comparison: Match?, by_type: List<Figures> }
@@ -133,8 +134,8 @@ fn measure(hotel: Hotel, night: Day, view: Viewpoint) -> Night {
   }
 
   claim every kind, each in result.by_type {
-    spec before_gain = hotel.ledger.snapshot(night, view.as_of - view.gain_days).tally(kind)
-    each.this_year.booked == hotel.ledger.snapshot(night, view.as_of).tally(kind)
+    spec before_gain = counted(hotel, night, view.as_of - view.gain_days, view).tally(kind)
+    each.this_year.booked == counted(hotel, night, view.as_of, view).tally(kind)
       and each.this_year.gain == each.this_year.booked.rooms - before_gain.rooms
   }
 
@@ -159,8 +160,8 @@ fn measure(hotel: Hotel, night: Day, view: Viewpoint) -> Night {
     if each.last_year is some(position) {
       spec earlier = hotel.calendar.comparison(night).night
       spec seen_on = view.as_of - night + earlier
-      spec before_gain = hotel.ledger.snapshot(earlier, seen_on - view.gain_days).tally(kind)
-      position.booked == hotel.ledger.snapshot(earlier, seen_on).tally(kind)
+      spec before_gain = counted(hotel, earlier, seen_on - view.gain_days, view).tally(kind)
+      position.booked == counted(hotel, earlier, seen_on, view).tally(kind)
         and position.gain == position.booked.rooms - before_gain.rooms
     }
   }
@@ -168,13 +169,20 @@ fn measure(hotel: Hotel, night: Day, view: Viewpoint) -> Night {
   claim every kind, each in result.by_type {
     if each.finish is some(end) {
       spec earlier = hotel.calendar.comparison(night).night
-      end.last_year == hotel.ledger.snapshot(earlier, view.as_of).tally(kind).rooms
+      end.last_year == counted(hotel, earlier, view.as_of, view).tally(kind).rooms
         and end.projected >= 0
     }
   }
 
-  claim result.by_type.sum(each => each.finish?.projected else 0)
-    == min(result.by_type.sum(each => expected_demand(each)), result.capacity)
+  spec projected = result.by_type.sum(each => each.finish?.projected else 0)
+  spec fitting_demand = min(result.by_type.sum(each => expected_demand(each)), result.capacity)
+  claim projected
+    == if view.no_groups {
+      spec free = result.capacity - hotel.ledger.snapshot(night, view.as_of).rooms_for_groups()
+      min(fitting_demand, max(free, result.by_type.sum(each => each.this_year.booked.rooms)))
+    } else {
+      fitting_demand
+    }
 
   capacity = hotel.capacity(night, view.as_of)
   this_year = positions(hotel, night, view)
@@ -186,9 +194,11 @@ fn measure(hotel: Hotel, night: Day, view: Viewpoint) -> Night {
   last_view = Viewpoint { ..view, as_of: same_point(night, view.as_of, found) }
   last_year = positions(hotel, found.night, last_view)
   finishes = if found.night <= view.as_of {
-    final = hotel.ledger.snapshot(found.night, view.as_of)
+    final = counted(hotel, found.night, view.as_of, view)
     final_rooms = List.filled_by(this_year.size, kind => final.tally(kind).rooms)
-    finish(this_year, last_year, final_rooms, capacity)
+    booked = this_year.sum(position => position.booked.rooms)
+    limit = projection.limit(capacity, left_out(hotel, night, view), booked)
+    finish(this_year, last_year, final_rooms, limit)
   } else {
     List<Finish>()
   }
@@ -218,9 +228,18 @@ spec fn expected_demand(part: Figures) -> Int {
   max(part.this_year.booked.rooms + end.last_year - position.booked.rooms, 0)
 }
 
+fn counted(hotel: Hotel, night: Day, seen_on: Day, view: Viewpoint) -> Snapshot {
+  hotel.ledger.snapshot(night, seen_on).counted(view.no_groups)
+}
+
+// Returns the group rooms that this view leaves out of a night.
+fn left_out(hotel: Hotel, night: Day, view: Viewpoint) -> Size {
+  if view.no_groups { hotel.ledger.snapshot(night, view.as_of).rooms_for_groups() } else { 0 }
+}
+
 fn positions(hotel: Hotel, night: Day, view: Viewpoint) -> List<Position> {
-  now = hotel.ledger.snapshot(night, view.as_of)
-  earlier = hotel.ledger.snapshot(night, view.as_of - view.gain_days)
+  now = counted(hotel, night, view.as_of, view)
+  earlier = counted(hotel, night, view.as_of - view.gain_days, view)
   List.filled_by(hotel.customer_types.size, kind => {
     booked = now.tally(kind)
     Position { booked, gain: booked.rooms - earlier.tally(kind).rooms }
@@ -231,7 +250,7 @@ fn finish(
   this_year: [Position],
   last_year: [Position],
   final_rooms: [Int],
-  capacity: Size,
+  limit: Size,
 ) -> List<Finish> {
   proved require last_year.size == this_year.size and final_rooms.size == this_year.size
 
@@ -241,7 +260,7 @@ fn finish(
     range_list(0, this_year.size).sum(kind => {
       max(this_year[kind].booked.rooms + result[kind].last_year - last_year[kind].booked.rooms, 0)
     }),
-    capacity,
+    limit,
   )
 
   outlooks = List.filled_by(this_year.size, kind => Outlook {
@@ -249,7 +268,7 @@ fn finish(
     still_to_come: final_rooms[kind] - last_year[kind].booked.rooms,
   })
 
-  projected = projection.project(outlooks, capacity)
+  projected = projection.project(outlooks, limit)
   List.filled_by(projected.size, kind => Finish {
     last_year: final_rooms[kind],
     projected: projected[kind],

@@ -7,6 +7,16 @@ pub data Outlook { booked: Size, still_to_come: Int }
 fn Outlook.demand(self) -> Size { max(@booked + @still_to_come, 0) }
 fn Outlook.kept(self) -> Size { min(@booked, @demand()) }
 
+// Returns the most rooms that can be projected for the business that isn't groups.
+pub fn limit(capacity: Size, group_rooms: Size, booked: Size) -> Size {
+  // Groups lose no room to a guest who has yet to book, and no booked guest loses one to a group.
+  claim result + group_rooms <= capacity or result <= booked
+  claim min(booked, capacity) <= result <= capacity
+  claim result + group_rooms >= capacity
+
+  min(max(capacity - group_rooms, booked), capacity)
+}
+
 // Returns the projected rooms of each customer type. If they wouldn't fit in the hotel, the rooms
 // that are already booked come first, and the types share what's left by their expected gains.
 pub fn project(outlooks: [Outlook], capacity: Size) -> List<Size> {

@@ -36,3 +36,10 @@ test "no type is given more than its demand, or loses booked rooms that fit" (
     if fits and still_to_come >= 0 { expect rooms >= booked }
   }
 }
+
+test "groups lower the limit, but not below the other rooms that are booked and fit" {
+  expect [0, 60, 80, 95, 120].map(group_rooms => limit(100, group_rooms, booked: 20))
+    == [100, 40, 20, 20, 20]
+  expect limit(100, group_rooms: 95, booked: 110) == 100
+  expect limit(100, group_rooms: 120, booked: 0) == 0
+}

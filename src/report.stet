@@ -33,9 +33,10 @@ pub fn render(scope: Scope) -> Text {
 }
 
 fn introduction(span: Span, view: Viewpoint) -> Text {
+  held = if view.no_groups { "" } else { "Rooms include those Held for groups. " }
   """
-    Booking pace as of {layout.date(view.as_of)}, for {layout.date(span.first)} to {layout.date(span.last)}
-    Rooms include those Held for groups. LY is last year, the same number of days before arrival.
+    Booking pace as of {layout.date(view.as_of)}, for {layout.date(span.first)} to {layout.date(span.last)}{layout.groups_remark(view.no_groups)}
+    {held}LY is last year, the same number of days before arrival.
     Gain is over the last {view.gain_days.with_noun("day", "days")}. A Score of 2 or more, either way, is unusual.
 
     """

@@ -108,9 +108,10 @@ fn ranking_rows(chain: World, nights: [ModelNight], sign: Int, top: Int) -> List
 }
 
 test "the rankings, the months and the nights match a room-by-room model" (chain: World) {
-  scope = chain.scope(chain.texts(), by_type: true)
+  no_groups = each(false, true)
+  scope = chain.scope(chain.texts(), by_type: true, no_groups)
   text = render(scope)
-  nights = model.nights(chain)
+  nights = model.nights(chain, no_groups)
   expect printed.rows(text, "Unusually ahead") == ranking_rows(chain, nights, 1, scope.top)
   expect printed.rows(text, "Unusually behind") == ranking_rows(chain, nights, -1, scope.top)
 

@@ -183,7 +183,7 @@ pub fn World.texts(self, until: Int = last_night) -> List<Text> {
   ]
 }
 
-pub fn World.scope(self, texts: [Text], by_type: Bool) -> Scope {
+pub fn World.scope(self, texts: [Text], by_type: Bool, no_groups: Bool = false) -> Scope {
   hotels = input.read_hotels(input.Files {
     room_counts: File { name: "rooms", text: texts[0] },
     events: File { name: "events", text: texts[1] },
@@ -192,6 +192,6 @@ pub fn World.scope(self, texts: [Text], by_type: Bool) -> Scope {
   })
 
   span = Span { first: @as_of() + 1, last: last_night }
-  view = Viewpoint { as_of: @as_of(), gain_days: 1 + @gain_days }
+  view = Viewpoint { as_of: @as_of(), gain_days: 1 + @gain_days, no_groups }
   Scope { hotels, span, view, by_type, top: 1 + 3 * @top }
 }
