@@ -484,3 +484,51 @@ test "without groups, a hold's rows still set the date, begin the records and ca
       == refusal(1, "holds.csv, line 2: \"H3\" is canceled before it's booked")
   })
 }
+
+test "a report without groups says so, and each night's notes end with the rooms left out" {
+  stay_rows = """
+    Harbor,1,2026-01-05,booked,2026-03-30,2026-03-31,30,130,leisure,
+    Harbor,2,2026-01-05,booked,2026-03-31,2026-04-01,12,130,leisure,
+    Harbor,3,2026-03-20,booked,2026-03-30,2026-04-01,15,150,business,
+    Harbor,4,2027-02-22,booked,2027-03-29,2027-03-31,12,140,leisure,
+    Harbor,5,2027-02-01,booked,2027-03-29,2027-03-30,5,115,group,Boat Builders
+    """
+  hold_rows = """
+    Harbor,H1,2025-11-03,booked,2026-03-30,2026-03-31,10,100,group,Dentists,2026-03-16
+    Harbor,H2,2025-11-03,booked,2026-03-31,2026-04-01,45,100,group,Dentists,2026-03-16
+    Harbor,H3,2026-10-12,booked,2027-03-29,2027-03-30,60,115,group,Boat Builders,2027-03-15
+    """
+  with_groups(stay_rows, hold_rows, () => {
+    write_file("in/events.csv", "{events.lines()[0]}\nBoat Show,2027-03-29,2027-03-29,no,\n")
+    options = "--as-of 2027-02-26 --from 2027-03-29 --to 2027-03-31"
+    expect output_of("report in {options} --no-groups") == """
+      Booking pace as of Fri 2027-02-26, for Mon 2027-03-29 to Wed 2027-03-31, without groups
+      LY is last year, the same number of days before arrival.
+      Gain is over the last 7 days. A Score of 2 or more, either way, is unusual.
+
+      == Unusually behind ==
+      Hotel   Night           Score  Rooms  LY  Pace  Gain  Proj occ  Mostly       Notes
+      Harbor  Mon 2027-03-29  -2.77     12  30   -18   +12     27.0%  leisure -18  Boat Show, groups 60, LY groups 10
+
+      == Unusually ahead ==
+      No nights.
+
+      == Harbor, by month ==
+      Nights            Type      Rooms  Held   Occ  LY  Pace  Gain  LY gain    Rate  LY rate  LY final  Proj occ
+      2027-03-29 to 31  all          24     0  8.0%  42   -18   +24        0  140.00   130.00        72     18.0%
+                        business      0     0  0.0%   0     0     0        0       -        -        30     10.0%
+                        leisure      24     0  8.0%  42   -18   +24        0  140.00   130.00        42      8.0%
+
+      == Harbor, by night ==
+      Night           Rooms  Held    Occ  LY  Pace  Gain  LY gain    Rate  LY rate  LY final  Proj occ  Notes
+      Mon 2027-03-29     12     0  12.0%  30   -18   +12        0  140.00   130.00        45     27.0%  Boat Show, groups 60, LY groups 10
+      Tue 2027-03-30     12     0  12.0%  12     0   +12        0  140.00   130.00        27     27.0%  LY groups 45
+      Wed 2027-03-31      0     0   0.0%   0     0     0        0       -        -         0      0.0%
+
+      """
+    expect output_of("report in {options}").lines()[..2] == [
+      "Booking pace as of Fri 2027-02-26, for Mon 2027-03-29 to Wed 2027-03-31",
+      "Rooms include those Held for groups. LY is last year, the same number of days before arrival.",
+    ]
+  })
+}

@@ -64,7 +64,7 @@ pub fn rooms(chain: World, site: Site, night: Int, seen_on: Int) -> List<Room> {
   listed
 }
 
-fn Room.is_for_group(self) -> Bool { @is_held or @group != "" }
+pub fn Room.is_for_group(self) -> Bool { @is_held or @group != "" }
 
 pub fn counted_rooms(
   chain: World,

@@ -12,8 +12,17 @@ const batch_nights = 21  // This only affects speed.
 // With `no_groups`, every figure leaves out group rooms.
 pub data Viewpoint { as_of: Day, gain_days: DayCount, no_groups: Bool = false }
 
+// The group rooms that a night's figures leave out, now and at the same point last year.
+pub data LeftOut { this_year: Size = 0, last_year: Size = 0 }
+
 // `by_type` is in the order of the hotel's customer types.
-pub data Night { day: Day, capacity: Size, comparison: Match?, by_type: List<Figures> }
+pub data Night {
+  day: Day,
+  capacity: Size,
+  comparison: Match?,
+  by_type: List<Figures>,
+  left_out: LeftOut,
+}
 
 pub fn Night.total(self) -> Figures {
   claim figures.adds_up(result, @by_type)
@@ -174,6 +183,20 @@ fn measure(hotel: Hotel, night: Day, view: Viewpoint) -> Night {
     }
   }
 
+  claim result.left_out
+    == if view.no_groups {
+      LeftOut {
+        this_year: hotel.ledger.snapshot(night, view.as_of).rooms_for_groups(),
+        last_year: if result.comparison is some(found) {
+          hotel.ledger.snapshot(found.night, view.as_of - night + found.night).rooms_for_groups()
+        } else {
+          0
+        },
+      }
+    } else {
+      LeftOut {}
+    }
+
   spec projected = result.by_type.sum(each => each.finish?.projected else 0)
   spec fitting_demand = min(result.by_type.sum(each => expected_demand(each)), result.capacity)
   claim projected
@@ -186,18 +209,20 @@ fn measure(hotel: Hotel, night: Day, view: Viewpoint) -> Night {
 
   capacity = hotel.capacity(night, view.as_of)
   this_year = positions(hotel, night, view)
+  var left_out = LeftOut { this_year: rooms_left_out(hotel, night, view) }
   found = comparison_at_same_point(hotel, night, view.as_of) else {
     by_type = this_year.map(position => Figures { this_year: position })
-    return Night { day: night, capacity, comparison: none, by_type }
+    return Night { day: night, capacity, comparison: none, by_type, left_out }
   }
 
   last_view = Viewpoint { ..view, as_of: same_point(night, view.as_of, found) }
   last_year = positions(hotel, found.night, last_view)
+  left_out.last_year = rooms_left_out(hotel, found.night, last_view)
   finishes = if found.night <= view.as_of {
     final = counted(hotel, found.night, view.as_of, view)
     final_rooms = List.filled_by(this_year.size, kind => final.tally(kind).rooms)
     booked = this_year.sum(position => position.booked.rooms)
-    limit = projection.limit(capacity, left_out(hotel, night, view), booked)
+    limit = projection.limit(capacity, left_out.this_year, booked)
     finish(this_year, last_year, final_rooms, limit)
   } else {
     List<Finish>()
@@ -219,7 +244,7 @@ fn measure(hotel: Hotel, night: Day, view: Viewpoint) -> Night {
     by_type.map(each => each.finish?.projected else 0) == finishes.map(end => end.projected)
   }
 
-  Night { day: night, capacity, comparison: found, by_type }
+  Night { day: night, capacity, comparison: found, by_type, left_out }
 }
 
 // The rooms booked, plus what last year went on to gain.
@@ -232,8 +257,7 @@ fn counted(hotel: Hotel, night: Day, seen_on: Day, view: Viewpoint) -> Snapshot 
   hotel.ledger.snapshot(night, seen_on).counted(view.no_groups)
 }
 
-// Returns the group rooms that this view leaves out of a night.
-fn left_out(hotel: Hotel, night: Day, view: Viewpoint) -> Size {
+fn rooms_left_out(hotel: Hotel, night: Day, view: Viewpoint) -> Size {
   if view.no_groups { hotel.ledger.snapshot(night, view.as_of).rooms_for_groups() } else { 0 }
 }
 

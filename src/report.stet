@@ -4,7 +4,7 @@ import ./figures { Figures }
 import ./hotel { Hotel }
 import ./layout
 import ./options { Scope }
-import ./pace { Night, Viewpoint }
+import ./pace { LeftOut, Night, Viewpoint }
 import ./ranking { Candidate, Direction }
 
 const figure_headings: List<Text> = [
@@ -180,7 +180,7 @@ fn figure_cells(part: Figures, capacity: Int) -> List<Text> {
   ]
 }
 
-// Names both years' events, and the comparison night if it isn't 52 weeks back.
+// Names both years' events, the comparison night if it isn't 52 weeks back, and any rooms left out.
 fn notes(hotel: Hotel, night: Night) -> Text {
   var remarks = hotel.calendar.names_on(night.day)
   if night.capacity == 0 { remarks.push("closed") }
@@ -190,6 +190,10 @@ fn notes(hotel: Hotel, night: Night) -> Text {
       if not remarks.has(name) { remarks.push("LY {name}") }
     }
   }
+
+  LeftOut { this_year, last_year } = night.left_out
+  if this_year > 0 { remarks.push("groups {layout.count(this_year)}") }
+  if last_year > 0 { remarks.push("LY groups {layout.count(last_year)}") }
 
   remarks.join(", ")
 }

@@ -26,7 +26,12 @@ fn model_cells(part: ModelNight) -> Text {
   ].join(" ")
 }
 
-fn model_notes(chain: World, night: ModelNight) -> Text {
+fn group_note(chain: World, label: Str, site: Site, night: Int, days_before: Int) -> List<Text> {
+  count = model.rooms(chain, site, night, night - days_before).count(room => room.is_for_group())
+  if count == 0 { [] } else { ["{label} {count}"] }
+}
+
+fn model_notes(chain: World, night: ModelNight, no_groups: Bool) -> Text {
   names = model.event_names(chain, night.site, night.day)
   var remarks = copy names
   if night.capacity == 0 { remarks.push("closed") }
@@ -36,6 +41,14 @@ fn model_notes(chain: World, night: ModelNight) -> Text {
     remarks.append(earlier_names.filter(name => not names.has(name)).map(name => "LY {name}"))
   }
 
+  if no_groups {
+    days_before = night.day - chain.as_of()
+    remarks.append(group_note(chain, "groups", night.site, night.day, days_before))
+    if night.last_year is some(found) {
+      remarks.append(group_note(chain, "LY groups", night.site, found.night, days_before))
+    }
+  }
+
   remarks.join(", ")
 }
 
@@ -43,9 +56,9 @@ fn type_rows(whole: ModelNight) -> List<Text> {
   whole.by_type().map(((kind, part)) => "{kind} {model_cells(part)}")
 }
 
-fn night_rows(chain: World, nights: [ModelNight]) -> List<Text> {
+fn night_rows(chain: World, nights: [ModelNight], no_groups: Bool) -> List<Text> {
   nights.flat_map(night => {
-    row = "{weekday_date(night.day)} {model_cells(night)} {model_notes(chain, night)}"
+    row = "{weekday_date(night.day)} {model_cells(night)} {model_notes(chain, night, no_groups)}"
     [copy row.trim()] + type_rows(night)
   })
 }
@@ -87,7 +100,13 @@ fn strength(night: ModelNight) -> Int {
 }
 
 // `sign` is 1 for the nights that are ahead, and -1 for those behind.
-fn ranking_rows(chain: World, nights: [ModelNight], sign: Int, top: Int) -> List<Text> {
+fn ranking_rows(
+  chain: World,
+  nights: [ModelNight],
+  sign: Int,
+  top: Int,
+  no_groups: Bool,
+) -> List<Text> {
   unusual = nights.filter(night => {
     night.last_year is not none and gap(night).sign() == sign and strength(night) >= 200
   })
@@ -101,7 +120,7 @@ fn ranking_rows(chain: World, nights: [ModelNight], sign: Int, top: Int) -> List
       "{night.seen.now.size} {last_year_rooms(night)} {signed(gap(night))}",
       signed(night.seen.gain()),
       percent(night.last_year?.projected.size else 0, night.capacity),
-      "{kind} {signed(gap(part))} {model_notes(chain, night)}",
+      "{kind} {signed(gap(part))} {model_notes(chain, night, no_groups)}",
     ]
     copy row.join(" ").trim()
   })
@@ -112,12 +131,14 @@ test "the rankings, the months and the nights match a room-by-room model" (chain
   scope = chain.scope(chain.texts(), by_type: true, no_groups)
   text = render(scope)
   nights = model.nights(chain, no_groups)
-  expect printed.rows(text, "Unusually ahead") == ranking_rows(chain, nights, 1, scope.top)
-  expect printed.rows(text, "Unusually behind") == ranking_rows(chain, nights, -1, scope.top)
+  expect printed.rows(text, "Unusually ahead")
+    == ranking_rows(chain, nights, 1, scope.top, no_groups)
+  expect printed.rows(text, "Unusually behind")
+    == ranking_rows(chain, nights, -1, scope.top, no_groups)
 
   for site in Site.all {
     own = nights.filter(night => night.site == site)
     expect printed.rows(text, "{site}, by month") == month_rows(own)
-    expect printed.rows(text, "{site}, by night") == night_rows(chain, own)
+    expect printed.rows(text, "{site}, by night") == night_rows(chain, own, no_groups)
   }
 }
