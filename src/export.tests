@@ -1,8 +1,9 @@
 // Checks what comes out for generated chains.
 import ./model { ModelNight }
+import ./printed
 import ./report
 import ./rows { BadInput }
-import ./world { Small, World, date }
+import ./world { Offset, Small, World, date }
 
 fn cell(value: Int?) -> Text { "{value else return ""}" }
 
@@ -71,6 +72,40 @@ test "deleting every later change leaves the report and the export as they were"
   cut = chain.scope(chain.texts(until: chain.as_of()), by_type: true, no_groups)
   expect render(whole) == render(cut)
   expect report.render(whole) == report.render(cut)
+}
+
+fn paces_and_scores(scope: Scope) -> List<(Text, Text)> {
+  text = render(scope)
+  var sheet = csv.named_reader(text, ','), found = List<(Text, Text)>()
+  while sheet.next() {
+    (some(gap), some(score)) = (sheet.get("pace"), sheet.get("score")) else panic("no column")
+    found.push((gap, score))
+  }
+
+  found
+}
+
+// Returns the hotel, night and score of each ranked row.
+fn ranked_nights(scope: Scope) -> List<Text> {
+  text = report.render(scope)
+  rows = printed.rows(text, "Unusually behind") + printed.rows(text, "Unusually ahead")
+  rows.map(row => row.words().list()[..4].join(" "))
+}
+
+test "without groups, the holds' rooms change no pace, score or place in the ranking" (
+  chain: World,
+  new_rooms: [Offset; 48],
+) {
+  var resized = copy chain
+  for at, rooms in new_rooms {
+    if resized.edits[at].is_hold { resized.edits[at].rooms = rooms }
+  }
+
+  by_type = each(false, true)
+  before = chain.scope(chain.texts(), by_type, no_groups: true)
+  after = resized.scope(resized.texts(), by_type, no_groups: true)
+  expect paces_and_scores(before) == paces_and_scores(after)
+  expect ranked_nights(before) == ranked_nights(after)
 }
 
 test "a damaged file is refused or read, and never crashes the report" (
