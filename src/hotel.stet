@@ -14,6 +14,7 @@ pub data Hotel {
   name: Text,
   room_counts: List<RoomCount> = [],
   customer_types: List<Text> = [],
+  groups: List<Text> = [],
   ledger: Ledger = Ledger {},
   first_change: Day? = none,  // of any reservation or hold
   last_change: LastChange? = none,

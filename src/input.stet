@@ -195,7 +195,7 @@ fn Draft.into_hotel(take self, files: Files) -> Hotel {
     reservations: histories_of(take @reservations, new_numbers, files.reservations),
   }
 
-  Hotel { ..@hotel, customer_types, ledger, calendar: Calendar(@events) }
+  Hotel { ..@hotel, customer_types, groups: @groups.keys(), ledger, calendar: Calendar(@events) }
 }
 
 fn histories_of(take log: ChangeLog, new_numbers: [Size], file: File) -> List<History> {

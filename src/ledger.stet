@@ -75,6 +75,11 @@ proof fn stays_were_made_by_then(histories: [History], night: Day, as_of: Day) {
   }
 }
 
+// Returns a night's whole holds, including those that have been released.
+pub fn Ledger.holds_on(self, night: Day, as_of: Day) -> List<Stay> {
+  stays_on(@holds, night, as_of)
+}
+
 pub fn Ledger.has_timely_change(self, day: Day, max_days: Int) -> Bool {
   @reservations.any(history => history.has_timely_change(day, max_days))
     or @holds.any(history => history.has_timely_change(day, max_days))
@@ -122,10 +127,12 @@ fn stays_on(histories: [History], night: Day, as_of: Day) -> List<Stay> {
 
 // A hold ends on its release day, and at the latest on the night itself, since a room that's only
 // held isn't stayed in.
+pub fn release_day(hold: Stay, night: Day) -> Day { min(hold.release else night, night) }
+
 fn is_open(hold: Stay, night: Day, as_of: Day) -> Bool {
   claim result == (as_of < night and not (hold.release is some(day) and day <= as_of))
 
-  as_of < min(hold.release else night, night)
+  as_of < release_day(hold, night)
 }
 
 spec fn open_holds(holds: [History], night: Day, as_of: Day) -> List<Stay> {

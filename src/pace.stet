@@ -6,7 +6,7 @@ import ./hotel { Hotel }
 import ./ledger { Ledger, Snapshot }
 import ./projection { Outlook }
 
-const batch_nights = 21  // This only affects speed.
+pub const batch_nights = 21  // This only affects speed.
 
 // The report is as of the end of the day `as_of`, and its gains are over the last `gain_days`.
 // With `no_groups`, every figure leaves out group rooms.

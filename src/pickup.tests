@@ -1,0 +1,57 @@
+import ./history { Change, History, Rooms }
+
+const view = Viewpoint { as_of: 20, gain_days: 7 }
+
+// A change that books the nights from `first` to `last` for the only group.
+fn booked(day: Day, first: Day, last: Day, rooms: Rooms, release: Day? = none) -> Change {
+  stay = Stay { arrival: first, departure: last + 1, rooms, rate: 1, customer_type: 0, group: 0 }
+  Change { day, stay: Stay { ..stay, release } }
+}
+
+fn once(change: Change) -> History { History { changes: [change] } }
+
+fn pickup_of(books: Ledger, first: Day, last: Day) -> Pickup {
+  hotel = Hotel { name: "Harbor", groups: ["Choir"], ledger: books }
+  measure_span(hotel, Span { first, last }, view)[0]
+}
+
+test "only the chosen nights count, however many batches they make" {
+  books = Ledger {
+    holds: [once(booked(1, 25, 199, 10, release: 150))],
+    reservations: [once(booked(13, 25, 199, 3)), once(booked(14, 25, 199, 1))],
+  }
+
+  count = each(1, batch_nights, batch_nights + 1, 80)
+  expect pickup_of(books, 30, 29 + count) == Pickup {
+    block: 10 * count,
+    taken: 4 * count,
+    held: 6 * count,
+    gain: count,
+    nights: Span { first: 30, last: 29 + count },
+    release: 30,
+  }
+}
+
+test "a hold that's full or released is in the block, but doesn't set the release" {
+  books = Ledger {
+    holds: [
+      once(booked(1, 50, 50, 4, release: 25)),
+      once(booked(2, 50, 50, 5, release: 20)),
+      once(booked(3, 50, 50, 6, release: 40)),
+    ],
+    reservations: [once(booked(4, 50, 50, 4))],
+  }
+
+  expect pickup_of(books, 21, 99)
+    == Pickup { block: 15, taken: 4, held: 6, nights: Span { first: 50, last: 50 }, release: 40 }
+}
+
+test "a night that only lost rooms is one of the group's nights, even if another gained them" {
+  moved = History { changes: [booked(1, 30, 30, 5), booked(14, 90, 90, 5)] }
+  expect pickup_of(Ledger { reservations: [moved] }, 21, 99)
+    == Pickup { taken: 5, nights: Span { first: 30, last: 90 } }
+}
+
+test "a hold of no rooms has no nights" {
+  expect pickup_of(Ledger { holds: [once(booked(1, 30, 31, 0))] }, 21, 99) == Pickup {}
+}
