@@ -6,7 +6,7 @@ import ./days { Day }
 import ./figures { Percent }
 import ./history { Rate }
 
-const missing = "-"
+pub const missing = "-"
 
 pub fn date(day: Day) -> Text { zone.format("%a %Y-%m-%d", days.date_of(day).start_of_day()) }
 

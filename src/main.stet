@@ -5,6 +5,7 @@ import io
 import system
 import ./curve
 import ./export
+import ./groups
 import ./hotel { Hotel }
 import ./input
 import ./options { BadRequest, Command }
@@ -37,8 +38,13 @@ fn read_folder(folder: Path) -> List<Hotel> {
 
 fn run(command: Command) -> Text {
   match command {
-    :report(folder, selection) => report.render(selection.scope(read_folder(folder.path())))
-    :export(folder, selection) => export.render(selection.scope(read_folder(folder.path())))
+    :report(folder, selection, detail) => {
+      report.render(selection.scope(read_folder(folder.path()), detail))
+    }
+    :export(folder, selection, detail) => {
+      export.render(selection.scope(read_folder(folder.path()), detail))
+    }
+    :groups(folder, selection) => groups.render(selection.scope(read_folder(folder.path())))
     :curve(folder, name, night, settings) => {
       chain = read_folder(folder.path())
       as_of = options.day_seen(settings.as_of, chain)

@@ -330,7 +330,7 @@ fn late_change(place: Str, day: Str) -> CommandResult {
 test "a mistyped year is refused, unless the date is given" {
   mistyped = "Bay,3,2072-01-11,booked,2027-03-03,2027-03-04,5,120.00,leisure,"
   with_bay(booked_for_march + mistyped, "", () => {
-    for command in ["export in", "report in", "curve in Bay 2027-03-03"] {
+    for command in ["export in", "report in", "curve in Bay 2027-03-03", "groups in"] {
       expect run_command(command) == late_change("reservations.csv, line 4", "2072-01-11")
       expect run_command("{command} --as-of 2027-01-10").exit_code == 0
     }
@@ -530,5 +530,104 @@ test "a report without groups says so, and each night's notes end with the rooms
       "Booking pace as of Fri 2027-02-26, for Mon 2027-03-29 to Wed 2027-03-31",
       "Rooms include those Held for groups. LY is last year, the same number of days before arrival.",
     ]
+  })
+}
+
+const four_groups_stays = """
+  Harbor,1,2027-01-10,booked,2027-03-29,2027-03-31,12,115,group,Boat Builders
+  Harbor,2,2027-02-22,booked,2027-03-30,2027-04-01,3,115,leisure,Boat Builders
+  Harbor,3,2027-02-01,booked,2027-03-05,2027-03-06,8,90,group,Choir
+  Harbor,4,2027-02-27,booked,2027-03-29,2027-03-31,5,115,group,Boat Builders
+  Harbor,5,2027-02-01,booked,2027-03-29,2027-03-31,9,140,group,
+  Park,1,2027-02-19,booked,2027-03-02,2027-03-03,6,80,group,Choir
+  """
+
+const four_groups_holds = """
+  Harbor,H1,2026-10-12,booked,2027-03-29,2027-03-31,30,115,group,Boat Builders,2027-03-15
+  Harbor,H2,2026-11-01,booked,2027-03-05,2027-03-06,20,90,group,Choir,2027-02-26
+  Harbor,H3,2027-02-27,booked,2027-04-10,2027-04-11,20,90,group,Later,
+  Park,H1,2026-12-01,booked,2027-03-10,2027-03-12,10,85,group,Wedding,
+  Park,H2,2026-12-01,booked,2027-03-02,2027-03-03,5,80,group,Choir,2027-03-01
+  """
+
+test "the chain's groups are listed in order of release, as they stood at the as-of date" {
+  with_groups(four_groups_stays, four_groups_holds, () => {
+    expect output_of("groups in --as-of 2027-02-26") == """
+      Groups as of Fri 2027-02-26, for Sat 2027-02-27 to Thu 2027-05-27
+      Figures are room nights. Gain is over the last 7 days.
+
+      Hotel   Group          First night     Last night      Block  Taken  Held  Pickup  Gain  Release
+      Park    Wedding        Wed 2027-03-10  Thu 2027-03-11     20      0    20    0.0%     0  Wed 2027-03-10
+      Harbor  Boat Builders  Mon 2027-03-29  Wed 2027-03-31     60     30    33   50.0%    +6  Mon 2027-03-15
+      Park    Choir          Tue 2027-03-02  Tue 2027-03-02      5      6     0  120.0%     0  -
+      Harbor  Choir          Fri 2027-03-05  Fri 2027-03-05     20      8     0   40.0%     0  -
+
+      """
+  })
+}
+
+test "a group's row counts only the chosen nights, and no hold that was canceled" {
+  stay_rows = """
+    Harbor,1,2027-01-10,booked,2027-03-31,2027-04-03,10,110,group,Dentists
+    Harbor,2,2027-02-15,booked,2027-04-01,2027-04-02,2,110,group,Dentists
+    Harbor,3,2027-01-05,booked,2027-04-10,2027-04-11,4,100,group,Rowers
+    Harbor,4,2027-01-05,booked,2027-04-20,2027-04-22,7,100,group,Tour
+    Harbor,4,2027-02-20,canceled,,,,,,
+    """
+  hold_rows = """
+    Harbor,B,2026-09-01,booked,2027-03-31,2027-04-03,10,110,group,Dentists,2027-03-01
+    Harbor,A,2026-12-01,booked,2027-04-01,2027-04-03,6,120,group,Dentists,2027-03-20
+    Harbor,C,2026-12-01,booked,2027-04-10,2027-04-11,15,100,group,Rowers,2027-03-10
+    Harbor,C,2027-02-01,canceled,,,,,,,
+    Harbor,D,2026-12-01,booked,2027-04-20,2027-04-22,25,100,group,Tour,2027-03-10
+    Harbor,D,2027-02-20,canceled,,,,,,,
+    """
+  with_groups(stay_rows, hold_rows, () => {
+    expect output_of("groups in --as-of 2027-02-26 --month 2027-04 --gain-days 14") == """
+      Groups as of Fri 2027-02-26, for Thu 2027-04-01 to Fri 2027-04-30
+      Figures are room nights. Gain is over the last 14 days.
+
+      Hotel   Group     First night     Last night      Block  Taken  Held  Pickup  Gain  Release
+      Harbor  Dentists  Thu 2027-04-01  Fri 2027-04-02     32     22    10   68.8%    +2  Sat 2027-03-20
+      Harbor  Rowers    Sat 2027-04-10  Sat 2027-04-10      0      4     0       -     0  -
+      Harbor  Tour      Tue 2027-04-20  Wed 2027-04-21      0      0     0       -   -14  -
+
+      """
+  })
+}
+
+test "with no group on the chosen nights, there's no table" {
+  with_groups(four_groups_stays, four_groups_holds, () => {
+    options = "--as-of 2027-02-26 --hotel Park --from 2027-03-12 --to 2027-03-31"
+    expect output_of("groups in {options}") == """
+      Groups as of Fri 2027-02-26, for Fri 2027-03-12 to Wed 2027-03-31
+      Figures are room nights. Gain is over the last 7 days.
+
+      No groups.
+
+      """
+  })
+}
+
+test "the table of groups has the report's defaults and refusals, and none of its other options" {
+  with_groups(four_groups_stays, four_groups_holds, () => {
+    expect output_of("groups in")
+      == output_of("groups in --as-of 2027-02-27 --from 2027-02-28 --to 2027-05-28 --gain-days 7")
+
+    for options in ["--no-groups", "--by-type", "--top 10", "--days 3"] {
+      outcome = run_command("groups in --as-of 2027-02-26 {options}")
+      expect outcome.exit_code == 2 and outcome.stdout == ""
+    }
+
+    for options in [
+      "--from 2027-02-27",
+      "--from 2027-04-02 --to 2027-04-01",
+      "--month 2027-03 --to 2027-03-05",
+      "--hotel Prak",
+      "--gain-days 0",
+    ] {
+      outcome = run_command("groups in {options}")
+      expect outcome.exit_code == 2 and outcome == run_command("report in {options}")
+    }
   })
 }

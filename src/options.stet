@@ -14,9 +14,10 @@ pub type Top = Int where it >= 1
 // Compares the rooms booked for future nights with the same point last year. FOLDER has
 // reservations.csv, holds.csv, rooms.csv and events.csv.
 pub type Command =
-  | report(folder: cli.File, Selection)  // print the pace report
-  | export(folder: cli.File, Selection)  // print each night's figures as CSV
+  | report(folder: cli.File, Selection, Detail)  // print the pace report
+  | export(folder: cli.File, Selection, Detail)  // print each night's figures as CSV
   | curve(folder: cli.File, hotel: Text, night: time.Date, CurveOptions)  // show a night filling
+  | groups(folder: cli.File, Selection)  // list the groups in order of release
 
 pub data Selection {
   as_of: time.Date?,        // look from the end of this day (default: the latest change)
@@ -25,10 +26,14 @@ pub data Selection {
   month: time.YearMonth?,   // one month's nights, such as 2027-02
   hotels: List<Text>,       // only this hotel
   gain_days: DayCount = 7,  // how many days count as recent
-  by_type: Bool,            // split each night by customer type
-  no_groups: Bool,          // leave out held rooms, and reservations that name a group
-  top: Top = 10,            // how many nights the report ranks each way
 } where month is none or (from is none and to is none), "--month can't go with --from or --to"
+
+// The options that the report and the export have, but the table of groups doesn't.
+pub data Detail {
+  by_type: Bool = false,    // split each night by customer type
+  no_groups: Bool = false,  // leave out held rooms, and reservations that name a group
+  top: Top = 10,            // how many nights the report ranks each way
+}
 
 pub data CurveOptions {
   as_of: time.Date?,  // look from the end of this day (default: the latest change)
@@ -37,6 +42,7 @@ pub data CurveOptions {
 }
 
 pub Command is cli.Cli
+pub Detail is cli.Cli
 pub CurveOptions is cli.Cli { as_of as "--as-of DATE" }
 
 pub Selection is cli.Cli {
@@ -47,7 +53,7 @@ pub Selection is cli.Cli {
   hotels as "--hotel NAME"
 }
 
-// What a report or an export covers.
+// What a report, an export or a table of groups covers.
 pub data Scope { hotels: List<Hotel>, span: Span, view: Viewpoint, by_type: Bool, top: Top }
 
 // A command line that doesn't fit the data.
@@ -72,14 +78,14 @@ pub fn day_seen(as_of: time.Date?, hotels: [Hotel]) -> Day {
   latest.day
 }
 
-pub fn Selection.scope(self, take chain: List<Hotel>) -> Scope {
+pub fn Selection.scope(self, take chain: List<Hotel>, detail: Detail = Detail {}) -> Scope {
   as_of = day_seen(@as_of, chain)
   Scope {
     span: @span(as_of),
     hotels: choose_hotels(chain, @hotels, as_of),
-    view: Viewpoint { as_of, gain_days: @gain_days, no_groups: @no_groups },
-    by_type: @by_type,
-    top: @top,
+    view: Viewpoint { as_of, gain_days: @gain_days, no_groups: detail.no_groups },
+    by_type: detail.by_type,
+    top: detail.top,
   }
 }
 
