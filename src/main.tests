@@ -596,6 +596,20 @@ test "a group's row counts only the chosen nights, and no hold that was canceled
   })
 }
 
+test "groups with the same release go by first night, hotel and name, and not by the file's order" {
+  hold_rows = """
+    Park,1,2027-01-05,booked,2027-03-10,2027-03-11,5,90,group,Anglers,2027-03-01
+    Harbor,1,2027-01-05,booked,2027-03-10,2027-03-11,5,90,group,Rowers,2027-03-01
+    Harbor,2,2027-01-05,booked,2027-03-10,2027-03-11,5,90,group,Choir,2027-03-01
+    Park,2,2027-01-05,booked,2027-03-09,2027-03-12,5,90,group,Wedding,2027-03-01
+    """
+  with_groups("", hold_rows, () => {
+    text = output_of("groups in")
+    expect text.lines()[4..].map(line => line.words().list()[..2].join(" "))
+      == ["Park Wedding", "Harbor Choir", "Harbor Rowers", "Park Anglers"]
+  })
+}
+
 test "with no group on the chosen nights, there's no table" {
   with_groups(four_groups_stays, four_groups_holds, () => {
     options = "--as-of 2027-02-26 --hotel Park --from 2027-03-12 --to 2027-03-31"

@@ -1,9 +1,9 @@
 // A slow model of a generated chain, in which every figure is a count of single rooms. It's written
 // from SPEC.md and NOTES.md, and calls none of the program's rules.
-import ./world { Edit, Kind, Run, Site, World, day_at, last_night }
+import ./world { Edit, Group, Kind, Run, Site, World, day_at, last_night }
 
 // One room on one night.
-pub data Room { kind: Kind, rate: Int, group: Text, is_held: Bool }
+pub data Room { kind: Kind, rate: Int, group: Text, is_held: Bool, held_until: Int? = none }
 
 // The rooms at one point, and at the start of the days that count as recent.
 pub data Seen { now: List<Room>, before: List<Room> }
@@ -56,12 +56,19 @@ pub fn rooms(chain: World, site: Site, night: Int, seen_on: Int) -> List<Room> {
       if filled.count(other => other == group) < guests {
         filled.push(group)
       } else if seen_on < ends {
-        listed.push(room_of(each))
+        listed.push(Room { ..room_of(each), held_until: ends })
       }
     }
   }
 
   listed
+}
+
+// The rooms in a group's holds at the as-of date, whether or not they've been released.
+pub fn block(chain: World, site: Site, group: Group, night: Int) -> Int {
+  standing(chain, site, night, chain.as_of())
+    .filter(each => each.is_hold and each.group_name() == group.name)
+    .sum(each => each.rooms)
 }
 
 pub fn Room.is_for_group(self) -> Bool { @is_held or @group != "" }
