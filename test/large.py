@@ -20,6 +20,7 @@ DATES = {day: datetime.date.fromordinal(day).isoformat() for day in range(TODAY 
 
 rng = random.Random(1)
 booked = collections.Counter()  # by (hotel, night, day seen)
+for_groups = collections.Counter()  # the part of `booked` that's group rooms
 
 
 def write_reservation(out, hotel, number, arrival):
@@ -57,6 +58,7 @@ def write_group(reservations, holds, hotel, night):
     for seen in (TODAY, TODAY - YEAR):
         if made <= seen:
             booked[hotel, night, seen] += 30
+            for_groups[hotel, night, seen] += 30
 
 
 def write_chain():
@@ -98,3 +100,23 @@ for row in rows:
 
 assert run("report", ".", "--to", last_night, "--by-type").count(", by night ==") == HOTELS
 assert len(run("curve", ".", "Hotel 000", DATES[TODAY + 30], "--days", "365").splitlines()) == 370
+
+others = booked - for_groups
+rows = list(csv.DictReader(io.StringIO(run("export", ".", "--to", last_night, "--no-groups"))))
+assert len(rows) == HOTELS * YEAR
+for row in rows:
+    night = datetime.date.fromisoformat(row["night"]).toordinal()
+    assert int(row["rooms"]) == others[row["hotel"], night, TODAY], row
+    assert int(row["last_year_rooms"]) == others[row["hotel"], night - YEAR, TODAY - YEAR], row
+    limit = max(300 - for_groups[row["hotel"], night, TODAY], int(row["rooms"]))
+    assert 0 <= int(row["projected_rooms"]) <= min(limit, 300), row
+
+# Each group has one night, and no release_on.
+groups = sorted((night, hotel) for hotel, night, seen in for_groups if seen == TODAY < night)
+lines = run("groups", ".", "--to", last_night).splitlines()[4:]
+assert len(lines) == len(groups) > 0
+for line, (night, hotel) in zip(lines, groups):
+    day = datetime.date.fromordinal(night).strftime("%a %Y-%m-%d")
+    gain = "+20" if night - 120 > TODAY - 7 else "0"
+    expected = f"{hotel} G{night} {day} {day} 30 20 10 66.7% {gain} {day}"
+    assert line.split() == expected.split(), line
