@@ -197,15 +197,13 @@ fn measure(hotel: Hotel, night: Day, view: Viewpoint) -> Night {
       LeftOut {}
     }
 
-  spec projected = result.by_type.sum(each => each.finish?.projected else 0)
-  spec fitting_demand = min(result.by_type.sum(each => expected_demand(each)), result.capacity)
-  claim projected
-    == if view.no_groups {
-      spec free = result.capacity - hotel.ledger.snapshot(night, view.as_of).rooms_for_groups()
-      min(fitting_demand, max(free, result.by_type.sum(each => each.this_year.booked.rooms)))
-    } else {
-      fitting_demand
-    }
+  // A projection stays within the hotel, and has only the rooms that groups leave, or those booked.
+  spec not_for_groups = max(
+    result.capacity - result.left_out.this_year,
+    result.by_type.sum(each => each.this_year.booked.rooms),
+  )
+  claim result.by_type.sum(each => each.finish?.projected else 0)
+    == min(result.by_type.sum(each => expected_demand(each)), min(result.capacity, not_for_groups))
 
   capacity = hotel.capacity(night, view.as_of)
   this_year = positions(hotel, night, view)
@@ -218,11 +216,11 @@ fn measure(hotel: Hotel, night: Day, view: Viewpoint) -> Night {
   last_view = Viewpoint { ..view, as_of: same_point(night, view.as_of, found) }
   last_year = positions(hotel, found.night, last_view)
   left_out.last_year = rooms_left_out(hotel, found.night, last_view)
+  booked = this_year.sum(position => position.booked.rooms)
+  limit = projection.limit(capacity, left_out.this_year, booked)
   finishes = if found.night <= view.as_of {
     final = counted(hotel, found.night, view.as_of, view)
     final_rooms = List.filled_by(this_year.size, kind => final.tally(kind).rooms)
-    booked = this_year.sum(position => position.booked.rooms)
-    limit = projection.limit(capacity, left_out.this_year, booked)
     finish(this_year, last_year, final_rooms, limit)
   } else {
     List<Finish>()
@@ -244,7 +242,30 @@ fn measure(hotel: Hotel, night: Day, view: Viewpoint) -> Night {
     by_type.map(each => each.finish?.projected else 0) == finishes.map(end => end.projected)
   }
 
+  prove by_type.sum(each => each.this_year.booked.rooms) == booked
+
+  prove by_type.sum(each => each.finish?.projected else 0)
+    == min(by_type.sum(each => expected_demand(each)), limit)
+
   Night { day: night, capacity, comparison: found, by_type, left_out }
+}
+
+// Without groups, two hotels that differ only in their holds have the same rooms in both years,
+// which are all that a pace, a score and the ranking go by.
+pub proof fn holds_change_no_pace(a: Hotel, b: Hotel, night: Day, view: Viewpoint) {
+  require view.no_groups
+  require b == Hotel { ..a, ledger: Ledger { ..a.ledger, holds: b.ledger.holds } }
+
+  claim if measure(a, night, view) returns one {
+    if measure(b, night, view) returns other {
+      one.comparison == other.comparison
+        and one.by_type.size == other.by_type.size
+        and every kind, part in one.by_type {
+          part.this_year == other.by_type[kind].this_year
+            and part.last_year == other.by_type[kind].last_year
+        }
+    }
+  }
 }
 
 // The rooms booked, plus what last year went on to gain.

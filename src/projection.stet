@@ -9,6 +9,8 @@ fn Outlook.kept(self) -> Size { min(@booked, @demand()) }
 
 // Returns the most rooms that can be projected for the business that isn't groups.
 pub fn limit(capacity: Size, group_rooms: Size, booked: Size) -> Size {
+  claim result == min(capacity, max(capacity - group_rooms, booked))
+
   // Groups lose no room to a guest who has yet to book, and no booked guest loses one to a group.
   claim result + group_rooms <= capacity or result <= booked
   claim min(booked, capacity) <= result <= capacity
