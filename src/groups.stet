@@ -29,6 +29,15 @@ fn rows_of(scope: Scope) -> List<Row> {
 }
 
 fn in_order(rows: [Row]) -> List<Row> {
+  claim is_permutation(result, rows)
+
+  // No group is listed below one whose rooms go later, or that has none to release.
+  claim every at in 1..result.size {
+    if result[at].pickup.release is some(day) {
+      result[at - 1].pickup.release is some(earlier) and earlier <= day
+    }
+  }
+
   rows.sorted_by(row => {
     release = row.pickup.release
     (release is none, release else 0, row.nights.first, row.hotel[..], row.group[..])

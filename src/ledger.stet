@@ -97,6 +97,7 @@ pub proof fn narrowing_loses_nothing(whole: Ledger, spans: [Span], night: Day, a
   require spans.any(span => span.has(night))
 
   claim whole.narrowed(spans).snapshot(night, as_of) == whole.snapshot(night, as_of)
+  claim whole.narrowed(spans).holds_on(night, as_of) == whole.holds_on(night, as_of)
 
   untouched_are_absent(whole.reservations, spans, night, as_of)
   untouched_are_absent(whole.holds, spans, night, as_of)
@@ -139,7 +140,7 @@ spec fn open_holds(holds: [History], night: Day, as_of: Day) -> List<Stay> {
   holds.filter_map(hold => hold.stay_on(night, as_of)).filter(hold => is_open(hold, night, as_of))
 }
 
-spec fn group_rooms(stays: [Stay], group: Size) -> Int {
+pub spec fn group_rooms(stays: [Stay], group: Size) -> Int {
   stays.sum(stay => if stay.group == group { stay.rooms } else { 0 })
 }
 

@@ -2,7 +2,7 @@
 import ./days { Day, Span }
 import ./history { Stay }
 import ./hotel { Hotel }
-import ./ledger { Ledger }
+import ./ledger { Ledger, group_rooms }
 import ./pace { Viewpoint, batch_nights }
 
 // One group's room nights.
@@ -17,6 +17,9 @@ pub data Pickup {
 
 // The result is in the order of the hotel's groups.
 pub fn measure_span(hotel: Hotel, span: Span, view: Viewpoint) -> List<Pickup> {
+  claim before Ledger.snapshot(_, _, seen_on) { seen_on <= view.as_of }
+  claim before Ledger.holds_on(_, _, seen_on) { seen_on <= view.as_of }
+
   var totals = List.filled(hotel.groups.size, Pickup {})
   for first in span.first..=span.last by batch_nights {
     batch = Span { first, last: min(first + batch_nights - 1, span.last) }
@@ -31,13 +34,38 @@ pub fn measure_span(hotel: Hotel, span: Span, view: Viewpoint) -> List<Pickup> {
 }
 
 fn measure(books: Ledger, group_count: Size, night: Day, view: Viewpoint) -> List<Pickup> {
+  spec seen = books.snapshot(night, view.as_of)
+  spec before_gain = books.snapshot(night, view.as_of - view.gain_days)
+  claim result.size == group_count
+  claim every group, part in result {
+    part.block == group_rooms(books.holds_on(night, view.as_of), group)
+      and part.taken == group_rooms(seen.reserved, group)
+      and part.held == group_rooms(seen.held, group)
+      and part.gain == part.taken - group_rooms(before_gain.reserved, group)
+  }
+
+  // The groups have every room that `--no-groups` leaves out, and no others.
+  claim if seen.rooms_for_groups() returns left_out {
+    if every hold in seen.held { hold.group is not none } {
+      result.sum(part => part.taken) + result.sum(part => part.held) == left_out
+    }
+  }
+
+  claim every group, part in result {
+    if part.held > 0 {
+      part.release == first_release(seen.held, group, night)
+    } else {
+      part.release is none
+    }
+  }
+
   now = books.snapshot(night, view.as_of)
   earlier = books.snapshot(night, view.as_of - view.gain_days)
   blocks = rooms_by_group(books.holds_on(night, view.as_of), group_count)
   taken = rooms_by_group(now.reserved, group_count)
   taken_earlier = rooms_by_group(earlier.reserved, group_count)
   held = rooms_by_group(now.held, group_count)
-  List.filled_by(group_count, group => {
+  parts = List.filled_by(group_count, group => {
     gain = taken[group] - taken_earlier[group]
     is_listed = blocks[group] != 0 or taken[group] != 0 or gain != 0
     Pickup {
@@ -49,9 +77,23 @@ fn measure(books: Ledger, group_count: Size, night: Day, view: Viewpoint) -> Lis
       release: if held[group] > 0 { first_release(now.held, group, night) } else { none },
     }
   })
+
+  prove parts.map(part => part.taken) == taken
+  prove parts.map(part => part.held) == held
+  prove parts.sum(part => part.taken) == taken.sum()
+  prove parts.sum(part => part.held) == held.sum()
+  prove if every hold in now.held { hold.group is not none } {
+    held.sum() == now.held.sum(stay => stay.rooms)
+  }
+
+  parts
 }
 
 fn rooms_by_group(stays: [Stay], group_count: Size) -> List<Int> {
+  claim result.size == group_count
+  claim every group, rooms in result { rooms == group_rooms(stays, group) }
+  claim result.sum() == stays.sum(stay => if stay.group is none { 0 } else { stay.rooms })
+
   var rooms = List.filled(group_count, 0)
   for stay in stays {
     if stay.group is some(group) { rooms[group] += stay.rooms }
@@ -62,11 +104,25 @@ fn rooms_by_group(stays: [Stay], group_count: Size) -> List<Int> {
 
 // A hold with nothing untaken has nothing to release.
 fn first_release(held: [Stay], group: Size, night: Day) -> Day? {
+  // No held room goes before this day, and some go on it.
+  claim if result is some(day) {
+    (any hold in held {
+      is_held_for(hold, group) and (day == night or day == hold.release)
+    })
+      and every hold in held {
+        if is_held_for(hold, group) { day <= night and day <= (hold.release else night) }
+      }
+  } else {
+    every hold in held { not is_held_for(hold, group) }
+  }
+
   held
     .filter(hold => hold.group == group and hold.rooms > 0)
     .map(hold => ledger.release_day(hold, night))
     .min()
 }
+
+spec fn is_held_for(hold: Stay, group: Size) -> Bool { hold.group == group and hold.rooms > 0 }
 
 fn Pickup.plus(self, other: Pickup) -> Pickup {
   Pickup {
