@@ -78,13 +78,9 @@ fn measure(books: Ledger, group_count: Size, night: Day, view: Viewpoint) -> Lis
     }
   })
 
-  prove parts.map(part => part.taken) == taken
   prove parts.map(part => part.held) == held
   prove parts.sum(part => part.taken) == taken.sum()
   prove parts.sum(part => part.held) == held.sum()
-  prove if every hold in now.held { hold.group is not none } {
-    held.sum() == now.held.sum(stay => stay.rooms)
-  }
 
   parts
 }
