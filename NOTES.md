@@ -86,7 +86,8 @@ None.
   as-of date. If the night's other rooms are more, they're the limit, up to the hotel's rooms.
   Customer types share it as they share a sold-out night. Percentages are of the whole hotel.
 - `--no-groups` doesn't affect the default as-of date, the day the records began, the comparison
-  nights or which rows are refused. So a hold's row can still set the default as-of date.
+  nights or which rows are refused. So a hold's new row can still move the default as-of date, and
+  rule 12 compares runs from the same date.
 - With `--no-groups`, a night's Notes end with the group rooms left out, as in "groups 60, LY groups
   10". Last year's are from the same point. Either is omitted if it's 0, and last year's if there's
   no comparison.

@@ -9,16 +9,19 @@ rate and projected occupancy, by hotel and customer type.
     out/pace report example --from 2027-03-25 --to 2027-04-03 --top 2
     out/pace export example --month 2027-03 --hotel Harbor --by-type
     out/pace curve example Harbor 2027-03-29 --days 45
+    out/pace report example --from 2027-03-29 --to 2027-03-30 --no-groups
+    out/pace groups example
 
 - `report` ranks the chain's unusual nights, and then gives each hotel by month and by night.
 - `export` prints each night's figures as CSV.
 - `curve` shows what one night had at each number of days before arrival, in both years.
+- `groups` lists the chain's groups, with those whose held rooms go soonest first.
 
 Each looks from the end of `--as-of DATE`, or else of the day of the chain's latest change to a
 reservation or a hold. If all of that day's changes are more than 30 days after their departures,
 one of them is named as a bad row: correct it, or give `--as-of`. A room count that was decided
-after the as-of date isn't used. The report and the export cover the next 90 nights unless you
-choose others. `pace report --help` lists the options.
+after the as-of date isn't used. The report, the export and the groups cover the next 90 nights
+unless you choose others. `pace report --help` lists the options.
 
 The exit code is 1 for a bad row, 2 for a bad command line or a file that can't be read, 3 if output
 was lost, and 141 if a pipe's reader stopped early.
@@ -40,6 +43,29 @@ The first example has this ranking:
 | LY final | The rooms that last year's night finished with. |
 | Proj occ | Rooms plus what last year went on to gain, as a share of the hotel's, up to 100%. |
 | Score | Pace divided by the square root of Rooms plus LY. From 2, either way, it's ranked. |
+
+## Groups
+A group that falls on other dates than last year's can swamp the ranking. `--no-groups` leaves group
+rooms out of every figure in `report`, `export` and `curve`, in both years. A group room is a held
+room, or one whose reservation names a group on the day that it's seen from, whatever its customer
+type. Percentages are still of the whole hotel, and a projection stops at the rooms that groups
+leave, unless more are already booked. The report's Notes say what was left out, as in "groups 30,
+LY groups 10".
+
+`groups` shows which groups to chase before their release. It takes `--as-of`, `--from`, `--to`,
+`--month`, `--hotel` and `--gain-days`, and counts room nights on the chosen nights only.
+
+    Hotel   Group          First night     Last night      Block  Taken  Held  Pickup  Gain  Release
+    Harbor  Boat Builders  Mon 2027-03-29  Tue 2027-03-30     60     24    36   40.0%     0  Mon 2027-03-15
+
+| Column | Meaning |
+|-|-|
+| First night, Last night | The first and last on which Block, Taken or Gain isn't 0. |
+| Block | The rooms in its holds, released or not, unless they were canceled. |
+| Taken, Gain | The rooms in its reservations, and their net change over the gain's window. |
+| Held | Its untaken rooms that the report still counts. |
+| Pickup | Taken as a share of Block. It can pass 100%. |
+| Release | The earliest day on which any of those Held rooms go. |
 
 ## Input
 A folder has four UTF-8 CSV files, as [example/](example) does. Each needs all of its columns, in
@@ -111,8 +137,18 @@ been read, and stop at figures that are yet to be printed.
 - **Each night of the report and the export.** For each customer type, the rooms, held rooms,
   revenue and gain are those of that night's snapshots, and last year's are from the same number of
   days before arrival. Working in batches, for speed, loses no night and changes no figure.
+- **Without groups.** Each snapshot keeps just the reservations that name no group, and the rooms
+  that are counted as left out are all the rest. From the same as-of date and the same start of the
+  records, no change to the holds affects a night's rooms, rate or gain, or last year's at the same
+  point. That pace, scores and the ranking's order then stay the same in the output is only tested.
+- **Each group's night.** Its Block, Taken, Held and Gain are those of that night's holds and
+  snapshots, and none is taken after the as-of date. The groups' Taken and Held add up to the rooms
+  that `--no-groups` leaves out, given that every hold names a group. If it has held rooms, its
+  Release is the first day on which any of them go. The table's rows are in order of Release.
+  Combining the nights into a row, choosing the rows and ordering ties are only tested.
 - **Projections.** A night has one once its comparison night has come. No type's is below zero, and
-  they add up to the types' expected demand, or to the hotel's rooms if that's less. Rooms that are
+  they add up to the types' expected demand, or to the hotel's rooms if that's less. Without groups,
+  they also stop at the rooms that groups leave, or at those booked if that's more. Rooms that are
   shared out are as near to their exact proportions as whole rooms can be. Which rooms are shared,
   and in what proportions, is only tested.
 - **Totals.** A total is the sum of its parts, and has last year's figures just when all of them do.
@@ -131,10 +167,12 @@ hotels, the subtraction that gives Pace, percentages, the Mostly and Notes colum
 figure to its place in the output.
 
 The tests generate chains of two hotels, with holds, times of day, dated room counts, closures and
-overlapping events. They compare every column of the export, the report and the curve with a
+overlapping events. They compare every column of all four commands, with and without groups, with a
 room-by-room model (src/model.tests), and check that deleting later changes and room counts leaves
-all three as they were. Those chains cover about a fortnight in each year, with two customer types.
-Longer spans have tests by example, and a script runs the built program on half a million changes.
+each as it was. They also check that the exported rooms without groups, plus the printed Taken and
+Held, are all of a hotel's rooms. Those chains cover about a fortnight in each year, with two
+customer types and two groups. Longer spans have tests by example, and a script runs the built
+program on half a million changes.
 
 Checks at run time stop the program if a number overflows. How well the projection forecasts a real
 hotel hasn't been measured.
