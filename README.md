@@ -142,10 +142,10 @@ been read, and stop at figures that are yet to be printed.
   records, no change to the holds affects a night's rooms, rate or gain, or last year's at the same
   point. That pace, scores and the ranking's order then stay the same in the output is only tested.
 - **Each group's night.** Its Block, Taken, Held and Gain are those of that night's holds and
-  snapshots, and none is taken after the as-of date. The groups' Taken and Held add up to the rooms
-  that `--no-groups` leaves out, given that every hold names a group. If it has held rooms, its
-  Release is the first day on which any of them go. The table's rows are in order of Release.
-  Combining the nights into a row, choosing the rows and ordering ties are only tested.
+  snapshots, which are never from after the as-of date. If it has held rooms, its Release is the
+  first day on which any of them go. The groups' Taken and Held add up to the rooms that
+  `--no-groups` leaves out, given that every hold names a group. The table's rows are in order of
+  Release. Combining the nights into a row, choosing the rows and ordering ties are only tested.
 - **Projections.** A night has one once its comparison night has come. No type's is below zero, and
   they add up to the types' expected demand, or to the hotel's rooms if that's less. Without groups,
   they also stop at the rooms that groups leave, or at those booked if that's more. Rooms that are

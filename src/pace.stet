@@ -275,6 +275,10 @@ spec fn expected_demand(part: Figures) -> Int {
 }
 
 fn counted(hotel: Hotel, night: Day, seen_on: Day, view: Viewpoint) -> Snapshot {
+  // The claims on `measure` rest on this function, so it has one of its own.
+  spec whole = hotel.ledger.snapshot(night, seen_on)
+  claim result == if view.no_groups { whole.counted(no_groups: true) } else { whole }
+
   hotel.ledger.snapshot(night, seen_on).counted(view.no_groups)
 }
 
