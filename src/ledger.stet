@@ -77,6 +77,10 @@ proof fn stays_were_made_by_then(histories: [History], night: Day, as_of: Day) {
 
 // Returns a night's whole holds, including those that have been released.
 pub fn Ledger.holds_on(self, night: Day, as_of: Day) -> List<Stay> {
+  claim every stay: Stay {
+    result.count_of(stay) == @holds.count(hold => hold.stay_on(night, as_of) == stay)
+  }
+
   stays_on(@holds, night, as_of)
 }
 
