@@ -1,7 +1,9 @@
 # Notes
 
 ## Open questions about the spec
-None.
+- Should Was have a number when last year's gain window starts before the hotel's records began? The
+  ticket's formula would count that day as 0 rooms, and show the night as having been level or
+  ahead. Was is a score, so rule 8 forbids that, and it's "-" there.
 
 ## Rules that must always hold
 1. A past snapshot never uses a change that was made after its date.
@@ -20,6 +22,9 @@ None.
     Rooms in the ordinary report.
 12. With `--no-groups`, changing a hold's rooms never changes a pace, a score or the ranking's
     order.
+13. Was never changes which nights are ranked, their order, or any other figure.
+14. From the same as-of date, a booking, change or cancellation made within the gain window never
+    changes a night's Was.
 
 ## Other rules
 - An id belongs to its hotel. To move a reservation to another hotel, cancel it and book it there.
@@ -72,6 +77,10 @@ None.
   a later night, whichever was decided first.
 - A hotel is left out of a report from before both its first booking and its first known count.
 - A score of 2 is unusual, however few rooms or bookings it comes from.
+- Was is worked out like Score, from Rooms less Gain and LY less LY gain, with the row's own
+  comparison night. It's 0.00 if those are level, even at 0. It's "-" if the day that last year's
+  gain is counted from is before the hotel's first recorded change, and the night is still ranked.
+- The report's introduction says how many days earlier Was is, even if no night is ranked.
 - Pace and the ranking compare rooms, even if the hotel's size has changed since last year. Of two
   nights with the same score, the nearer is ranked first, and then they go by hotel name.
 - A customer type's expected demand is never below zero. If a night is projected to sell out, booked
