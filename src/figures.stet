@@ -17,6 +17,8 @@ pub data Figures {
 
 pub type Percent = Decimal(1)
 
+pub fn Position.rooms_before_gain(self) -> Int { @booked.rooms - @gain }
+
 // Returns how many rooms this year is ahead by.
 pub fn Figures.pace(self) -> Int? { @this_year.booked.rooms - (try @last_year).booked.rooms }
 

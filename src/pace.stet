@@ -5,6 +5,7 @@ import ./figures { Figures, Finish, Position }
 import ./hotel { Hotel }
 import ./ledger { Ledger, Snapshot }
 import ./projection { Outlook }
+import ./ranking { Score }
 
 pub const batch_nights = 21  // This only affects speed.
 
@@ -53,6 +54,16 @@ fn same_point(night: Day, as_of: Day, found: Match) -> Day { found.night - (nigh
 fn comparison_at_same_point(hotel: Hotel, night: Day, as_of: Day) -> Match? {
   found = try comparison(hotel, night, as_of)
   if hotel.has_records_by(same_point(night, as_of, found)) { found } else { none }
+}
+
+// Returns the night's score at the start of the gain window. It has none if last year would then be
+// seen from before the hotel's records began, when the rooms are unknown and not 0.
+pub fn Night.earlier_score(self, hotel: Hotel, view: Viewpoint) -> Score? {
+  seen_on = same_point(@day, view.as_of - view.gain_days, try @comparison)
+  if not hotel.has_records_by(seen_on) { return none }
+
+  total = @total()
+  ranking.score(total.this_year.rooms_before_gain(), (try total.last_year).rooms_before_gain())
 }
 
 // A snapshot reads the whole ledger, so the nights go in batches, each with only the bookings that

@@ -50,6 +50,27 @@ test "last year isn't seen from before the records begin, wherever the gain's wi
   expect total.last_year == Position { booked: Tally { rooms: 8, revenue: 8_00 }, gain: 8 }
 }
 
+fn earlier_score_over(gain_days: DayCount) -> Score? {
+  window = Viewpoint { ..view, gain_days }
+  measure(harbor(), 1000, window).earlier_score(harbor(), window)
+}
+
+test "a night's earlier score is from the rooms that both years had before their gains" {
+  expect earlier_score_over(6) == -0.25  // 7 rooms against 8
+  expect earlier_score_over(7) == -0.83  // 5 against 8, on the day that last year's records begin
+}
+
+test "there's no earlier score if last year's gain is counted from before the records begin" {
+  gain_days = each(8, 400, 3_652_425)
+  expect earlier_score_over(gain_days) is none
+}
+
+test "there's no earlier score without a comparison" {
+  expect measure(harbor(), 1000, view).earlier_score(harbor(), view) is not none
+  closed = Hotel { ..harbor(), room_counts: [] }
+  expect measure(closed, 1000, view).earlier_score(closed, view) is none
+}
+
 test "there's no comparison if the hotel is closed on either night" {
   closed = each(636, 1000)
   var hotel = harbor()
