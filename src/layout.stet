@@ -5,6 +5,7 @@ import zone
 import ./days { Day }
 import ./figures { Percent }
 import ./history { Rate }
+import ./ranking { Score }
 
 pub const missing = "-"
 
@@ -19,6 +20,8 @@ pub fn signed(value: Int?) -> Text {
 pub fn rate(value: Rate?) -> Text { (value else return missing).text().with_commas() }
 
 pub fn percent(value: Percent?) -> Text { "{value else return missing}%" }
+
+pub fn score(value: Score?) -> Text { "{value else return missing}" }
 
 // Ends the first line of the report and of the curve.
 pub fn groups_remark(no_groups: Bool) -> Str {
@@ -36,4 +39,5 @@ pub fn columns(rows: [List<Text>], labels: Size, numbers: Size) -> Text {
 expect date(0) == "Thu 1970-01-01"
 expect [signed(1200), signed(0), signed(-3), signed(none)] == ["+1,200", "0", "-3", "-"]
 expect [rate(1234.50), percent(7.0), percent(none)] == ["1,234.50", "7.0%", "-"]
+expect [score(-1234.5), score(0), score(none)] == ["-1234.50", "0.00", "-"]
 expect not heading("a\u{1b}[2J").contains("\u{1b}")

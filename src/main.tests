@@ -59,12 +59,12 @@ fn table_of(command: Str, title: Str) -> List<Text> {
 test "the report ranks the whole chain's unusual nights, and names the main cause" {
   with_example(() => {
     expect reported("--top 2", "Unusually behind") == [
-      "Harbor Thu 2027-03-25 -3.74 0 14 -14 0 32.5% business -14",
-      "Harbor Sat 2027-03-27 -3.49 20 49 -29 -15 48.8% leisure -29 Easter, vs Sat 2026-04-04",
+      "Harbor Thu 2027-03-25 -3.74 -3.74 0 14 -14 0 32.5% business -14",
+      "Harbor Sat 2027-03-27 -3.49 -0.57 20 49 -29 -15 48.8% leisure -29 Easter, vs Sat 2026-04-04",
     ]
     expect reported("--from 2027-03-28 --to 2027-03-29", "Unusually ahead") == [
-      "Harbor Mon 2027-03-29 2.91 46 22 +24 +6 93.8% group +20",
-      "Park Sun 2027-03-28 2.33 22 9 +13 +10 95.0% leisure +13 Easter, vs Sun 2026-04-05",
+      "Harbor Mon 2027-03-29 2.91 4.24 46 22 +24 +6 93.8% group +20",
+      "Park Sun 2027-03-28 2.33 0.65 22 9 +13 +10 95.0% leisure +13 Easter, vs Sun 2026-04-05",
     ]
     expect run_command("report in --month 2027-06").stdout.contains("ahead ==\nNo nights.\n")
   })
@@ -79,7 +79,7 @@ test "the main cause of a gap is a type that moved the same way, even if another
       """
     write_file("in/reservations.csv", reservations + added)
     expect reported("--from 2027-05-01 --to 2027-05-01", "Unusually ahead")
-      == ["Park Sat 2027-05-01 2.52 53 30 +23 0 100.0% leisure +28"]
+      == ["Park Sat 2027-05-01 2.52 2.52 53 30 +23 0 100.0% leisure +28"]
   })
 }
 
@@ -505,10 +505,11 @@ test "a report without groups says so, and each night's notes end with the rooms
       Booking pace as of Fri 2027-02-26, for Mon 2027-03-29 to Wed 2027-03-31, without groups
       LY is last year, the same number of days before arrival.
       Gain is over the last 7 days. A Score of 2 or more, either way, is unusual.
+      Was is the Score 7 days earlier.
 
       == Unusually behind ==
-      Hotel   Night           Score  Rooms  LY  Pace  Gain  Proj occ  Mostly       Notes
-      Harbor  Mon 2027-03-29  -2.77     12  30   -18   +12     27.0%  leisure -18  Boat Show, groups 60, LY groups 10
+      Hotel   Night           Score    Was  Rooms  LY  Pace  Gain  Proj occ  Mostly       Notes
+      Harbor  Mon 2027-03-29  -2.77  -5.47     12  30   -18   +12     27.0%  leisure -18  Boat Show, groups 60, LY groups 10
 
       == Unusually ahead ==
       No nights.

@@ -20,7 +20,8 @@ pub fn render(scope: Scope) -> Text {
   var report = introduction(span, view)
   for direction in Direction.all {
     ranked = ranking.rank(candidates, direction, top)
-    report.add(layout.heading("Unusually {direction}") + ranking_table(hotels, measured, ranked))
+    report.add(layout.heading("Unusually {direction}"))
+    report.add(ranking_table(hotels, measured, ranked, view))
   }
 
   for at, hotel in hotels {
@@ -34,10 +35,12 @@ pub fn render(scope: Scope) -> Text {
 
 fn introduction(span: Span, view: Viewpoint) -> Text {
   held = if view.no_groups { "" } else { "Rooms include those Held for groups. " }
+  window = view.gain_days.with_noun("day", "days")
   """
     Booking pace as of {layout.date(view.as_of)}, for {layout.date(span.first)} to {layout.date(span.last)}{layout.groups_remark(view.no_groups)}
     {held}LY is last year, the same number of days before arrival.
-    Gain is over the last {view.gain_days.with_noun("day", "days")}. A Score of 2 or more, either way, is unusual.
+    Gain is over the last {window}. A Score of 2 or more, either way, is unusual.
+    Was is the Score {window} earlier.
 
     """
 }
@@ -83,11 +86,19 @@ spec fn stands_for(candidate: Candidate, hotel: Int, night: Night) -> Bool {
     and candidate.last_year == night.by_type.sum(part => part.last_year?.booked.rooms else 0)
 }
 
-fn ranking_table(hotels: [Hotel], measured: [List<Night>], ranked: [Candidate]) -> Text {
+fn ranking_table(
+  hotels: [Hotel],
+  measured: [List<Night>],
+  ranked: [Candidate],
+  view: Viewpoint,
+) -> Text {
   if ranked.is_empty() { return "No nights.\n" }
 
   var rows: List<List<Text>> = [
-    ["Hotel", "Night", "Score", "Rooms", "LY", "Pace", "Gain", "Proj occ", "Mostly", "Notes"],
+    [
+      "Hotel", "Night", "Score", "Was", "Rooms", "LY", "Pace", "Gain", "Proj occ", "Mostly",
+      "Notes",
+    ],
   ]
   for candidate in ranked {
     hotel = hotels[candidate.hotel]
@@ -97,7 +108,8 @@ fn ranking_table(hotels: [Hotel], measured: [List<Night>], ranked: [Candidate]) 
     rows.push([
       hotel.name,
       layout.date(night.day),
-      "{ranking.score(candidate.rooms, candidate.last_year)}",
+      layout.score(ranking.score(candidate.rooms, candidate.last_year)),
+      layout.score(night.earlier_score(hotel, view)),
       layout.count(candidate.rooms),
       layout.count(candidate.last_year),
       layout.signed(total.pace()),
@@ -108,7 +120,7 @@ fn ranking_table(hotels: [Hotel], measured: [List<Night>], ranked: [Candidate]) 
     ])
   }
 
-  layout.columns(rows, labels: 2, numbers: 6)
+  layout.columns(rows, labels: 2, numbers: 7)
 }
 
 // Names the customer type that has moved furthest in the same direction as a ranked night.

@@ -99,6 +99,15 @@ fn strength(night: ModelNight) -> Int {
   model.strength(night.seen.now.size, last_year_rooms(night))
 }
 
+// Scores the rooms that both years had at the start of the gain window, if they're known.
+fn model_was(chain: World, night: ModelNight) -> Text {
+  found = night.last_year else panic("a ranked night has a comparison")
+  days_before = night.day - chain.as_of() + 1 + chain.gain_days
+  if found.night - days_before < chain.records_begin(night.site) { return "-" }
+
+  model.score(night.seen.before.size, found.seen.before.size)
+}
+
 // `sign` is 1 for the nights that are ahead, and -1 for those behind.
 fn ranking_rows(
   chain: World,
@@ -117,6 +126,7 @@ fn ranking_rows(
     row: List<Text> = [
       "{night.site} {weekday_date(night.day)}",
       model.score(night.seen.now.size, last_year_rooms(night)),
+      model_was(chain, night),
       "{night.seen.now.size} {last_year_rooms(night)} {signed(gap(night))}",
       signed(night.seen.gain()),
       percent(night.last_year?.projected.size else 0, night.capacity),
