@@ -85,11 +85,11 @@ fn paces_and_scores(scope: Scope) -> List<(Text, Text)> {
   found
 }
 
-// Returns the hotel, night and score of each ranked row.
+// Returns the hotel, night, Score and Was of each ranked row.
 fn ranked_nights(scope: Scope) -> List<Text> {
   text = report.render(scope)
   rows = printed.rows(text, "Unusually behind") + printed.rows(text, "Unusually ahead")
-  rows.map(row => row.words().list()[..4].join(" "))
+  rows.map(row => row.words().list()[..5].join(" "))
 }
 
 test "without groups, the holds' rooms change no pace, score or place in the ranking" (

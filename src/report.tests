@@ -152,3 +152,42 @@ test "the rankings, the months and the nights match a room-by-room model" (chain
     expect printed.rows(text, "{site}, by night") == night_rows(chain, own, no_groups)
   }
 }
+
+// Returns every night's Was, whether or not it's ranked.
+fn earlier_scores(scope: Scope) -> List<ranking.Score?> {
+  scope.hotels.flat_map(hotel => {
+    nights = pace.measure_span(hotel, scope.span, scope.view)
+    nights.map(night => night.earlier_score(hotel, scope.view))
+  })
+}
+
+test "deleting the gain window's bookings, changes and cancellations changes no Was" (
+  chain: World,
+) {
+  no_groups = each(false, true)
+  texts = chain.texts()
+  whole = chain.scope(texts, by_type: false, no_groups)
+
+  // The room counts stay, since they decide which nights are compared.
+  changes_before = chain.texts(until: chain.as_of() - whole.view.gain_days)[2..]
+  cut = chain.scope(texts[..2] + changes_before, by_type: false, no_groups)
+  expect earlier_scores(whole) == earlier_scores(cut)
+}
+
+// Returns each ranked row's hotel, night, Score, Rooms, LY and Pace.
+fn ranked_paces(scope: Scope) -> List<Text> {
+  text = render(scope)
+  rows = printed.rows(text, "Unusually behind") + printed.rows(text, "Unusually ahead")
+  rows.map(row => {
+    cells = row.words().list()
+    (cells[..4] + cells[5..8]).join(" ")
+  })
+}
+
+test "the same nights are ranked in the same order, whatever their Was, or if they have none" (
+  chain: World,
+) {
+  scope = chain.scope(chain.texts(), by_type: false, no_groups: each(false, true))
+  view = Viewpoint { ..scope.view, gain_days: each(14, 3_652_425) }
+  expect ranked_paces(Scope { ..scope, view }) == ranked_paces(scope)
+}
