@@ -7,14 +7,17 @@ import collections
 import csv
 import datetime
 import io
+import math
 import os
 import random
+import re
 import subprocess
 import time
 
 HOTELS = int(os.environ.get("HOTELS", 5))
 TODAY = datetime.date(2027, 1, 8).toordinal()
 YEAR = 364
+DAYS_SEEN = (TODAY, TODAY - 7, TODAY - YEAR, TODAY - YEAR - 7)
 COLUMNS = "hotel,id,changed_at,status,arrival,departure,rooms,rate,customer_type,group"
 DATES = {day: datetime.date.fromordinal(day).isoformat() for day in range(TODAY - 999, TODAY + 999)}
 
@@ -41,7 +44,7 @@ def write_reservation(out, hotel, number, arrival):
             rate = rng.randint(80, 240)
             out.write(f"{start},booked,{DATES[arrival]},{DATES[departure]},1,{rate}.50,{kind},\n")
 
-    for seen in (TODAY, TODAY - YEAR):
+    for seen in DAYS_SEEN:
         known = [departure for day, departure in changes if day <= seen]
         if known and known[-1] is not None:
             booked.update((hotel, night, seen) for night in range(arrival, known[-1]))
@@ -55,7 +58,7 @@ def write_group(reservations, holds, hotel, night):
     start = f"{hotel},G{night},{DATES[made]},booked,{DATES[night]},{DATES[night + 1]}"
     holds.write(f"{start},30,99.00,group,G{night},\n")
     reservations.write(f"{start},20,99.00,group,G{night}\n")
-    for seen in (TODAY, TODAY - YEAR):
+    for seen in DAYS_SEEN:
         if made <= seen:
             booked[hotel, night, seen] += 30
             for_groups[hotel, night, seen] += 30
@@ -87,6 +90,12 @@ def run(*arguments):
     return output
 
 
+def score(rooms, last_year):
+    gap = rooms - last_year
+    size = math.isqrt(10_000 * gap * gap // (rooms + last_year)) if gap else 0
+    return f"{'-' if gap < 0 else ''}{size // 100}.{size % 100:02}"
+
+
 write_chain()
 last_night = DATES[TODAY + YEAR]
 
@@ -98,7 +107,15 @@ for row in rows:
     assert int(row["last_year_rooms"]) == booked[row["hotel"], night - YEAR, TODAY - YEAR], row
     assert 0 <= int(row["projected_rooms"]) <= 300, row
 
-assert run("report", ".", "--to", last_night, "--by-type").count(", by night ==") == HOTELS
+report = run("report", ".", "--to", last_night, "--by-type")
+assert report.count(", by night ==") == HOTELS
+ranked = [line.split() for line in report.splitlines() if re.match(r"Hotel \d", line)]
+assert len(ranked) == 20
+for _, number, _, date, _, was, *_ in ranked:
+    hotel, night = f"Hotel {number}", datetime.date.fromisoformat(date).toordinal()
+    then = booked[hotel, night, TODAY - 7], booked[hotel, night - YEAR, TODAY - YEAR - 7]
+    assert was == score(*then), (hotel, date, was)
+
 assert len(run("curve", ".", "Hotel 000", DATES[TODAY + 30], "--days", "365").splitlines()) == 370
 
 others = booked - for_groups
