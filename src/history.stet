@@ -106,3 +106,14 @@ proof fn last_is_last_of_filter(changes: [Change], as_of: Day) {
 
   if changes.size > 0 { last_is_last_of_filter(changes[..changes.size - 1], as_of) }
 }
+
+pub proof fn earlier_filter_decides(changes: [Change], until: Day, as_of: Day) {
+  require as_of <= until
+
+  claim changes.filter(change => change.day <= until).filter(change => change.day <= as_of)
+    == changes.filter(change => change.day <= as_of)
+
+  if changes.size > 0 {
+    earlier_filter_decides(changes[..changes.size - 1], until, as_of)
+  }
+}

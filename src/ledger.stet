@@ -56,7 +56,33 @@ pub proof fn later_bookings_are_ignored(a: Ledger, b: Ledger, night: Day, as_of:
   stays_were_made_by_then(b.holds, night, as_of)         // reads nothing else.
 }
 
-spec fn made_by(histories: [History], as_of: Day) -> List<History> {
+// It leaves every earlier day's snapshots as they were, too.
+pub proof fn earlier_snapshots_agree(a: Ledger, b: Ledger, until: Day, night: Day, as_of: Day) {
+  require as_of <= until
+  require made_by(a.reservations, until) == made_by(b.reservations, until)
+  require made_by(a.holds, until) == made_by(b.holds, until)
+
+  claim a.snapshot(night, as_of) == b.snapshot(night, as_of)
+
+  earlier_cut_decides(a.reservations, until, as_of)
+  earlier_cut_decides(b.reservations, until, as_of)
+  earlier_cut_decides(a.holds, until, as_of)
+  earlier_cut_decides(b.holds, until, as_of)
+  later_bookings_are_ignored(a, b, night, as_of)
+}
+
+proof fn earlier_cut_decides(histories: [History], until: Day, as_of: Day) {
+  require as_of <= until
+
+  claim made_by(made_by(histories, until), as_of) == made_by(histories, as_of)
+
+  if histories.last() is some(whole) {
+    earlier_cut_decides(histories[..histories.size - 1], until, as_of)
+    history.earlier_filter_decides(whole.changes, until, as_of)
+  }
+}
+
+pub spec fn made_by(histories: [History], as_of: Day) -> List<History> {
   histories
     .map(whole => History { changes: whole.changes.filter(change => change.day <= as_of) })
     .filter(cut => not cut.changes.is_empty())

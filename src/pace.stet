@@ -59,11 +59,34 @@ fn comparison_at_same_point(hotel: Hotel, night: Day, as_of: Day) -> Match? {
 // Returns the night's score at the start of the gain window. It has none if last year would then be
 // seen from before the hotel's records began, when the rooms are unknown and not 0.
 pub fn Night.earlier_score(self, hotel: Hotel, view: Viewpoint) -> Score? {
+  // Like any score, it never rests on a day before the records began, but is there from that day.
+  claim (result is not none)
+    == (@comparison is some(found)
+      and hotel.first_change is some(first)
+      and first <= view.as_of - view.gain_days - @day + found.night
+      and @by_type.size > 0
+      and every part in @by_type { part.last_year is not none })
+
+  claim if result is some(was) {
+    spec rooms = @by_type.sum(part => rooms_less_gain(part))
+    spec last_year = @by_type.sum(part => last_year_less_gain(part))
+    0 <= rooms <= 1 << 56 and 0 <= last_year <= 1 << 56 and was == ranking.score(rooms, last_year)
+  }
+
   seen_on = same_point(@day, view.as_of - view.gain_days, try @comparison)
   if not hotel.has_records_by(seen_on) { return none }
 
   total = @total()
+  prove @by_type.sum(part => last_year_less_gain(part))
+    == @by_type.sum(part => part.last_year?.booked.rooms else 0)
+      - @by_type.sum(part => part.last_year?.gain else 0)
   ranking.score(total.this_year.rooms_before_gain(), (try total.last_year).rooms_before_gain())
+}
+
+spec fn rooms_less_gain(part: Figures) -> Int { part.this_year.booked.rooms - part.this_year.gain }
+
+spec fn last_year_less_gain(part: Figures) -> Int {
+  (part.last_year?.booked.rooms else 0) - (part.last_year?.gain else 0)
 }
 
 // A snapshot reads the whole ledger, so the nights go in batches, each with only the bookings that
@@ -277,6 +300,71 @@ pub proof fn holds_change_no_pace(a: Hotel, b: Hotel, night: Day, view: Viewpoin
         }
     }
   }
+}
+
+// Two hotels that differ only in the changes made since the gain window began have the same Was.
+pub proof fn recent_changes_leave_earlier_score(a: Hotel, b: Hotel, night: Day, view: Viewpoint) {
+  spec start = view.as_of - view.gain_days
+
+  require b == Hotel { ..a, ledger: b.ledger, last_change: b.last_change }
+  require ledger.made_by(a.ledger.reservations, start)
+    == ledger.made_by(b.ledger.reservations, start)
+  require ledger.made_by(a.ledger.holds, start) == ledger.made_by(b.ledger.holds, start)
+
+  claim if measure(a, night, view) returns one {
+    if measure(b, night, view) returns other {
+      if one.earlier_score(a, view) returns first {
+        if other.earlier_score(b, view) returns second { first == second }
+      }
+    }
+  }
+
+  prove every stayed: Day {
+    every day: Day {
+      if day <= start {
+        a.ledger.snapshot(stayed, day) == b.ledger.snapshot(stayed, day)
+      }
+    }
+  } by {
+    ledger.earlier_snapshots_agree(a.ledger, b.ledger, start, stayed, day)
+  }
+
+  prove if measure(a, night, view) returns one {
+    if measure(b, night, view) returns other {
+      one.comparison == other.comparison and every kind, part in one.by_type {
+        rooms_less_gain(part) == rooms_less_gain(other.by_type[kind])
+          and last_year_less_gain(part) == last_year_less_gain(other.by_type[kind])
+      }
+    }
+  }
+
+  if measure(a, night, view) returns one {
+    if measure(b, night, view) returns other { same_rooms_score_the_same(one, other, a, b, view) }
+  }
+}
+
+proof fn same_rooms_score_the_same(one: Night, other: Night, a: Hotel, b: Hotel, view: Viewpoint) {
+  require a.first_change == b.first_change
+  require one.day == other.day and one.comparison == other.comparison
+  require one.by_type.size == other.by_type.size
+  require every kind, part in one.by_type {
+    (part.last_year is none) == (other.by_type[kind].last_year is none)
+      and rooms_less_gain(part) == rooms_less_gain(other.by_type[kind])
+      and last_year_less_gain(part) == last_year_less_gain(other.by_type[kind])
+  }
+
+  claim if one.earlier_score(a, view) returns first {
+    if other.earlier_score(b, view) returns second { first == second }
+  }
+
+  prove one.by_type.map(part => rooms_less_gain(part))
+    == other.by_type.map(part => rooms_less_gain(part))
+  prove one.by_type.map(part => last_year_less_gain(part))
+    == other.by_type.map(part => last_year_less_gain(part))
+  prove one.by_type.sum(part => rooms_less_gain(part))
+    == other.by_type.sum(part => rooms_less_gain(part))
+  prove one.by_type.sum(part => last_year_less_gain(part))
+    == other.by_type.sum(part => last_year_less_gain(part))
 }
 
 // The rooms booked, plus what last year went on to gain.
