@@ -356,15 +356,6 @@ proof fn same_rooms_score_the_same(one: Night, other: Night, a: Hotel, b: Hotel,
   claim if one.earlier_score(a, view) returns first {
     if other.earlier_score(b, view) returns second { first == second }
   }
-
-  prove one.by_type.map(part => rooms_less_gain(part))
-    == other.by_type.map(part => rooms_less_gain(part))
-  prove one.by_type.map(part => last_year_less_gain(part))
-    == other.by_type.map(part => last_year_less_gain(part))
-  prove one.by_type.sum(part => rooms_less_gain(part))
-    == other.by_type.sum(part => rooms_less_gain(part))
-  prove one.by_type.sum(part => last_year_less_gain(part))
-    == other.by_type.sum(part => last_year_less_gain(part))
 }
 
 // The rooms booked, plus what last year went on to gain.
