@@ -29,9 +29,9 @@ was lost, and 141 if a pipe's reader stopped early.
 The first example has this ranking:
 
     == Unusually behind ==
-    Hotel   Night           Score  Rooms  LY  Pace  Gain  Proj occ  Mostly        Notes
-    Harbor  Thu 2027-03-25  -3.74      0  14   -14     0     32.5%  business -14
-    Harbor  Sat 2027-03-27  -3.49     20  49   -29   -15     48.8%  leisure -29   Easter, vs Sat 2026-04-04
+    Hotel   Night           Score    Was  Rooms  LY  Pace  Gain  Proj occ  Mostly        Notes
+    Harbor  Thu 2027-03-25  -3.74  -3.74      0  14   -14     0     32.5%  business -14
+    Harbor  Sat 2027-03-27  -3.49  -0.57     20  49   -29   -15     48.8%  leisure -29   Easter, vs Sat 2026-04-04
 
 | Column | Meaning |
 |-|-|
@@ -43,6 +43,12 @@ The first example has this ranking:
 | LY final | The rooms that last year's night finished with. |
 | Proj occ | Rooms plus what last year went on to gain, as a share of the hotel's, up to 100%. |
 | Score | Pace divided by the square root of Rooms plus LY. From 2, either way, it's ranked. |
+| Was | The Score 7 days earlier, or `--gain-days`, from Rooms less Gain and LY less LY gain. |
+
+Was tells a new problem from one that's mending. Above, Saturday wasn't unusual a week ago, and
+Thursday hasn't moved. A night whose Was is further from 0 than its Score, on the same side, has
+eased. Was can be under 2 or have the other sign, and plays no part in the ranking. It's "-" if last
+year's gain is counted from before the hotel's records began.
 
 ## Groups
 A group that falls on other dates than last year's can swamp the ranking. `--no-groups` leaves group
@@ -158,6 +164,10 @@ been read, and stop at figures that are yet to be printed.
   nights listed are unusual in the stated direction, and in order of score and then of date. There
   are as many as were asked for, if that many are unusual. None is listed twice, or left out for a
   lesser one.
+- **Was.** It's the score of Rooms less Gain against LY less LY gain. A compared night lacks one
+  just when last year's gain is counted from before the records began. From the same as-of date, the
+  same start of the records and the same list of customer types, no booking, change or cancellation
+  within the gain window affects it. That it changes nothing else in the report is only tested.
 - **The curve.** It has a row for each day, and in both years a row is the snapshot of its own day,
   so it uses no change from after that. Only days after the as-of date are left blank, and last
   year's if there's no comparison or the records hadn't begun.
@@ -169,10 +179,10 @@ figure to its place in the output.
 The tests generate chains of two hotels, with holds, times of day, dated room counts, closures and
 overlapping events. They compare every column of all four commands, with and without groups, with a
 room-by-room model (src/model.tests), and check that deleting later changes and room counts leaves
-each as it was. They also check that the exported rooms without groups, plus the printed Taken and
-Held, are all of a hotel's rooms. Those chains cover about a fortnight in each year, with two
-customer types and two groups. Longer spans have tests by example, and a script runs the built
-program on half a million changes.
+each as it was. They also check that deleting the gain window's changes leaves every Was as it was,
+and that the exported rooms without groups, plus the printed Taken and Held, are all of a hotel's
+rooms. Those chains cover about a fortnight in each year, with two customer types and two groups.
+Longer spans have tests by example, and a script runs the built program on half a million changes.
 
 Checks at run time stop the program if a number overflows. How well the projection forecasts a real
 hotel hasn't been measured.
