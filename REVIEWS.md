@@ -1,0 +1,66 @@
+# Reviews
+
+## 2027-01-08, after Was was added
+
+### Bug: rooms taken from a released hold come out of the group's other hold too
+rooms.csv has `A,2020-01-01,100,` and events.csv has no rows. Group G holds 20 rooms for Monday and
+10 for Tuesday, and takes Tuesday's 10 before that hold is released. Later, Monday's hold is
+extended through Tuesday.
+
+    holds.csv
+    hotel,id,changed_at,status,arrival,departure,rooms,rate,customer_type,group,release_on
+    A,H1,2027-01-05,booked,2027-03-01,2027-03-02,20,90,group,G,2027-02-25
+    A,H2,2027-01-05,booked,2027-03-02,2027-03-03,10,90,group,G,2027-02-01
+    A,H1,2027-02-10,booked,2027-03-01,2027-03-03,20,90,group,G,2027-02-25
+
+    reservations.csv
+    hotel,id,changed_at,status,arrival,departure,rooms,rate,customer_type,group
+    A,R1,2027-01-20,booked,2027-03-02,2027-03-03,10,100,group,G
+
+    pace export FOLDER --as-of 2027-02-10 --from 2027-03-02 --to 2027-03-02
+
+**The right answer** is 30 rooms, 20 held and a gain of 20. H2 was the night's only hold when R1 was
+booked, and when it was released. NOTES.md says that a released hold "keeps the rooms that were
+taken from it by then, and only other rooms come out of the second", and rule 3 says that a room
+comes out of only one hold. Its rule on the order of holds makes no exception to those.
+
+**The program** gives 20 rooms, 10 held and a gain of 10, and exits with 0. `groups` shows Held 10.
+With the ids H1 and H2 swapped, both commands give the right answer.
+
+**It also happens when the older hold grows.** For the same night, H1 (made 2027-01-05, release
+2027-02-25) and H2 (made 2027-01-10, release 2027-02-01) have 10 rooms each, and all 20 are taken by
+2027-01-20. On 2027-02-10, H1 is raised to 20. That day should have 30 rooms, with 10 held. It has
+20 with none held, and `groups` shows no Release, so nobody is told to chase the group.
+
+### For the owner to decide
+These follow README.md and NOTES.md, but each gave a misleading answer with no warning.
+
+1. **Should one old hold start a hotel's records?** With reservations loaded on 2026-03-01, the
+   night of 2027-03-08 has no comparison as of 2027-02-15. Add a hold for September, made on
+   2025-06-01, and the night's 60 rooms score 7.74 against 0, and are projected to fill all 100.
+2. **Should a hotel whose rows stop early be pointed out?** One whose last change was 13 months
+   before the chain's was ranked behind, at -5.91, and projected at 0%.
+3. **Should a reused id be refused?** Reusing one from last year's stay of 50 rooms made LY final 0,
+   so a night with 50 rooms booked, and level with last year, was projected at 0%.
+4. **Should a row with no time be refused whenever its order is in doubt?** A booking of 35 rooms at
+   09:00, cut to 5 that day with no time, stays at 35. In a file with its newest rows first, a
+   cancellation is undone by that day's earlier change if neither has a time.
+5. **Should a mistyped date before departure be caught?** In the example, dating Park's 203 on
+   2027-03-26 instead of 2027-02-26 moves the whole chain's as-of date by four weeks.
+6. **Should a group's rooms stay with a released hold when they're booked again under new ids,** as
+   for a rooming list? They come out of its second hold, which took a night from 20 rooms to 10.
+   The other way round, renewing a released hold of 20 under a new id, with 10 taken, gives 30.
+7. **Should an event's two weekends be paired in order?** When both moved by a week, both were
+   compared with last year's second.
+8. **Should LY gain be "-" when Was is?** It showed +60 for 60 rooms that were only loaded that week.
+
+### What else was tried, with no bug found
+- On 400 random chains with holds and events, each of 21,385 ranked nights had as its Was the score
+  of a run from the window's start. Rooms without groups matched a separate count in both years,
+  the curve matched the export, and rules 5 and 11 held.
+- Odd numbers, dates, times and names, byte-order marks, line endings, stray quotes, files that were
+  empty, cut short or doubled, links, and the export as input. The years 0 and 9999, and the limits
+  of `--top` and `--gain-days`.
+- Each command took 17 to 27 s on 100 hotels with 11 million changes, where README.md says about 10.
+  A year's curve for a hotel of 5,100 rooms took 27 s. A report with 5,000 events and 320,000 room
+  counts took 11 s.
