@@ -119,55 +119,58 @@ take about 10 seconds and 2.5 GB of memory.
   A date that's too early isn't caught either, and can make a hotel's records seem to begin sooner.
 
 ## What's proved and what's tested
-These are proved for every input, of the calculations that finish. They start from rows that have
-been read, and stop at figures that are yet to be printed.
+These are proved for every input, whenever the calculation finishes. They start from rows that have
+been read, and stop at figures that are yet to be printed. A snapshot is what was booked for one
+night at the end of one day. Where a rule says that some change makes no difference, it's proved for
+the same as-of date, the same start of the records, and the same customer types and groups.
 
 - **Snapshots.** A booking's changes are put in order of time, and it's seen as its last change up
   to the snapshot's date left it. Later changes and later bookings make no difference, and no
   snapshot is taken after the as-of date. A booking is refused if it has a cancellation with no time
   on the day of a timed `booked` row. Reading times and gathering the rows by id are only tested.
 - **Rooms.** A reservation counts once on each night from arrival, and never on departure day. A
-  group counts as its unreleased holds plus the rooms taken from its released ones, or as all the
-  rooms that it has taken if that's more. No room is taken from two holds. Which of several holds a
-  room was taken from, and so how many stay with a released one, is only tested.
+  group counts as its unreleased holds plus the rooms taken from its released ones, or as all its
+  reserved rooms if that's more. No more rooms come out of its holds than it has reserved. Which
+  hold they come out of isn't proved, and has a known bug: rooms taken from a released hold can come
+  out of another one too, so the night shows too few ([REVIEWS.md](REVIEWS.md)).
 - **Room counts.** A night has the latest count that had begun and been decided, or 0 if there's
   none. Counts decided after the as-of date make no difference.
 - **Comparison nights.** Every night that a movable event can pair is paired, with the same place in
-  last year's run, by the shortest such event. Any other night goes 52 weeks back, except that an
-  ordinary night avoids last year's movable event by the nearest clear week within four, if there is
-  one. A night whose movable events had no run last year is ordinary. Joining an event's rows into
-  runs, and which row wins a tie, are only tested.
+  last year's run, by the shortest such event. Any other night goes 52 weeks back. If that lands on
+  a movable event, it moves to the nearest clear week within four, if there is one, unless the night
+  is in a movable event that also ran last year. Joining an event's rows into runs, and which row
+  wins a tie, are only tested.
 - **Unknown days.** No pace, score or projection rests on a day before the hotel's records began. A
   night of the report or the export lacks a comparison only if last year would be seen from such a
   day, or the hotel is closed on either night. Finding when the records began is only tested.
 - **Each night of the report and the export.** For each customer type, the rooms, held rooms,
   revenue and gain are those of that night's snapshots, and last year's are from the same number of
-  days before arrival. Working in batches, for speed, loses no night and changes no figure.
-- **Without groups.** Each snapshot keeps just the reservations that name no group, and the rooms
-  that are counted as left out are all the rest. From the same as-of date and the same start of the
-  records, no change to the holds affects a night's rooms, rate or gain, or last year's at the same
-  point. That pace, scores and the ranking's order then stay the same in the output is only tested.
+  days before arrival. No night is lost.
+- **Without groups.** Each snapshot keeps just the reservations that name no group, and all its
+  other rooms are counted as left out. No change to the holds affects a night's rooms, rate or gain,
+  or last year's at the same point. That pace, scores and the ranking's order then stay the same in
+  the output is only tested.
 - **Each group's night.** Its Block, Taken, Held and Gain are those of that night's holds and
-  snapshots, which are never from after the as-of date. If it has held rooms, its Release is the
-  first day on which any of them go. The groups' Taken and Held add up to the rooms that
-  `--no-groups` leaves out, given that every hold names a group. The table's rows are in order of
-  Release. Combining the nights into a row, choosing the rows and ordering ties are only tested.
-- **Projections.** A night has one once its comparison night has come. No type's is below zero, and
-  they add up to the types' expected demand, or to the hotel's rooms if that's less. Without groups,
-  they also stop at the rooms that groups leave, or at those booked if that's more. Rooms that are
-  shared out are as near to their exact proportions as whole rooms can be. Which rooms are shared,
-  and in what proportions, is only tested.
+  snapshots. If it has held rooms, its Release is the first day on which any of them go. The groups'
+  Taken and Held add up to the rooms that `--no-groups` leaves out, given that every hold names a
+  group. The table's rows are in order of Release. Finding each night's bookings, combining the
+  nights into a row, choosing the rows and ordering ties are only tested.
+- **Projections.** A compared night has one once last year's night has come. Its total is each
+  customer type's rooms plus what that type went on to gain last year, with no type below zero, and
+  stops at the hotel's rooms. Without groups, it also stops at the rooms that groups leave, or at
+  those booked if that's more. The types' own projections add up to that total, and none is below
+  zero. How much of it each type gets is only tested, even on a night that doesn't sell out.
 - **Totals.** A total is the sum of its parts, and has last year's figures just when all of them do.
   An average rate is revenue over rooms, to the nearest hundredth. Which nights go into a month's
   total is only tested.
-- **The ranking.** Every compared night is considered, and a score has the size given above. The
-  nights listed are unusual in the stated direction, and in order of score and then of date. There
-  are as many as were asked for, if that many are unusual. None is listed twice, or left out for a
-  lesser one.
+- **The ranking.** Every compared night is considered, and a score is as given above, rounded toward
+  0 to two places. The nights listed are unusual in the stated direction, and in order of score and
+  then of date. There are as many as were asked for, if that many are unusual. None is listed twice,
+  or left out for a lesser one.
 - **Was.** It's the score of Rooms less Gain against LY less LY gain. A compared night lacks one
-  just when last year's gain is counted from before the records began. From the same as-of date, the
-  same start of the records and the same list of customer types, no booking, change or cancellation
-  within the gain window affects it. That it changes nothing else in the report is only tested.
+  just when last year's gain is counted from before the records began. No booking, change or
+  cancellation within the gain window affects it. That it changes nothing else in the report is only
+  tested.
 - **The curve.** It has a row for each day, and in both years a row is the snapshot of its own day,
   so it uses no change from after that. Only days after the as-of date are left blank, and last
   year's if there's no comparison or the records hadn't begun.
