@@ -889,3 +889,74 @@ test "a night is still ranked if Was would be from before the records began, but
       == ["Bay Mon 2027-03-29 -4.42 - 9 40 -31 0 9.0% leisure -31"]
   })
 }
+
+const filled_in_turn = """
+  Harbor,R1,2027-01-06,booked,2027-03-02,2027-03-03,10,100,group,G
+  Harbor,R2,2027-01-20,booked,2027-03-02,2027-03-03,10,100,group,G
+  """
+
+fn two_holds(first_release: Str, second_release: Str) -> Text {
+  """
+    Harbor,H1,2027-01-05,booked,2027-03-02,2027-03-03,10,90,group,G,{first_release}
+    Harbor,H2,2027-01-10,booked,2027-03-02,2027-03-03,10,90,group,G,{second_release}
+    """
+}
+
+const one_night = "--as-of 2027-02-10 --from 2027-03-02 --to 2027-03-02"
+
+// Returns the rows of the table of groups, with one space between cells.
+fn listed(arguments: Str) -> List<Text> {
+  text = output_of("groups in {arguments}")
+  text.lines()[4..].map(line => line.words().list().join(" "))
+}
+
+test "a cancellation leaves the other hold full, before or after its own is released" {
+  (canceled_on, gain) = each(("2027-02-10", -10), ("2027-01-25", 0))
+  stay_rows = "{filled_in_turn}\nHarbor,R1,{canceled_on},canceled,,,,,,"
+  with_groups(stay_rows, two_holds("2027-02-01", "2027-02-25"), () => {
+    expect exported(one_night) == ["Harbor,2027-03-02,20,,100,10,0,10.0,{gain},100.00,,,,,,,,,,,"]
+  })
+}
+
+test "a cancellation goes back to its open hold, and not to a later one that was released" {
+  stay_rows = "{filled_in_turn}\nHarbor,R1,2027-02-10,canceled,,,,,,"
+  with_groups(stay_rows, two_holds("2027-02-25", "2027-02-01"), () => {
+    expect listed("--as-of 2027-02-10")
+      == ["Harbor G Tue 2027-03-02 Tue 2027-03-02 20 10 10 50.0% -10 Thu 2027-02-25"]
+  })
+}
+
+test "of two reservations made on one day, the earlier has the first hold, whatever their ids" {
+  stay_rows = """
+    Harbor,R1,2027-01-20 15:00,booked,2027-03-02,2027-03-03,10,100,group,G
+    Harbor,R2,2027-01-20 09:00,booked,2027-03-02,2027-03-03,10,100,group,G
+    Harbor,R2,2027-02-10,canceled,,,,,,
+    """
+  with_groups(stay_rows, two_holds("2027-02-01", "2027-02-25"), () => {
+    expect exported(one_night) == ["Harbor,2027-03-02,20,,100,10,0,10.0,-10,100.00,,,,,,,,,,,"]
+  })
+}
+
+test "extending a hold over another's night takes none of that one's rooms" {
+  stay_rows = "Harbor,R1,2027-01-20,booked,2027-03-02,2027-03-03,10,100,group,G"
+  hold_rows = """
+    Harbor,H1,2027-01-05,booked,2027-03-01,2027-03-02,20,90,group,G,2027-02-25
+    Harbor,H2,2027-01-05,booked,2027-03-02,2027-03-03,10,90,group,G,2027-02-01
+    Harbor,H1,2027-02-10,booked,2027-03-01,2027-03-03,20,90,group,G,2027-02-25
+    """
+  with_groups(stay_rows, hold_rows, () => {
+    expect exported("--as-of 2027-02-10 --from 2027-03-01 --to 2027-03-02") == [
+      "Harbor,2027-03-01,19,,100,20,20,20.0,0,90.00,,,,,,,,,,,",
+      "Harbor,2027-03-02,20,,100,30,20,30.0,20,93.33,,,,,,,,,,,",
+    ]
+  })
+}
+
+test "raising an older hold takes no rooms from a newer one" {
+  stay_rows = "Harbor,R1,2027-01-20,booked,2027-03-02,2027-03-03,20,100,group,G"
+  raised = "Harbor,H1,2027-02-10,booked,2027-03-02,2027-03-03,20,90,group,G,2027-02-25"
+  with_groups(stay_rows, "{two_holds("2027-02-25", "2027-02-01")}\n{raised}", () => {
+    expect listed("--as-of 2027-02-10")
+      == ["Harbor G Tue 2027-03-02 Tue 2027-03-02 30 20 10 66.7% 0 Thu 2027-02-25"]
+  })
+}
