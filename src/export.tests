@@ -66,6 +66,15 @@ test "each customer type's figures match the model" (chain: World) {
   expect_rows(render(chain.scope(chain.texts(), by_type: true, no_groups)), expected)
 }
 
+test "the rooms left in each of a group's competing holds match the model" (drawn: World) {
+  chain = drawn.crowded()
+  expected = model.nights(chain, no_groups: false).flat_map(night => {
+    night.by_type().map(((kind, part)) => model_row(chain, part, kind.name))
+  })
+
+  expect_rows(render(chain.scope(chain.texts(), by_type: true)), expected)
+}
+
 test "deleting every later change leaves the report and the export as they were" (chain: World) {
   no_groups = each(false, true)
   whole = chain.scope(chain.texts(), by_type: true, no_groups)

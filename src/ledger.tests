@@ -99,3 +99,55 @@ test "a release gives up that hold's untaken rooms, and leaves the other holds a
   expect ledger.snapshot(50, today).held
     == extended.snapshot(50, today).held.filter(hold => hold.release != 40)
 }
+
+// Every drawn change is made by day 5. Each hold has its position as its customer type.
+fn drawn_ledger(holds: [[Drawn; 2]], reservations: [[Drawn; 2]]) -> Ledger {
+  var numbered = histories_of(holds, is_hold: true)
+  for at, edit hold in numbered {
+    for edit change in hold.changes {
+      if edit change.stay is some(stay) { stay.customer_type = at }
+    }
+  }
+
+  Ledger { holds: numbered, reservations: histories_of(reservations, is_hold: false) }
+}
+
+fn Ledger.held_in(self, hold: Size, day: Day) -> Int { @snapshot(50, day).tally(hold).held }
+
+test "no change to one hold takes a room out of another" (
+  holds: [[Drawn; 2]; 5],
+  reservations: [[Drawn; 2]; 4],
+  drawn: Drawn?,
+) {
+  changed = each(0..5)
+  var ledger = drawn_ledger(holds, reservations)
+  var stay = drawn?.change(is_hold: true).stay
+  if edit stay is some(hold) { hold.customer_type = changed }
+  ledger.holds[changed].changes.push(Change { day: 6, stay })
+
+  for other in 0..5 {
+    if other != changed { expect ledger.held_in(other, 6) <= ledger.held_in(other, 5) }
+  }
+}
+
+test "a cancellation gives each hold the rooms that it took, whoever has booked since" (
+  holds: [[Drawn; 2]; 5],
+  reservations: [[Drawn; 2]; 2],
+  first: Few,
+  second: Few,
+) {
+  var ledger = drawn_ledger(holds, reservations)
+
+  // The last hold has space for everyone, so no room is waiting to fill those that are given back.
+  ledger.holds[4].changes = hold_of(99, 0).changes
+  if edit ledger.holds[4].changes[0].stay is some(stay) { stay.customer_type = 4 }
+
+  var canceled = reservation_of(first, 6, group: 0)
+  canceled.changes.push(Change { day: 8, stay: none })
+  ledger.reservations.append([canceled, reservation_of(second, 7, group: 0)])
+
+  for hold in 0..5 {
+    took = ledger.held_in(hold, 5) - ledger.held_in(hold, 6)
+    expect ledger.held_in(hold, 8) == ledger.held_in(hold, 7) + took
+  }
+}

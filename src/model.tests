@@ -14,50 +14,93 @@ pub data ModelNight { site: Site, day: Int, capacity: Int, seen: Seen, last_year
 pub fn Seen.gain(self) -> Int { @now.size - @before.size }
 fn Seen.has_rooms(self) -> Bool { @now.size + @before.size > 0 }
 
-// Replays the edits in order of time, and returns those that were left standing for a night.
-fn standing(chain: World, site: Site, night: Int, seen_on: Int) -> List<Edit> {
-  made = chain.edits.filter(each => each.site == site and chain.made_on(each) <= seen_on)
-  var current = Map<(Bool, Bool, Int), Edit>()
-  for each in made.sorted_by(each => (chain.made_on(each), each.hour.minutes)) {
-    current[(each.is_hold, each.is_last_year, each.id)] = each
-  }
+fn time_of(chain: World, each: Edit) -> (Int, Int) { (chain.made_on(each), each.hour.minutes) }
 
-  current.values().sorted_by(each => (each.is_last_year, each.id)).filter(each => {
-    each.cancel_roll != 0 and each.day(each.arrival) <= night < each.day(each.arrival + each.nights)
-  })
+// Returns the edits made by the end of a day, in order of time.
+fn made_by(chain: World, site: Site, seen_on: Int) -> List<Edit> {
+  chain.edits
+    .filter(each => each.site == site and chain.made_on(each) <= seen_on)
+    .sorted_by(each => (time_of(chain, each), each.is_hold, each.key()))
+}
+
+fn rooms_on(each: Edit, night: Int) -> Int {
+  has_night = each.day(each.arrival) <= night < each.day(each.arrival + each.nights)
+  if each.cancel_roll != 0 and has_night { each.rooms } else { 0 }
+}
+
+// Returns the last edit of each hold and reservation that has rooms on a night, in order of id.
+fn standing(made: [Edit], night: Int) -> List<Edit> {
+  var current = Map<(Bool, Bool, Int), Edit>()
+  for each in made { current[(each.is_hold, each.is_last_year, each.id)] = each }
+
+  current.values().filter(each => rooms_on(each, night) > 0).sorted_by(each => each.key())
 }
 
 fn room_of(each: Edit) -> Room {
   Room { kind: each.kind, rate: each.rate, group: each.group_name(), is_held: each.is_hold }
 }
 
-// Names each room that a group's guests had booked, by its reservation and its place in that.
-fn guest_rooms(edits: [Edit], group: Str) -> List<(Text, Int)> {
-  edits
-    .filter(each => not each.is_hold and each.group_name() == group)
-    .flat_map(each => List.filled_by(each.rooms, at => (each.key(), Int(at))))
+fn ends(hold: Edit, night: Int) -> Int {
+  min(hold.release.map(offset => hold.day(offset)) else night, night)
 }
 
-// Lists every room. A held room is filled if its group has a guest left who booked it in time.
-pub fn rooms(chain: World, site: Site, night: Int, seen_on: Int) -> List<Room> {
-  edits = standing(chain, site, night, seen_on)
-  var listed = List<Room>(), filled = List<Text>()
-  for each in edits {
-    if not each.is_hold {
-      listed.grow_by(each.rooms, room_of(each))
-      continue
+// One reserved room, by the ids of its reservation and of the hold that it's in.
+data Taken { guest: Int, hold: Int? = none }
+
+// Follows each of a group's rooms through every edit. A room goes to the end of the list whenever
+// it's booked, gets a hold or loses one.
+fn taken_rooms(chain: World, made: [Edit], group: Str, night: Int) -> List<Taken> {
+  var taken = List<Taken>()
+  for at, each in made {
+    size = if each.group_name() == group { rooms_on(each, night) } else { 0 }
+    if each.is_hold {
+      while taken.count(room => room.hold == each.id) > size {
+        inside = List
+          .filled_by(taken.size, place => place)
+          .filter(place => { taken[place].hold == each.id })
+        taken.push(Taken { guest: taken.remove(inside[size]).guest })
+      }
+    } else {
+      while taken.count(room => room.guest == each.id) < size {
+        taken.push(Taken { guest: each.id })
+      }
+
+      while taken.count(room => room.guest == each.id) > size {
+        last = taken.find_last_where(room => room == Taken { guest: each.id })
+          else taken.find_last_where(room => room.guest == each.id)
+        _ = taken.remove(last else panic("it has a room"))
+      }
     }
 
-    group = each.group_name()
-    ends = min(each.release.map(offset => each.day(offset)) else night, night)
-    in_time = guest_rooms(standing(chain, site, night, min(ends, seen_on)), group)
-    guests = guest_rooms(edits, group).count(room => in_time.has(room))
-    for _ in 0..each.rooms {
-      if filled.count(other => other == group) < guests {
-        filled.push(group)
-      } else if seen_on < ends {
-        listed.push(Room { ..room_of(each), held_until: ends })
+    if made.get(at + 1) is some(next) and time_of(chain, next) == time_of(chain, each) { continue }
+    if taken.all(room => room.hold is not none) { continue }
+
+    for hold in standing(made[..at + 1], night) {
+      while hold.is_hold
+          and hold.group_name() == group
+          and chain.made_on(each) <= ends(hold, night)
+          and taken.count(room => room.hold == hold.id) < hold.rooms
+          and taken.find_where(room => room.hold is none) is some(first) {
+        taken.push(Taken { guest: taken.remove(first).guest, hold: hold.id })
       }
+    }
+  }
+
+  taken
+}
+
+// Lists every reserved room, and every room of an open hold that has no guest.
+pub fn rooms(chain: World, site: Site, night: Int, seen_on: Int) -> List<Room> {
+  made = made_by(chain, site, seen_on)
+  var listed = List<Room>()
+  for each in standing(made, night) {
+    if not each.is_hold {
+      listed.grow_by(each.rooms, room_of(each))
+    } else if seen_on < ends(each, night) {
+      same_year = made.filter(other => other.is_last_year == each.is_last_year)
+      taken = taken_rooms(chain, same_year, each.group_name(), night)
+      untaken = each.rooms - taken.count(room => room.hold == each.id)
+      listed.grow_by(untaken, Room { ..room_of(each), held_until: ends(each, night) })
     }
   }
 
@@ -66,7 +109,7 @@ pub fn rooms(chain: World, site: Site, night: Int, seen_on: Int) -> List<Room> {
 
 // The rooms in a group's holds at the as-of date, whether or not they've been released.
 pub fn block(chain: World, site: Site, group: Group, night: Int) -> Int {
-  standing(chain, site, night, chain.as_of())
+  standing(made_by(chain, site, chain.as_of()), night)
     .filter(each => each.is_hold and each.group_name() == group.name)
     .sum(each => each.rooms)
 }

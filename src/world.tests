@@ -83,6 +83,20 @@ pub fn World.made_on(self, each: Edit) -> Int {
   max(each.day(each.made), @records_begin(each.site))
 }
 
+// Moves every edit to one hotel's last nights this year, and most of them to one group, so that its
+// holds and reservations compete for the same rooms.
+pub fn World.crowded(self) -> World {
+  var chain = copy self
+  for edit each in chain.edits {
+    each.group = if each.site is :abbey { :choir } else { each.group }
+    each.site = :abbey
+    each.is_last_year = false
+    each.arrival = 13 - each.arrival % 2
+  }
+
+  chain
+}
+
 pub fn Edit.day(self, offset: Int) -> Int { day_at(offset, @is_last_year) }
 pub fn Edit.key(self) -> Text { "{@is_last_year}{@id}" }
 
