@@ -8,7 +8,8 @@
 ## Rules that must always hold
 1. A past snapshot never uses a change that was made after its date.
 2. Departure day is never a night stayed.
-3. A room that's taken from a group hold counts once, and comes out of only one hold.
+3. A room that's taken from a group hold counts once, and comes out of only one hold. It never leaves
+   that hold because another hold or reservation changed.
 4. A night is compared with the same weekday last year, unless the calendar pairs it by a movable
    event, and both are seen from the same number of days before arrival.
 5. A projection is never below zero or above the hotel's rooms, and its customer types add up to it.
@@ -28,7 +29,7 @@
 
 ## Other rules
 - An id belongs to its hotel. To move a reservation to another hotel, cancel it and book it there.
-- A change with no time is made at the start of its day. Changes with the same time, to the
+- A change with no time is made at the start of its day. One id's changes with the same time, to the
   nanosecond, apply in the file's order. So a reservation that's canceled at 09:00, and booked again
   that day with no time, stays canceled.
 - A cancellation or a no-show with no time is refused if its reservation or hold has a `booked` row
@@ -46,11 +47,15 @@
 - A canceled group reservation gives its rooms back to the hold. Canceling a hold doesn't cancel the
   reservations that were taken from it.
 - Held rooms count as booked, at the hold's rate, until they're released.
-- A group's second hold for a night is an addition, even once the first is released. A released hold
-  keeps the rooms that were taken from it by then, and only other rooms come out of the second.
+- A group's second hold for a night is an addition, even once the first is released.
 - A hold is gone by the end of its release day, and at the latest by the end of the night's own day.
+  Rooms can be taken from it until then.
 - If a group has several holds on one night, they're used up by the day that they were first made,
-  and then in order of id, compared as text. A canceled hold's rooms move to the others.
+  and then in order of id, compared as text. A canceled hold's rooms move to the open ones.
+- Changes to different ids at the same time apply to reservations first, in order of id, and then to
+  holds. Only then do the rooms with no hold fill the open ones, longest waiting first.
+- A reservation gives up its room, and a hold its space, on losing the night or changing its group.
+  So a room that's canceled and booked again, or whose group is renamed, takes a hold afresh.
 - A taken room has its reservation's rate and customer type, and an untaken one has its hold's.
 - The calendar is used as it is today, even in a report for a past date.
 - An ordinary night avoids last year's movable event. It takes the nearest night on that weekday

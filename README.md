@@ -58,6 +58,12 @@ type. Percentages are still of the whole hotel, and a projection stops at the ro
 leave, unless more are already booked. The report's Notes say what was left out, as in "groups 30,
 LY groups 10".
 
+A room stays with the hold that it was taken from, released or not, until its reservation gives it
+up or that hold no longer has space for it. Rooms with no hold fill the group's open holds, oldest
+first. Where the rows can't show which room goes, it's the last one in: a reservation that's cut
+gives up any rooms that have no hold and then those that got one last, and a hold that's cut loses
+the rooms that were taken from it last.
+
 `groups` shows which groups to chase before their release. It takes `--as-of`, `--from`, `--to`,
 `--month`, `--hotel` and `--gain-days`, and counts room nights on the chosen nights only.
 
@@ -112,6 +118,11 @@ take about 10 seconds and 2.5 GB of memory.
   and the projection.
 - **Extend a hold by changing its `release_on`.** A hold with a new id is an addition, so the rooms
   that were taken from the first would count twice.
+- **Give each hold's guests a reservation of their own, with a time.** A row names only its group. If
+  a reservation across two holds is cut, the hold that it drew on last gets the rooms back, even if
+  the guests who left were in the other. If just one of the two is released, Rooms and Held can then
+  be out by as many rooms as were cut. The same goes for reservations made at the same time, which
+  take their holds in order of id.
 - **Last year's gain includes any bookings that were loaded within its window.** If a hotel's
   existing bookings were all loaded on one day, they look like that day's gain.
 - **The check on the latest day doesn't catch every mistyped date.** It looks only at that day, only
@@ -131,8 +142,7 @@ the same as-of date, the same start of the records, and the same customer types 
 - **Rooms.** A reservation counts once on each night from arrival, and never on departure day. A
   group counts as its unreleased holds plus the rooms taken from its released ones, or as all its
   reserved rooms if that's more. No more rooms come out of its holds than it has reserved. Which
-  hold they come out of isn't proved, and has a known bug: rooms taken from a released hold can come
-  out of another one too, so the night shows too few ([REVIEWS.md](REVIEWS.md)).
+  hold they come out of is only tested.
 - **Room counts.** A night has the latest count that had begun and been decided, or 0 if there's
   none. Counts decided after the as-of date make no difference.
 - **Comparison nights.** Every night that a movable event can pair is paired, with the same place in

@@ -112,7 +112,9 @@ spec fn is_in_doubt(entry: Entry, entries: [Entry]) -> Bool {
   }
 }
 
-fn Entry.change(self) -> Change { Change { day: @made.day, stay: @stay } }
+fn Entry.change(self) -> Change {
+  Change { day: @made.day, ns_since_midnight: @made.ns_since_midnight else 0, stay: @stay }
+}
 
 spec fn is_before(a: Entry, b: Entry) -> Bool {
   if a.made.day != b.made.day { return a.made.day < b.made.day }

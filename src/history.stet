@@ -16,7 +16,7 @@ pub data Stay {
 }
 
 // A change replaces everything that came before it. A cancellation has no stay.
-pub data Change { day: Day, stay: Stay? }
+pub data Change { day: Day, ns_since_midnight: Int = 0, stay: Stay? }
 
 // The changes are in the order that they were made.
 pub data History { changes: List<Change> }
@@ -26,6 +26,10 @@ pub fn Stay.covers(self, night: Day) -> Bool {
 
   @arrival <= night < @departure
 }
+
+// A hold ends on its release day, and at the latest on the night itself, since a room that's only
+// held isn't stayed in.
+pub fn Stay.release_day(self, night: Day) -> Day { min(@release else night, night) }
 
 // Returns the stay as it stood at the end of the day `as_of`, if it then included this night.
 pub fn History.stay_on(self, night: Day, as_of: Day) -> Stay? {

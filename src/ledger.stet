@@ -1,4 +1,5 @@
 // A hotel's reservations and group holds, and what they added up to on any day.
+import ./allotment
 import ./days { Day, Span }
 import ./history { History, Rooms, Stay }
 
@@ -91,8 +92,8 @@ pub spec fn made_by(histories: [History], as_of: Day) -> List<History> {
 proof fn stays_were_made_by_then(histories: [History], night: Day, as_of: Day) {
   claim stays_on(histories, night, as_of)
     == made_by(histories, as_of).filter_map(cut => cut.stay_on(night, as_of))
-  claim histories.filter_map(whole => as_guest(whole, night, as_of))
-    == made_by(histories, as_of).filter_map(cut => as_guest(cut, night, as_of))
+  claim histories.filter_map(whole => for_group(whole, night, as_of))
+    == made_by(histories, as_of).filter_map(cut => for_group(cut, night, as_of))
 
   if histories.last() is some(whole) {
     stays_were_made_by_then(histories[..histories.size - 1], night, as_of)
@@ -138,8 +139,8 @@ proof fn untouched_are_absent(histories: [History], spans: [Span], night: Day, a
 
   spec touching = histories.filter(history => history.touches(spans))
   claim stays_on(touching, night, as_of) == stays_on(histories, night, as_of)
-  claim touching.filter_map(history => as_guest(history, night, as_of))
-    == histories.filter_map(history => as_guest(history, night, as_of))
+  claim touching.filter_map(history => for_group(history, night, as_of))
+    == histories.filter_map(history => for_group(history, night, as_of))
 
   if histories.size > 0 {
     untouched_are_absent(histories[..histories.size - 1], spans, night, as_of)
@@ -156,14 +157,10 @@ fn stays_on(histories: [History], night: Day, as_of: Day) -> List<Stay> {
   histories.filter_map(history => history.stay_on(night, as_of))
 }
 
-// A hold ends on its release day, and at the latest on the night itself, since a room that's only
-// held isn't stayed in.
-pub fn release_day(hold: Stay, night: Day) -> Day { min(hold.release else night, night) }
-
 fn is_open(hold: Stay, night: Day, as_of: Day) -> Bool {
   claim result == (as_of < night and not (hold.release is some(day) and day <= as_of))
 
-  as_of < release_day(hold, night)
+  as_of < hold.release_day(night)
 }
 
 spec fn open_holds(holds: [History], night: Day, as_of: Day) -> List<Stay> {
@@ -185,52 +182,81 @@ spec fn taken_from_released(shares: [Share], group: Size, night: Day, as_of: Day
 fn Ledger.shares(self, reserved: [Stay], night: Day, as_of: Day) -> List<Share> {
   holds = stays_on(@holds, night, as_of)
 
-  // Finding the guests reads the ledger again. When they booked can only affect a snapshot if their
-  // group has both an open hold and a released one.
-  needs_guests = holds.any(hold => {
-    is_open(hold, night, as_of)
-      and holds.any(other => other.group == hold.group and not is_open(other, night, as_of))
-  })
+  // Following the changes reads the ledger again. Which hold a room is in can only affect a
+  // snapshot if its group has an open hold and another.
+  contested = holds
+    .filter(hold => is_open(hold, night, as_of))
+    .filter_map(hold => hold.group)
+    .filter(group => holds.count(hold => hold.group == group) > 1)
 
-  guests = if needs_guests {
-    @reservations.filter_map(history => as_guest(history, night, as_of))
+  kept = if contested.is_empty() {
+    List.filled(holds.size, Size(0))
   } else {
-    List<History>()
+    blocks = @holds.filter_map(history => for_group(history, night, as_of))
+    guests = @reservations.filter_map(history => for_group(history, night, as_of))
+    rooms_kept(blocks, guests, contested, night, as_of)
   }
 
-  share_out(holds, reserved, guests, night, as_of)
+  share_out(holds, kept, reserved, night, as_of)
 }
 
-// Returns a reservation's changes up to `as_of`, if it then had rooms for a group on this night.
-fn as_guest(history: History, night: Day, as_of: Day) -> History? {
-  if history.stay_on(night, as_of)?.group is none { return none }
+// Returns the changes up to `as_of`, if any of them had this night for a group.
+fn for_group(history: History, night: Day, as_of: Day) -> History? {
+  had_night = history.changes.any(change => {
+    change.day <= as_of
+      and change.stay is some(stay)
+      and stay.group is not none
+      and stay.covers(night)
+  })
+
+  if not had_night { return none }
 
   History { changes: history.changes.filter(change => change.day <= as_of) }
 }
 
-// A reservation names only its group, so the group's rooms fill its holds in order. A released hold
-// keeps its place, but has none of the rooms that were booked after its release.
-fn share_out(
-  holds: [Stay],
-  reserved: [Stay],
+// Returns these groups' rooms in each of the holds that still have the night.
+fn rooms_kept(
+  holds: [History],
   guests: [History],
+  groups: [Size],
   night: Day,
   as_of: Day,
-) -> List<Share> {
+) -> List<Size> {
+  var taken = List.filled(holds.size, Size(0))
+  for group in Set.of(groups) {
+    for at, rooms in allotment.rooms_taken(holds, guests, group, night) { taken[at] += rooms }
+  }
+
+  var kept = List<Size>()
+  for at, hold in holds {
+    if hold.stay_on(night, as_of) is not none { kept.push(taken[at]) }
+  }
+
+  kept
+}
+
+// Each hold has the rooms that it `kept`, and a group's other rooms fill its open holds in order.
+fn share_out(holds: [Stay], kept: [Size], reserved: [Stay], night: Day, as_of: Day) -> List<Share> {
   claim result.map(share => share.hold) == holds
 
   // No room is taken from two holds, and none is outside the holds while an open one has space.
   claim every group: Size { is_shared_out(result, reserved, group, night, as_of) }
 
+  before = List.filled_by(holds.size, at => Share { hold: holds[at], taken: kept[at] })
   var shares = List<Share>()
-  for hold in holds {
+  for at, Share { hold, taken } in before {
     booked = reserved.sum(stay => if stay.group == hold.group { stay.rooms } else { 0 })
-    placed = shares.sum(share => if share.hold.group == hold.group { share.taken } else { 0 })
-    wanted = booked - booked_since_release(guests, hold, night, as_of) - placed
-    shares.push(Share { hold, taken: wanted.clamp(0, hold.rooms) })
+    elsewhere = taken_for(shares, hold) + taken_for(before[at + 1..], hold)
+    space = if is_open(hold, night, as_of) { hold.rooms } else { taken }
+    shares.push(Share { hold, taken: (booked - elsewhere).clamp(0, space) })
   }
 
   shares
+}
+
+// Returns the rooms that this hold's group has in these shares.
+fn taken_for(shares: [Share], hold: Stay) -> Int {
+  shares.sum(share => if share.hold.group == hold.group { share.taken } else { 0 })
 }
 
 spec fn is_shared_out(
@@ -251,28 +277,6 @@ spec fn group_space(shares: [Share], group: Size, night: Day, as_of: Day) -> Int
   } else {
     0
   })
-}
-
-// Each reservation is compared with itself, so that another's cancellation can't hide a new room.
-fn booked_since_release(guests: [History], hold: Stay, night: Day, as_of: Day) -> Int {
-  claim result >= 0
-  claim if is_open(hold, night, as_of) { result == 0 }
-
-  release = hold.release else return 0
-  if release >= as_of { return 0 }
-
-  guests.sum(guest => {
-    max(rooms_for(guest, hold, night, as_of) - rooms_for(guest, hold, night, release), 0)
-  })
-}
-
-// Returns the rooms that a reservation had for this hold's group.
-fn rooms_for(guest: History, hold: Stay, night: Day, as_of: Day) -> Rooms {
-  if guest.stay_on(night, as_of) is some(stay) and stay.group == hold.group {
-    stay.rooms
-  } else {
-    0
-  }
 }
 
 // Returns each open hold less the rooms that were taken from it.

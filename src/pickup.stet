@@ -114,7 +114,7 @@ fn first_release(held: [Stay], group: Size, night: Day) -> Day? {
 
   held
     .filter(hold => hold.group == group and hold.rooms > 0)
-    .map(hold => ledger.release_day(hold, night))
+    .map(hold => hold.release_day(night))
     .min()
 }
 
