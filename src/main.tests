@@ -960,3 +960,44 @@ test "raising an older hold takes no rooms from a newer one" {
       == ["Harbor G Tue 2027-03-02 Tue 2027-03-02 30 20 10 66.7% 0 Thu 2027-02-25"]
   })
 }
+
+const three_nights = "--as-of 2027-02-10 --from 2027-03-02 --to 2027-03-04"
+
+test "a group isn't projected below what it has taken, though last year's hold went untaken" {
+  stay_rows = """
+    Harbor,R1,2027-01-15,booked,2027-03-02,2027-03-03,40,100,group,G
+    Harbor,R2,2027-01-15,booked,2027-03-03,2027-03-04,25,100,group,G
+    Harbor,R3,2026-01-15,booked,2026-03-04,2026-03-05,30,100,group,Old
+    Harbor,R4,2027-01-15,booked,2027-03-04,2027-03-05,30,100,leisure,
+    Harbor,R5,2026-02-20,booked,2026-03-05,2026-03-06,20,100,leisure,
+    """
+  hold_rows = """
+    Harbor,H1,2026-01-01,booked,2026-03-03,2026-03-06,40,90,group,Old,2026-02-25
+    Harbor,H2,2027-01-01,booked,2027-03-02,2027-03-04,40,90,group,G,2027-02-25
+    """
+  with_groups(stay_rows, hold_rows, () => {
+    expect exported(three_nights) == [
+      "Harbor,2027-03-02,20,,100,40,0,40.0,0,100.00,2026-03-03,weekday,40,0,0.00,0,90.00,0,40,40.0,",
+      "Harbor,2027-03-03,21,,100,40,15,40.0,0,96.25,2026-03-04,weekday,40,0,0.00,0,97.50,30,30,30.0,",
+      "Harbor,2027-03-04,22,,100,30,0,30.0,0,100.00,2026-03-05,weekday,40,-10,-1.19,0,90.00,20,50,50.0,",
+    ]
+  })
+}
+
+test "rooms that were only taken from a hold last year aren't a gain, whatever their type" {
+  stay_rows = """
+    Harbor,R1,2026-01-01,booked,2026-03-03,2026-03-06,30,100,leisure,
+    Harbor,R2,2026-02-20,booked,2026-03-03,2026-03-06,40,100,leisure,Old
+    Harbor,R3,2026-02-20,booked,2026-03-04,2026-03-06,5,100,business,Old
+    Harbor,R4,2027-01-01,booked,2027-03-02,2027-03-05,30,100,leisure,
+    Harbor,R5,2027-01-01,booked,2027-03-04,2027-03-05,67,100,business,
+    """
+  hold_rows = "Harbor,H1,2026-01-01,booked,2026-03-03,2026-03-06,40,90,group,Old,2026-02-25"
+  with_groups(stay_rows, hold_rows, () => {
+    expect exported(three_nights) == [
+      "Harbor,2027-03-02,20,,100,30,0,30.0,0,100.00,2026-03-03,weekday,70,-40,-4.00,0,94.29,70,30,30.0,",
+      "Harbor,2027-03-03,21,,100,30,0,30.0,0,100.00,2026-03-04,weekday,70,-40,-4.00,0,94.29,75,35,35.0,",
+      "Harbor,2027-03-04,22,,100,97,0,97.0,0,100.00,2026-03-05,weekday,70,27,2.08,0,94.29,75,100,100.0,",
+    ]
+  })
+}
