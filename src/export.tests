@@ -3,7 +3,7 @@ import ./model { ModelNight }
 import ./printed
 import ./report
 import ./rows { BadInput }
-import ./world { Offset, Small, World, date }
+import ./world { Kind, Offset, Small, World, date }
 
 fn cell(value: Int?) -> Text { "{value else return ""}" }
 
@@ -81,6 +81,37 @@ test "deleting every later change leaves the report and the export as they were"
   cut = chain.scope(chain.texts(until: chain.as_of()), by_type: true, no_groups)
   expect render(whole) == render(cut)
   expect report.render(whole) == report.render(cut)
+}
+
+// Returns each night's projected rooms, if it has a projection.
+fn projections(chain: World) -> List<Int?> {
+  text = render(chain.scope(chain.texts(), by_type: false))
+  var sheet = csv.named_reader(text, ','), found = List<Int?>()
+  while sheet.next() {
+    found.push((sheet.get("projected_rooms") else panic("no column")).to_int())
+  }
+
+  found
+}
+
+test "no group room's customer type changes a night's projection" (
+  chain: World,
+  new_kinds: [Kind; 48],
+) {
+  var relabeled = copy chain
+  for at, kind in new_kinds {
+    if relabeled.edits[at].group_name() != "" { relabeled.edits[at].kind = kind }
+  }
+
+  expect projections(relabeled) == projections(chain)
+}
+
+test "a projection has every room that groups have taken, if the hotel does" (chain: World) {
+  projected = projections(chain)
+  for at, night in model.nights(chain, no_groups: false) {
+    taken = night.seen.now.count(room => room.is_for_group() and not room.is_held)
+    if projected[at] is some(rooms) { expect rooms >= min(taken, night.capacity) }
+  }
 }
 
 fn paces_and_scores(scope: Scope) -> List<(Text, Text)> {

@@ -222,12 +222,32 @@ fn thinned(wanted: [Kind], limit: Int) -> List<Kind> {
   List.filled(business, Kind.business) + List.filled(limit - business, Kind.leisure)
 }
 
+// Counts the chosen rooms now, plus last year's final, less last year's at the same point.
+fn carried_on(now: [Room], last_year: [Room], final: [Room], chosen: fn(Room) -> Bool) -> Int {
+  now.count(chosen) + final.count(chosen) - last_year.count(chosen)
+}
+
+// Lists the taken rooms, and then as many more as the groups together are expected to have.
+fn project_groups(now: [Room], last_year: [Room], final: [Room]) -> List<Kind> {
+  taken = now.filter(room => room.is_for_group() and not room.is_held).map(room => room.kind)
+  var more = List<Kind>()
+  for kind in Kind.all {
+    alone = carried_on(now, last_year, final, room => room.is_for_group() and room.kind == kind)
+    for _ in taken.count(each => each == kind)..alone { more.push(kind) }
+  }
+
+  together = carried_on(now, last_year, final, room => room.is_for_group())
+  taken + thinned(more, max(together - taken.size, 0))
+}
+
 fn project(now: [Room], last_year: [Room], final: [Room], size: Int) -> List<Kind> {
+  for_groups = project_groups(now, last_year, final)
   var staying = List<Kind>(), coming = List<Kind>()
   for kind in Kind.all {
     booked = now.count(room => room.kind == kind)
-    gained = final.count(room => room.kind == kind) - last_year.count(room => room.kind == kind)
-    for at in 0..booked + gained {
+    others =
+      carried_on(now, last_year, final, room => not room.is_for_group() and room.kind == kind)
+    for at in 0..max(others, 0) + for_groups.count(each => each == kind) {
       if at < booked { staying.push(kind) } else { coming.push(kind) }
     }
   }
