@@ -26,6 +26,9 @@
 13. Was never changes which nights are ranked, their order, or any other figure.
 14. From the same as-of date, a booking, change or cancellation made within the gain window never
     changes a night's Was.
+15. A night's total projection never depends on a group room's customer type.
+16. Without `--no-groups`, a projection is never below the rooms that groups have taken, unless the
+    hotel has fewer.
 
 ## Other rules
 - An id belongs to its hotel. To move a reservation to another hotel, cancel it and book it there.
@@ -88,8 +91,8 @@
 - The report's introduction says how many days earlier Was is, even if no night is ranked.
 - Pace and the ranking compare rooms, even if the hotel's size has changed since last year. Of two
   nights with the same score, the nearer is ranked first, and then they go by hotel name.
-- A customer type's expected demand is never below zero. If a night is projected to sell out, booked
-  rooms come first, and the types share the rest by their expected gains. Odd rooms go to the
+- If a night is projected to sell out, booked rooms come first, and the types share the rest by their
+  expected gains, group rooms included. There and in sharing the group part, odd rooms go to the
   largest remainders, and then by name. Booked occupancy can be over 100%.
 - A customer type with nothing in either year is left out. There's no total for the chain, since its
   hotels may use different currencies.

@@ -64,6 +64,13 @@ first. Where the rows can't show which room goes, it's the last one in: a reserv
 gives up any rooms that have no hold and then those that got one last, and a hold that's cut loses
 the rooms that were taken from it last.
 
+A projection has two parts, and stops at the hotel's rooms. Rooms that aren't group rooms are
+projected by customer type: each type's rooms plus what it went on to gain last year, and never below
+zero. Group rooms are projected together, whatever their groups and types: this year's, plus last
+year's final, less last year's at the same point, and never fewer than are taken. Of that part, each
+customer type has the rooms that it has taken. They share the rest in proportion to how many more
+each would have if its group rooms were projected alone.
+
 `groups` shows which groups to chase before their release. It takes `--as-of`, `--from`, `--to`,
 `--month`, `--hotel` and `--gain-days`, and counts room nights on the chosen nights only.
 
@@ -123,6 +130,10 @@ take about 10 seconds and 2.5 GB of memory.
   the guests who left were in the other. If just one of the two is released, Rooms and Held can then
   be out by as many rooms as were cut. The same goes for reservations made at the same time, which
   take their holds in order of id.
+- **A change of customer type last year can look like a gain,** unless it was among group rooms. If
+  40 rooms went from `business` to `leisure` at check-in, `leisure` is expected to gain 40, but
+  `business` can lose only the rooms that it has this year. So can a reservation that joined or
+  left a group.
 - **Last year's gain includes any bookings that were loaded within its window.** If a hotel's
   existing bookings were all loaded on one day, they look like that day's gain.
 - **The check on the latest day doesn't catch every mistyped date.** It looks only at that day, only

@@ -5,7 +5,8 @@ import ./ledger { Tally }
 // What was booked at one point, and how many rooms that was up on a few days before.
 pub data Position { booked: Tally = Tally {}, gain: Int = 0 }
 
-pub data Finish { last_year: Int, projected: Int }
+// The rooms that last year's night finished with include its `last_year_groups`.
+pub data Finish { last_year: Int, last_year_groups: Int = 0, projected: Int }
 
 // `last_year` is none if there's nothing to compare with. `finish` is also none if the comparison
 // night hasn't happened yet.
@@ -79,6 +80,7 @@ pub spec fn adds_up(sum: Figures, parts: [Figures]) -> Bool {
     }
     and if sum.finish is some(end) {
       end.last_year == parts.sum(part => part.finish?.last_year else 0)
+        and end.last_year_groups == parts.sum(part => part.finish?.last_year_groups else 0)
         and end.projected == parts.sum(part => part.finish?.projected else 0)
     }
 }
@@ -86,6 +88,7 @@ pub spec fn adds_up(sum: Figures, parts: [Figures]) -> Bool {
 spec fn positions_add_up(sum: Position, parts: [Position]) -> Bool {
   sum.booked.rooms == parts.sum(part => part.booked.rooms)
     and sum.booked.held == parts.sum(part => part.booked.held)
+    and sum.booked.taken == parts.sum(part => part.booked.taken)
     and sum.booked.revenue == parts.sum(part => part.booked.revenue)
     and sum.gain == parts.sum(part => part.gain)
 }
@@ -94,6 +97,7 @@ fn Position.plus(self, other: Position) -> Position {
   booked = Tally {
     rooms: @booked.rooms + other.booked.rooms,
     held: @booked.held + other.booked.held,
+    taken: @booked.taken + other.booked.taken,
     revenue: @booked.revenue + other.booked.revenue,
   }
 
@@ -101,7 +105,11 @@ fn Position.plus(self, other: Position) -> Position {
 }
 
 fn Finish.plus(self, other: Finish) -> Finish {
-  Finish { last_year: @last_year + other.last_year, projected: @projected + other.projected }
+  Finish {
+    last_year: @last_year + other.last_year,
+    last_year_groups: @last_year_groups + other.last_year_groups,
+    projected: @projected + other.projected,
+  }
 }
 
 // Returns none if no rooms are booked.

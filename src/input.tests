@@ -94,9 +94,9 @@ test "a reservation draws on its own group's hold" {
   expect park.ledger.snapshot(31, 19).tally(0)
     == ledger.Tally { rooms: 3, held: 3, revenue: 181_50 }
   expect park.ledger.snapshot(31, 19).tally(1)
-    == ledger.Tally { rooms: 5, held: 3, revenue: 390_00 }
+    == ledger.Tally { rooms: 5, held: 3, taken: 2, revenue: 390_00 }
   expect park.ledger.snapshot(31, 20).tally(1)
-    == ledger.Tally { rooms: 2, held: 0, revenue: 180_00 }
+    == ledger.Tally { rooms: 2, held: 0, taken: 2, revenue: 180_00 }
 }
 
 test "a bad reservation or hold is refused with its line" {

@@ -9,8 +9,11 @@ pub data Ledger { reservations: List<History> = [], holds: List<History> = [] }
 // What was booked for one night. Each of `held` has only the rooms that nobody had taken yet.
 pub data Snapshot { reserved: List<Stay>, held: List<Stay> }
 
-// `rooms` includes the `held` ones. `revenue` is in hundredths of the hotel's currency.
-pub data Tally { rooms: Int = 0, held: Int = 0, revenue: i128 = 0 }
+// `rooms` includes those that are `held` for groups, and those that groups have `taken`. `revenue`
+// is in hundredths of the hotel's currency.
+pub data Tally { rooms: Int = 0, held: Int = 0, taken: Int = 0, revenue: i128 = 0 }
+
+pub fn Tally.for_groups(self) -> Int { @held + @taken }
 
 // A hold, and how many of its group's rooms were taken from it.
 data Share { hold: Stay, taken: Rooms } where taken <= hold.rooms
@@ -329,6 +332,7 @@ pub fn Snapshot.rooms_for_groups(self) -> Size {
 
 pub fn Snapshot.tally(self, customer_type: Size) -> Tally {
   claim result.held == type_rooms(@held, customer_type)
+  claim result.taken == type_taken(@reserved, customer_type)
   claim result.rooms == type_rooms(@reserved, customer_type) + result.held
   claim result.revenue
     == type_revenue(@reserved, customer_type) + type_revenue(@held, customer_type)
@@ -341,6 +345,7 @@ pub fn Snapshot.tally(self, customer_type: Size) -> Tally {
 
 pub fn Snapshot.total(self) -> Tally {
   claim result.held == @held.sum(stay => stay.rooms)
+  claim result.taken == @reserved.sum(stay => if stay.group is none { 0 } else { stay.rooms })
   claim result.rooms == (@reserved + @held).sum(stay => stay.rooms)
   claim result.revenue == (@reserved + @held).sum(stay => stay.rate.units * stay.rooms)
 
@@ -348,12 +353,19 @@ pub fn Snapshot.total(self) -> Tally {
   Tally {
     rooms: @reserved.sum(stay => stay.rooms) + held,
     held,
+    taken: @reserved.sum(stay => if stay.group is none { 0 } else { stay.rooms }),
     revenue: revenue_of(@reserved) + revenue_of(@held),
   }
 }
 
 spec fn type_rooms(stays: [Stay], customer_type: Size) -> Int {
   stays.sum(stay => if stay.customer_type == customer_type { stay.rooms } else { 0 })
+}
+
+spec fn type_taken(stays: [Stay], customer_type: Size) -> Int {
+  stays.sum(stay => {
+    if stay.customer_type == customer_type and stay.group is not none { stay.rooms } else { 0 }
+  })
 }
 
 spec fn type_revenue(stays: [Stay], customer_type: Size) -> Int {

@@ -18,7 +18,7 @@ fn Ledger.rooms_on(self, days_seen: [Day]) -> List<Int> {
 test "rooms taken from a hold count once, at their own rate" {
   ledger = Ledger { holds: [hold_of(10, 1)], reservations: [reservation_of(4, 2, group: 0)] }
   expect ledger.snapshot(50, 1).tally(0) == Tally { rooms: 10, held: 10, revenue: 800_00 }
-  expect ledger.snapshot(50, 2).tally(0) == Tally { rooms: 10, held: 6, revenue: 880_00 }
+  expect ledger.snapshot(50, 2).tally(0) == Tally { rooms: 10, held: 6, taken: 4, revenue: 880_00 }
   expect ledger.snapshot(50, 2).tally(1) == Tally {}
   expect ledger.snapshot(51, 2).tally(0) == Tally {}
 }

@@ -3,8 +3,8 @@ import ./calendar { Match }
 import ./days { Day, DayCount, Span }
 import ./figures { Figures, Finish, Position }
 import ./hotel { Hotel }
-import ./ledger { Ledger, Snapshot }
-import ./projection { Outlook }
+import ./ledger { Ledger, Snapshot, Tally }
+import ./projection { Outlook, Split }
 import ./ranking { Score }
 
 pub const batch_nights = 21  // This only affects speed.
@@ -212,7 +212,9 @@ fn measure(hotel: Hotel, night: Day, view: Viewpoint) -> Night {
   claim every kind, each in result.by_type {
     if each.finish is some(end) {
       spec earlier = hotel.calendar.comparison(night).night
-      end.last_year == counted(hotel, earlier, view.as_of, view).tally(kind).rooms
+      spec final = counted(hotel, earlier, view.as_of, view).tally(kind)
+      end.last_year == final.rooms
+        and end.last_year_groups == final.held + final.taken
         and end.projected >= 0
     }
   }
@@ -237,7 +239,13 @@ fn measure(hotel: Hotel, night: Day, view: Viewpoint) -> Night {
     result.by_type.sum(each => each.this_year.booked.rooms),
   )
   claim result.by_type.sum(each => each.finish?.projected else 0)
-    == min(result.by_type.sum(each => expected_demand(each)), min(result.capacity, not_for_groups))
+    == min(expected_demand(result.by_type), min(result.capacity, not_for_groups))
+
+  // It has every room that groups have taken, unless the hotel has fewer.
+  claim if not view.no_groups and result.comparison is some(found) and found.night <= view.as_of {
+    result.by_type.sum(each => each.finish?.projected else 0)
+      >= min(result.by_type.sum(each => each.this_year.booked.taken), result.capacity)
+  }
 
   capacity = hotel.capacity(night, view.as_of)
   this_year = positions(hotel, night, view)
@@ -252,34 +260,17 @@ fn measure(hotel: Hotel, night: Day, view: Viewpoint) -> Night {
   left_out.last_year = rooms_left_out(hotel, found.night, last_view)
   booked = this_year.sum(position => position.booked.rooms)
   limit = projection.limit(capacity, left_out.this_year, booked)
-  finishes = if found.night <= view.as_of {
+  by_type = if found.night <= view.as_of {
     final = counted(hotel, found.night, view.as_of, view)
-    final_rooms = List.filled_by(this_year.size, kind => final.tally(kind).rooms)
-    finish(this_year, last_year, final_rooms, limit)
+    finished(this_year, last_year, List.filled_by(this_year.size, kind => final.tally(kind)), limit)
   } else {
-    List<Finish>()
-  }
-
-  by_type = List.filled_by(this_year.size, kind => Figures {
-    this_year: this_year[kind],
-    last_year: last_year[kind],
-    finish: finishes.get(kind),
-  })
-
-  prove if found.night <= view.as_of {
-    by_type.map(each => expected_demand(each)) == range_list(0, this_year.size).map(kind => {
-      max(this_year[kind].booked.rooms + finishes[kind].last_year - last_year[kind].booked.rooms, 0)
+    List.filled_by(this_year.size, kind => Figures {
+      this_year: this_year[kind],
+      last_year: last_year[kind],
     })
   }
 
-  prove if found.night <= view.as_of {
-    by_type.map(each => each.finish?.projected else 0) == finishes.map(end => end.projected)
-  }
-
   prove by_type.sum(each => each.this_year.booked.rooms) == booked
-
-  prove by_type.sum(each => each.finish?.projected else 0)
-    == min(by_type.sum(each => expected_demand(each)), limit)
 
   Night { day: night, capacity, comparison: found, by_type, left_out }
 }
@@ -358,10 +349,26 @@ proof fn same_rooms_score_the_same(one: Night, other: Night, a: Hotel, b: Hotel,
   }
 }
 
-// The rooms booked, plus what last year went on to gain.
-spec fn expected_demand(part: Figures) -> Int {
+// Both kinds of room gain what they went on to gain last year. Each type's other rooms stop at 0,
+// and the group rooms together stop at those that are taken.
+spec fn expected_demand(parts: [Figures]) -> Int {
+  parts.sum(part => max(all_expected(part) - groups_expected(part), 0))
+    + max(parts.sum(part => groups_expected(part)), parts.sum(part => taken_if_projected(part)))
+}
+
+spec fn all_expected(part: Figures) -> Int {
   (some(position), some(end)) = (part.last_year, part.finish) else return 0
-  max(part.this_year.booked.rooms + end.last_year - position.booked.rooms, 0)
+  part.this_year.booked.rooms + end.last_year - position.booked.rooms
+}
+
+spec fn groups_expected(part: Figures) -> Int {
+  (some(position), some(end)) = (part.last_year, part.finish) else return 0
+  (now, then) = (part.this_year.booked, position.booked)
+  now.held + now.taken + end.last_year_groups - then.held - then.taken
+}
+
+spec fn taken_if_projected(part: Figures) -> Int {
+  if part.finish is none { 0 } else { part.this_year.booked.taken }
 }
 
 fn counted(hotel: Hotel, night: Day, seen_on: Day, view: Viewpoint) -> Snapshot {
@@ -385,31 +392,51 @@ fn positions(hotel: Hotel, night: Day, view: Viewpoint) -> List<Position> {
   })
 }
 
-fn finish(
+fn finished(
   this_year: [Position],
   last_year: [Position],
-  final_rooms: [Int],
+  final: [Tally],
   limit: Size,
-) -> List<Finish> {
-  proved require last_year.size == this_year.size and final_rooms.size == this_year.size
+) -> List<Figures> {
+  proved require last_year.size == this_year.size and final.size == this_year.size
 
   claim result.size == this_year.size
-  claim every kind, end in result { end.last_year == final_rooms[kind] and end.projected >= 0 }
-  claim result.sum(end => end.projected) == min(
-    range_list(0, this_year.size).sum(kind => {
-      max(this_year[kind].booked.rooms + result[kind].last_year - last_year[kind].booked.rooms, 0)
-    }),
-    limit,
-  )
+  claim every kind, part in result {
+    part.this_year == this_year[kind]
+      and part.last_year == last_year[kind]
+      and part.finish is some(end)
+      and end.last_year == final[kind].rooms
+      and end.last_year_groups == final[kind].held + final[kind].taken
+      and end.projected >= 0
+  }
 
-  outlooks = List.filled_by(this_year.size, kind => Outlook {
-    booked: this_year[kind].booked.rooms,
-    still_to_come: final_rooms[kind] - last_year[kind].booked.rooms,
+  claim result.sum(part => part.finish?.projected else 0) == min(expected_demand(result), limit)
+
+  splits = List.filled_by(this_year.size, kind => {
+    split(this_year[kind].booked, last_year[kind].booked, final[kind])
   })
 
-  projected = projection.project(outlooks, limit)
-  List.filled_by(projected.size, kind => Finish {
-    last_year: final_rooms[kind],
-    projected: projected[kind],
+  projected = projection.project(projection.combine(splits), limit)
+  List.filled_by(projected.size, kind => Figures {
+    this_year: this_year[kind],
+    last_year: last_year[kind],
+    finish: Finish {
+      last_year: final[kind].rooms,
+      last_year_groups: final[kind].for_groups(),
+      projected: projected[kind],
+    },
   })
+}
+
+// `then` is last year at the same point.
+fn split(now: Tally, then: Tally, final: Tally) -> Split {
+  groups_gained = final.for_groups() - then.for_groups()
+  Split {
+    others: Outlook {
+      booked: now.rooms - now.for_groups(),
+      still_to_come: final.rooms - then.rooms - groups_gained,
+    },
+    taken: now.taken,
+    held: Outlook { booked: now.held, still_to_come: groups_gained },
+  }
 }

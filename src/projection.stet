@@ -7,6 +7,34 @@ pub data Outlook { booked: Size, still_to_come: Int }
 fn Outlook.demand(self) -> Size { max(@booked + @still_to_come, 0) }
 fn Outlook.kept(self) -> Size { min(@booked, @demand()) }
 
+// One customer type's rooms, with its group rooms apart. Whatever its group rooms went on to gain
+// or lose last year is still to come for the `held` ones, since those that are `taken` are kept.
+pub data Split { others: Outlook, taken: Size, held: Outlook }
+
+// Returns each type's outlook, once the group rooms have been projected together. Each type has its
+// taken rooms, and they share the rest of the group part by how many more each would have had
+// alone.
+pub fn combine(splits: [Split]) -> List<Outlook> {
+  claim result.size == splits.size
+  claim result.sum(each => max(each.booked + each.still_to_come, 0))
+    == splits.sum(each => max(each.others.booked + each.others.still_to_come, 0))
+      + splits.sum(each => each.taken)
+      + max(splits.sum(each => each.held.booked + each.held.still_to_come), 0)
+
+  rest = splits.sum(split => split.held.booked + split.held.still_to_come)
+  shares = if rest > 0 {
+    share(rest, splits.map(split => split.held.demand()))
+  } else {
+    List.filled(splits.size, Size(0))
+  }
+
+  List.filled_by(splits.size, kind => {
+    Split { others, taken, held } = splits[kind]
+    booked = others.booked + taken + held.booked
+    Outlook { booked, still_to_come: others.demand() + taken + shares[kind] - booked }
+  })
+}
+
 // Returns the most rooms that can be projected for the business that isn't groups.
 pub fn limit(capacity: Size, group_rooms: Size, booked: Size) -> Size {
   claim result == min(capacity, max(capacity - group_rooms, booked))

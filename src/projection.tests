@@ -43,3 +43,20 @@ test "groups lower the limit, but not below the other rooms that are booked and 
   expect limit(100, group_rooms: 95, booked: 110) == 100
   expect limit(100, group_rooms: 120, booked: 0) == 0
 }
+
+// Each type has only group rooms: those taken, those held, and what it went on to gain last year.
+fn project_groups(types: [(Size, Size, Int)]) -> List<Size> {
+  splits = types.map(((taken, booked, still_to_come)) => Split {
+    others: Outlook { booked: 0, still_to_come: 0 },
+    taken,
+    held: Outlook { booked, still_to_come },
+  })
+
+  project(combine(splits), 100)
+}
+
+test "each type keeps its taken rooms, and shares the rest by what it would have added alone" {
+  expect project_groups([(5, 20, -4), (10, 0, 8)]) == [21, 18]
+  expect project_groups([(5, 10, -40), (0, 0, 30), (2, 0, 10)]) == [5, 8, 4]
+  expect project_groups([(5, 10, -40), (2, 0, 10)]) == [5, 2]
+}
