@@ -1001,3 +1001,24 @@ test "rooms that were only taken from a hold last year aren't a gain, whatever t
     ]
   })
 }
+
+test "the table of groups can go to the last date there is, and has those that are far ahead" {
+  stay_rows = """
+    Harbor,R1,2027-01-06,booked,2027-03-02,2027-03-03,10,100,group,G
+    Harbor,R2,2027-01-06,booked,2090-06-01,2090-06-03,4,100,group,Late
+    Harbor,R2,2027-02-08,canceled,,,,,,
+    """
+  hold_rows = """
+    Harbor,H1,2027-01-05,booked,2027-03-02,2027-03-03,20,90,group,G,2027-02-25
+    Harbor,H2,2027-01-05,booked,2045-05-01,2045-05-03,30,90,group,Far,
+    Harbor,H3,2027-01-05,booked,2090-06-01,2090-06-03,4,90,group,Late,
+    Harbor,H3,2027-02-08,canceled,,,,,,,
+    """
+  with_groups(stay_rows, hold_rows, () => {
+    expect listed("--as-of 2027-02-10 --to 9999-12-31") == [
+      "Harbor G Tue 2027-03-02 Tue 2027-03-02 20 10 10 50.0% 0 Thu 2027-02-25",
+      "Harbor Far Mon 2045-05-01 Tue 2045-05-02 60 0 60 0.0% 0 Mon 2045-05-01",
+      "Harbor Late Thu 2090-06-01 Fri 2090-06-02 0 0 0 - -8 -",
+    ]
+  })
+}

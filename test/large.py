@@ -82,10 +82,10 @@ def write_chain():
                     write_group(reservations, holds, hotel, arrival)
 
 
-def run(*arguments):
+def run(*arguments, timeout=None):
     started = time.monotonic()
     command = [os.environ["PROGRAM"], *arguments, "--as-of", DATES[TODAY]]
-    output = subprocess.run(command, check=True, stdout=subprocess.PIPE, text=True).stdout
+    output = subprocess.check_output(command, text=True, timeout=timeout)
     print(f"{arguments[0]}: {time.monotonic() - started:.1f} s")
     return output
 
@@ -137,3 +137,6 @@ for line, (night, hotel) in zip(lines, groups):
     gain = "+20" if night - 120 > TODAY - 7 else "0"
     expected = f"{hotel} G{night} {day} {day} 30 20 10 66.7% {gain} {day}"
     assert line.split() == expected.split(), line
+
+# Nights with no groups take no time. Visiting each of them would take over a minute for each hotel.
+assert run("groups", ".", "--to", "9999-12-31", timeout=6 * HOTELS).splitlines()[4:] == lines
