@@ -55,3 +55,45 @@ test "a night that only lost rooms is one of the group's nights, even if another
 test "a hold of no rooms has no nights" {
   expect pickup_of(Ledger { holds: [once(booked(1, 30, 31, 0))] }, 21, 99) == Pickup {}
 }
+
+// It's far too many nights to visit one by one.
+const age = 1_000_000_000_000
+
+type Ages = Int where 0 <= it <= 9
+
+// Nights that begin some ages from now, and last for up to nine more.
+data Far { start: Ages, ages: Ages, extra_nights: u8 }
+
+fn Far.nights(self) -> Span {
+  first = 21 + @start * age
+  Span { first, last: first + @ages * age + @extra_nights }
+}
+
+fn Far.booking(self, day: Day, rooms: Rooms) -> History {
+  once(booked(day, @nights().first, @nights().last, rooms))
+}
+
+fn Far.nights_in(self, span: Span) -> Int {
+  max(min(@nights().last, span.last) - max(@nights().first, span.first) + 1, 0)
+}
+
+test "the work doesn't grow with the nights chosen, or with how far off or long the stays are" (
+  holds: [Far; 3],
+  reservations: [Far; 3],
+  chosen: Far,
+) {
+  books = Ledger {
+    holds: holds.map(far => far.booking(1, 10)),
+    reservations: reservations.map(far => far.booking(14, 2)),
+  }
+
+  span = chosen.nights()
+  found = pickup_of(books, span.first, span.last)
+  expect found.block == 10 * holds.sum(far => far.nights_in(span))
+  expect found.taken == 2 * reservations.sum(far => far.nights_in(span))
+  expect found.gain == found.taken
+
+  inside = (holds[..] + reservations[..]).filter(far => far.nights_in(span) > 0)
+  expect found.nights?.first == inside.map(far => max(far.nights().first, span.first)).min()
+  expect found.nights?.last == inside.map(far => min(far.nights().last, span.last)).max()
+}
