@@ -72,7 +72,8 @@ customer type has the rooms that it has taken. They share the rest in proportion
 each would have if its group rooms were projected alone.
 
 `groups` shows which groups to chase before their release. It takes `--as-of`, `--from`, `--to`,
-`--month`, `--hotel` and `--gain-days`, and counts room nights on the chosen nights only.
+`--month`, `--hotel` and `--gain-days`, and counts room nights on the chosen nights only. For every
+future group, give `--to 9999-12-31`.
 
     Hotel   Group          First night     Last night      Block  Taken  Held  Pickup  Gain  Release
     Harbor  Boat Builders  Mon 2027-03-29  Tue 2027-03-30     60     24    36   40.0%     0  Mon 2027-03-15

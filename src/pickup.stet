@@ -1,6 +1,6 @@
 // How much of each group's block has been taken, and when the rest is given up.
 import ./days { Day, Span }
-import ./history { Stay }
+import ./history { History, Stay }
 import ./hotel { Hotel }
 import ./ledger { Ledger, group_rooms }
 import ./pace { Viewpoint, batch_nights }
@@ -17,20 +17,43 @@ pub data Pickup {
 
 // The result is in the order of the hotel's groups.
 pub fn measure_span(hotel: Hotel, span: Span, view: Viewpoint) -> List<Pickup> {
+  require span.first > view.as_of  // Otherwise a hold could be open on only some of a run's nights.
+
   claim before Ledger.snapshot(_, _, seen_on) { seen_on <= view.as_of }
   claim before Ledger.holds_on(_, _, seen_on) { seen_on <= view.as_of }
 
   var totals = List.filled(hotel.groups.size, Pickup {})
-  for first in span.first..=span.last by batch_nights {
-    batch = Span { first, last: min(first + batch_nights - 1, span.last) }
-    narrowed = hotel.ledger.narrowed([batch])
-    for night in batch.first..=batch.last {
-      parts = measure(narrowed, totals.size, night, view)
-      totals = List.filled_by(totals.size, group => totals[group].plus(parts[group]))
+  runs = runs_of(hotel.ledger, span)
+  for batch in runs.chunks(batch_nights) {
+    measured = Span { first: batch[0].first, last: batch[batch.size - 1].first }
+    narrowed = hotel.ledger.narrowed([measured])
+    for run in batch {
+      parts = measure(narrowed, totals.size, run.first, view)
+      totals = List.filled_by(totals.size, group => totals[group].plus(parts[group].over(run)))
     }
   }
 
   totals
+}
+
+// Cuts the span wherever a group's stay has ever begun or ended. A run's nights then all have the
+// same group rooms, so only its first has to be measured.
+fn runs_of(books: Ledger, span: Span) -> List<Span> {
+  var edges = Set.of([span.first, span.last + 1])
+  add_edges(edit edges, books.holds)
+  add_edges(edit edges, books.reservations)
+  cuts = edges.keys().filter(day => span.first <= day <= span.last + 1).sorted()
+  List.filled_by(cuts.size - 1, at => Span { first: cuts[at], last: cuts[at + 1] - 1 })
+}
+
+fn add_edges(edit edges: Set<Day>, histories: [History]) {
+  for history in histories {
+    for change in history.changes {
+      if change.stay is some(stay) and stay.group is not none {
+        edges.extend([stay.arrival, stay.departure])
+      }
+    }
+  }
 }
 
 fn measure(books: Ledger, group_count: Size, night: Day, view: Viewpoint) -> List<Pickup> {
@@ -119,6 +142,19 @@ fn first_release(held: [Stay], group: Size, night: Day) -> Day? {
 }
 
 spec fn is_held_for(hold: Stay, group: Size) -> Bool { hold.group == group and hold.rooms > 0 }
+
+// Returns a run's total, given its first night's. No later night's held rooms go sooner.
+fn Pickup.over(self, run: Span) -> Pickup {
+  count = run.last - run.first + 1
+  Pickup {
+    block: @block * count,
+    taken: @taken * count,
+    held: @held * count,
+    gain: @gain * count,
+    nights: if @nights is none { none } else { run },
+    release: @release,
+  }
+}
 
 fn Pickup.plus(self, other: Pickup) -> Pickup {
   Pickup {

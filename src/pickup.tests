@@ -15,7 +15,7 @@ fn pickup_of(books: Ledger, first: Day, last: Day) -> Pickup {
   measure_span(hotel, Span { first, last }, view)[0]
 }
 
-test "only the chosen nights count, however many batches they make" {
+test "only the chosen nights count, however many there are" {
   books = Ledger {
     holds: [once(booked(1, 25, 199, 10, release: 150))],
     reservations: [once(booked(13, 25, 199, 3)), once(booked(14, 25, 199, 1))],
@@ -30,6 +30,13 @@ test "only the chosen nights count, however many batches they make" {
     nights: Span { first: 30, last: 29 + count },
     release: 30,
   }
+}
+
+test "no night is lost between batches, when each night has a reservation of its own" {
+  books = Ledger { reservations: List.filled_by(99, at => once(booked(1, 21 + at, 21 + at, at))) }
+  count = each(batch_nights, batch_nights + 1, 80)
+  expect pickup_of(books, 22, 21 + count)
+    == Pickup { taken: count * (count + 1) / 2, nights: Span { first: 22, last: 21 + count } }
 }
 
 test "a hold that's full or released is in the block, but doesn't set the release" {
