@@ -1,9 +1,7 @@
 # Notes
 
 ## Open questions about the spec
-- Should Was have a number when last year's gain window starts before the hotel's records began? The
-  ticket's formula would count that day as 0 rooms, and show the night as having been level or
-  ahead. Was is a score, so rule 8 forbids that, and it's "-" there.
+None.
 
 ## Rules that must always hold
 1. A past snapshot never uses a change that was made after its date.
