@@ -52,12 +52,26 @@ pub proof fn later_bookings_are_ignored(a: Ledger, b: Ledger, night: Day, as_of:
   require made_by(a.reservations, as_of) == made_by(b.reservations, as_of)
   require made_by(a.holds, as_of) == made_by(b.holds, as_of)
 
-  claim a.snapshot(night, as_of) == b.snapshot(night, as_of)
+  claim if a.snapshot(night, as_of) returns one {
+    if b.snapshot(night, as_of) returns other { one == other }
+  }
 
   stays_were_made_by_then(a.reservations, night, as_of)  // Both ledgers' reservations come from
   stays_were_made_by_then(b.reservations, night, as_of)  // the changes that they share,
   stays_were_made_by_then(a.holds, night, as_of)         // and so do their holds. A snapshot
   stays_were_made_by_then(b.holds, night, as_of)         // reads nothing else.
+  same_bookings_give_same_snapshot(a, b, night, as_of)
+}
+
+proof fn same_bookings_give_same_snapshot(a: Ledger, b: Ledger, night: Day, as_of: Day) {
+  require stays_on(a.holds, night, as_of) == stays_on(b.holds, night, as_of)
+  require stays_on(a.reservations, night, as_of) == stays_on(b.reservations, night, as_of)
+  require for_groups(a.holds, night, as_of) == for_groups(b.holds, night, as_of)
+  require for_groups(a.reservations, night, as_of) == for_groups(b.reservations, night, as_of)
+
+  claim if a.snapshot(night, as_of) returns one {
+    if b.snapshot(night, as_of) returns other { one == other }
+  }
 }
 
 // It leaves every earlier day's snapshots as they were, too.
@@ -66,7 +80,9 @@ pub proof fn earlier_snapshots_agree(a: Ledger, b: Ledger, until: Day, night: Da
   require made_by(a.reservations, until) == made_by(b.reservations, until)
   require made_by(a.holds, until) == made_by(b.holds, until)
 
-  claim a.snapshot(night, as_of) == b.snapshot(night, as_of)
+  claim if a.snapshot(night, as_of) returns one {
+    if b.snapshot(night, as_of) returns other { one == other }
+  }
 
   earlier_cut_decides(a.reservations, until, as_of)
   earlier_cut_decides(b.reservations, until, as_of)
@@ -130,11 +146,15 @@ pub fn Ledger.narrowed(self, spans: [Span]) -> Ledger {
 pub proof fn narrowing_loses_nothing(whole: Ledger, spans: [Span], night: Day, as_of: Day) {
   require spans.any(span => span.has(night))
 
-  claim whole.narrowed(spans).snapshot(night, as_of) == whole.snapshot(night, as_of)
+  claim if whole.narrowed(spans).snapshot(night, as_of) returns one {
+    if whole.snapshot(night, as_of) returns other { one == other }
+  }
+
   claim whole.narrowed(spans).holds_on(night, as_of) == whole.holds_on(night, as_of)
 
   untouched_are_absent(whole.reservations, spans, night, as_of)
   untouched_are_absent(whole.holds, spans, night, as_of)
+  same_bookings_give_same_snapshot(whole.narrowed(spans), whole, night, as_of)
 }
 
 proof fn untouched_are_absent(histories: [History], spans: [Span], night: Day, as_of: Day) {
@@ -187,20 +207,27 @@ fn Ledger.shares(self, reserved: [Stay], night: Day, as_of: Day) -> List<Share> 
 
   // Following the changes reads the ledger again. Which hold a room is in can only affect a
   // snapshot if its group has an open hold and another.
-  contested = holds
-    .filter(hold => is_open(hold, night, as_of))
-    .filter_map(hold => hold.group)
-    .filter(group => holds.count(hold => hold.group == group) > 1)
-
+  contested = contested_groups(holds, night, as_of)
   kept = if contested.is_empty() {
     List.filled(holds.size, Size(0))
   } else {
-    blocks = @holds.filter_map(history => for_group(history, night, as_of))
-    guests = @reservations.filter_map(history => for_group(history, night, as_of))
+    blocks = for_groups(@holds, night, as_of)
+    guests = for_groups(@reservations, night, as_of)
     rooms_kept(blocks, guests, contested, night, as_of)
   }
 
   share_out(holds, kept, reserved, night, as_of)
+}
+
+fn contested_groups(holds: [Stay], night: Day, as_of: Day) -> List<Size> {
+  holds
+    .filter(hold => is_open(hold, night, as_of))
+    .filter_map(hold => hold.group)
+    .filter(group => holds.count(hold => hold.group == group) > 1)
+}
+
+fn for_groups(histories: [History], night: Day, as_of: Day) -> List<History> {
+  histories.filter_map(history => for_group(history, night, as_of))
 }
 
 // Returns the changes up to `as_of`, if any of them had this night for a group.
@@ -248,6 +275,14 @@ fn share_out(holds: [Stay], kept: [Size], reserved: [Stay], night: Day, as_of: D
   before = List.filled_by(holds.size, at => Share { hold: holds[at], taken: kept[at] })
   var shares = List<Share>()
   for at, Share { hold, taken } in before {
+    invariant shares.size == at and shares.map(share => share.hold) == holds[..at]
+    invariant every group: Size { group_taken(shares, group) <= group_rooms(reserved, group) }
+    invariant every group: Size {
+      group_space(shares, group, night, as_of) == 0
+        or group_taken(shares, group) + group_taken(before[at..], group)
+          >= group_rooms(reserved, group)
+    }
+
     booked = reserved.sum(stay => if stay.group == hold.group { stay.rooms } else { 0 })
     elsewhere = taken_for(shares, hold) + taken_for(before[at + 1..], hold)
     space = if is_open(hold, night, as_of) { hold.rooms } else { taken }
@@ -326,8 +361,15 @@ pub fn Snapshot.counted(take self, no_groups: Bool) -> Snapshot {
 pub fn Snapshot.rooms_for_groups(self) -> Size {
   claim result + @counted(no_groups: true).total().rooms == @total().rooms
 
-  @held.sum(stay => stay.rooms)
-    + @reserved.sum(stay => if stay.group is none { 0 } else { stay.rooms })
+  prove @reserved.filter(stay => stay.group is none).sum(stay => stay.rooms)
+      + @reserved.sum(stay => if stay.group is none { 0 } else { stay.rooms })
+    == @reserved.sum(stay => stay.rooms)
+
+  @held.sum(stay => stay.rooms) + @taken()
+}
+
+fn Snapshot.taken(self) -> Int {
+  @reserved.sum(stay => if stay.group is none { 0 } else { stay.rooms })
 }
 
 pub fn Snapshot.tally(self, customer_type: Size) -> Tally {
@@ -353,7 +395,7 @@ pub fn Snapshot.total(self) -> Tally {
   Tally {
     rooms: @reserved.sum(stay => stay.rooms) + held,
     held,
-    taken: @reserved.sum(stay => if stay.group is none { 0 } else { stay.rooms }),
+    taken: @taken(),
     revenue: revenue_of(@reserved) + revenue_of(@held),
   }
 }

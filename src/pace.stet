@@ -137,13 +137,17 @@ proof fn narrowing_keeps_night(
 
   earlier = whole.calendar.comparison(night).night
   prove every day: Day {
-    narrowed.ledger.snapshot(night, day) == whole.ledger.snapshot(night, day)
+    if narrowed.ledger.snapshot(night, day) returns a {
+      if whole.ledger.snapshot(night, day) returns b { a == b }
+    }
   } by {
     ledger.narrowing_loses_nothing(whole.ledger, spans, night, day)
   }
 
   prove every day: Day {
-    narrowed.ledger.snapshot(earlier, day) == whole.ledger.snapshot(earlier, day)
+    if narrowed.ledger.snapshot(earlier, day) returns a {
+      if whole.ledger.snapshot(earlier, day) returns b { a == b }
+    }
   } by {
     ledger.narrowing_loses_nothing(whole.ledger, spans, earlier, day)
   }
@@ -313,7 +317,9 @@ pub proof fn recent_changes_leave_earlier_score(a: Hotel, b: Hotel, night: Day, 
   prove every stayed: Day {
     every day: Day {
       if day <= start {
-        a.ledger.snapshot(stayed, day) == b.ledger.snapshot(stayed, day)
+        if a.ledger.snapshot(stayed, day) returns one {
+          if b.ledger.snapshot(stayed, day) returns other { one == other }
+        }
       }
     }
   } by {
@@ -411,13 +417,14 @@ fn finished(
   }
 
   claim result.sum(part => part.finish?.projected else 0) == min(expected_demand(result), limit)
+  claim expected_demand(result) >= result.sum(part => part.this_year.booked.taken)
 
   splits = List.filled_by(this_year.size, kind => {
     split(this_year[kind].booked, last_year[kind].booked, final[kind])
   })
 
   projected = projection.project(projection.combine(splits), limit)
-  List.filled_by(projected.size, kind => Figures {
+  parts = List.filled_by(projected.size, kind => Figures {
     this_year: this_year[kind],
     last_year: last_year[kind],
     finish: Finish {
@@ -426,6 +433,26 @@ fn finished(
       projected: projected[kind],
     },
   })
+
+  prove parts.map(part => part.finish?.projected else 0) == projected
+  prove parts.sum(part => part.finish?.projected else 0) == projected.sum()
+  prove parts.map(part => max(all_expected(part) - groups_expected(part), 0))
+    == splits.map(each => max(each.others.booked + each.others.still_to_come, 0))
+  prove parts.sum(part => max(all_expected(part) - groups_expected(part), 0))
+    == splits.sum(each => max(each.others.booked + each.others.still_to_come, 0))
+  prove parts.map(part => taken_if_projected(part)) == splits.map(each => each.taken)
+  prove parts.sum(part => taken_if_projected(part)) == splits.sum(each => each.taken)
+  prove parts.map(part => groups_expected(part) - taken_if_projected(part))
+    == splits.map(each => each.held.booked + each.held.still_to_come)
+  prove parts.sum(part => groups_expected(part) - taken_if_projected(part))
+    == splits.sum(each => each.held.booked + each.held.still_to_come)
+  prove parts.sum(part => groups_expected(part) - taken_if_projected(part))
+    == parts.sum(part => groups_expected(part)) - parts.sum(part => taken_if_projected(part))
+  prove parts.sum(part => taken_if_projected(part))
+    == parts.sum(part => part.this_year.booked.taken)
+  prove parts.sum(part => max(all_expected(part) - groups_expected(part), 0)) >= 0
+
+  parts
 }
 
 // `then` is last year at the same point.

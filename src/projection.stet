@@ -28,11 +28,24 @@ pub fn combine(splits: [Split]) -> List<Outlook> {
     List.filled(splits.size, Size(0))
   }
 
-  List.filled_by(splits.size, kind => {
-    Split { others, taken, held } = splits[kind]
+  prove shares.sum() == max(rest, 0)
+
+  var outlooks = List<Outlook>()
+  for kind, Split { others, taken, held } in splits {
+    invariant outlooks.size == kind
+    invariant outlooks.sum(each => max(each.booked + each.still_to_come, 0))
+      == splits[..kind].sum(each => max(each.others.booked + each.others.still_to_come, 0))
+        + splits[..kind].sum(each => each.taken)
+        + shares[..kind].sum()
+
     booked = others.booked + taken + held.booked
-    Outlook { booked, still_to_come: others.demand() + taken + shares[kind] - booked }
-  })
+    outlooks.push(Outlook {
+      booked,
+      still_to_come: others.demand() + taken + shares[kind] - booked,
+    })
+  }
+
+  outlooks
 }
 
 // Returns the most rooms that can be projected for the business that isn't groups.
