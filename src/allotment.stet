@@ -17,6 +17,26 @@ type Allotment {
   placed: List<Placed> = [],
   waiting: List<Waiting> = [],
 }
+  // Each reserved room is in just one hold, or in none.
+  claim every guest, rooms in @booked {
+    rooms == placed_for(@placed, guest) + waiting_for(@waiting, guest)
+  }
+
+  claim every at, hold in @holds {
+    hold.taken == placed_in(@placed, at) and hold.taken <= hold.rooms
+  }
+
+spec fn waiting_for(waiting: [Waiting], guest: Int) -> Int {
+  waiting.sum(lot => if lot.guest == guest { lot.rooms } else { 0 })
+}
+
+spec fn placed_for(placed: [Placed], guest: Int) -> Int {
+  placed.sum(lot => if lot.guest == guest { lot.rooms } else { 0 })
+}
+
+spec fn placed_in(placed: [Placed], hold: Int) -> Int {
+  placed.sum(lot => if lot.hold == hold { lot.rooms } else { 0 })
+}
 
 // A change that leaves a reservation or a hold with this stay for the group's night.
 data Step { time: (Day, Int), is_hold: Bool, owner: Size, stay: Stay? }
@@ -66,12 +86,27 @@ fn steps_of(histories: [History], group: Size, night: Day, is_hold: Bool) -> Lis
 
 // A reservation that's cut gives up its rooms that have no hold, and then those that got one last.
 fn Allotment.change_reservation(edit self, guest: Size, rooms: Size) {
+  claim @booked[guest] == rooms
+
+  // No other reservation's room leaves its hold, and its own leave only if it has too many.
+  claim @placed.size == (old @placed).size and every at, lot in old @placed {
+    if lot.guest != guest { @placed[at] == lot }
+  }
+
+  claim if rooms >= (old @booked)[guest] { @placed == old @placed }
+
   had = replace(edit @booked[guest], rooms)
   if rooms > had { @waiting.push(Waiting { guest, rooms: rooms - had }) }
   if rooms >= had { return }
 
   var excess = had - rooms
   for at in reverse 0..@waiting.size {
+    invariant excess >= 0 and (excess == 0 or waiting_for(@waiting[at..], guest) == 0)
+    invariant every other, count in @booked {
+      count + (if other == guest { excess } else { 0 })
+        == placed_for(@placed, other) + waiting_for(@waiting, other)
+    }
+
     if excess == 0 { return }
     if @waiting[at].guest != guest { continue }
 
@@ -81,6 +116,17 @@ fn Allotment.change_reservation(edit self, guest: Size, rooms: Size) {
   }
 
   for at in reverse 0..@placed.size {
+    invariant excess >= 0
+      and (excess == 0 or placed_for(@placed[at..], guest) + waiting_for(@waiting, guest) == 0)
+    invariant every place, hold in @holds {
+      hold.taken == placed_in(@placed, place) and hold.taken <= hold.rooms
+    }
+
+    invariant every other, count in @booked {
+      count + (if other == guest { excess } else { 0 })
+        == placed_for(@placed, other) + waiting_for(@waiting, other)
+    }
+
     if excess == 0 { return }
     if @placed[at].guest != guest { continue }
 
@@ -93,12 +139,32 @@ fn Allotment.change_reservation(edit self, guest: Size, rooms: Size) {
 
 // A hold that's cut below what was taken from it keeps the rooms that it got first.
 fn Allotment.change_hold(edit self, hold: Size, rooms: Size, last_day: Day) {
+  // No room leaves another hold, and this one keeps as many as it has space for.
+  claim @placed.size == (old @placed).size and every at, lot in old @placed {
+    if lot.hold != hold { @placed[at] == lot }
+  }
+
+  claim @holds[hold].taken == min((old @holds)[hold].taken, rooms)
+  claim @booked == old @booked
+
   taken = @holds[hold].taken
   @holds[hold] = Hold { rooms, taken: min(taken, rooms), last_day }
   if taken <= rooms { return }
 
   var space = rooms
-  for edit lot in @placed {
+  for at in 0..@placed.size {
+    invariant @placed.size == (old @placed).size and @placed[at..] == (old @placed)[at..]
+    invariant space >= 0 and space + placed_in(@placed[..at], hold) == rooms
+    invariant space == max(rooms - placed_in((old @placed)[..at], hold), 0)
+    invariant every other in 0..@holds.size {
+      if other != hold { placed_in(@placed, other) == placed_in(old @placed, other) }
+    }
+
+    invariant every guest, count in @booked {
+      count == placed_for(@placed, guest) + waiting_for(@waiting, guest)
+    }
+
+    edit lot = @placed[at]
     if lot.hold != hold { continue }
 
     kept = min(space, lot.rooms)
@@ -113,6 +179,17 @@ fn Allotment.change_hold(edit self, hold: Size, rooms: Size, last_day: Day) {
 
 // The rooms with no hold fill the holds that are still open on this day, each in its turn.
 fn Allotment.fill(edit self, day: Day) {
+  // No room leaves its hold, and none joins one that has been released.
+  claim @placed.size >= (old @placed).size and @placed[..(old @placed).size] == old @placed
+  claim every at, hold in old @holds {
+    if hold.last_day < day { @holds[at] == hold }
+  }
+
+  claim @booked == old @booked
+
+  claim @waiting.is_empty()
+    or every hold in @holds { hold.last_day < day or hold.taken == hold.rooms }
+
   for at, edit hold in @holds {
     while day <= hold.last_day and hold.taken < hold.rooms and not @waiting.is_empty() {
       Waiting { guest, rooms } = @waiting[0]

@@ -51,7 +51,9 @@ fn history_of(id: Str, entries: [Entry]) -> History {
   claim if succeeds {
     is_permutation(result.changes, entries.map(entry => entry.change()))
       and every at in 1..result.changes.size {
-        result.changes[at - 1].day <= result.changes[at].day
+        spec (earlier, later) = (result.changes[at - 1], result.changes[at])
+        earlier.day < later.day
+          or (earlier.day == later.day and earlier.ns_since_midnight <= later.ns_since_midnight)
       }
   }
 
