@@ -102,10 +102,6 @@ fn Allotment.change_reservation(edit self, guest: Size, rooms: Size) {
   var excess = had - rooms
   for at in reverse 0..@waiting.size {
     invariant excess >= 0 and (excess == 0 or waiting_for(@waiting[at..], guest) == 0)
-    invariant every other, count in @booked {
-      count + (if other == guest { excess } else { 0 })
-        == placed_for(@placed, other) + waiting_for(@waiting, other)
-    }
 
     if excess == 0 { return }
     if @waiting[at].guest != guest { continue }
@@ -118,9 +114,6 @@ fn Allotment.change_reservation(edit self, guest: Size, rooms: Size) {
   for at in reverse 0..@placed.size {
     invariant excess >= 0
       and (excess == 0 or placed_for(@placed[at..], guest) + waiting_for(@waiting, guest) == 0)
-    invariant every place, hold in @holds {
-      hold.taken == placed_in(@placed, place) and hold.taken <= hold.rooms
-    }
 
     invariant every other, count in @booked {
       count + (if other == guest { excess } else { 0 })
@@ -153,16 +146,8 @@ fn Allotment.change_hold(edit self, hold: Size, rooms: Size, last_day: Day) {
 
   var space = rooms
   for at in 0..@placed.size {
-    invariant @placed.size == (old @placed).size and @placed[at..] == (old @placed)[at..]
     invariant space >= 0 and space + placed_in(@placed[..at], hold) == rooms
     invariant space == max(rooms - placed_in((old @placed)[..at], hold), 0)
-    invariant every other in 0..@holds.size {
-      if other != hold { placed_in(@placed, other) == placed_in(old @placed, other) }
-    }
-
-    invariant every guest, count in @booked {
-      count == placed_for(@placed, guest) + waiting_for(@waiting, guest)
-    }
 
     edit lot = @placed[at]
     if lot.hold != hold { continue }

@@ -60,7 +60,6 @@ pub proof fn later_bookings_are_ignored(a: Ledger, b: Ledger, night: Day, as_of:
   stays_were_made_by_then(b.reservations, night, as_of)  // the changes that they share,
   stays_were_made_by_then(a.holds, night, as_of)         // and so do their holds. A snapshot
   stays_were_made_by_then(b.holds, night, as_of)         // reads nothing else.
-  same_bookings_give_same_snapshot(a, b, night, as_of)
 }
 
 proof fn same_bookings_give_same_snapshot(a: Ledger, b: Ledger, night: Day, as_of: Day) {
@@ -275,7 +274,6 @@ fn share_out(holds: [Stay], kept: [Size], reserved: [Stay], night: Day, as_of: D
   before = List.filled_by(holds.size, at => Share { hold: holds[at], taken: kept[at] })
   var shares = List<Share>()
   for at, Share { hold, taken } in before {
-    invariant shares.size == at and shares.map(share => share.hold) == holds[..at]
     invariant every group: Size { group_taken(shares, group) <= group_rooms(reserved, group) }
     invariant every group: Size {
       group_space(shares, group, night, as_of) == 0

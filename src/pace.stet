@@ -434,22 +434,15 @@ fn finished(
     },
   })
 
-  prove parts.map(part => part.finish?.projected else 0) == projected
   prove parts.sum(part => part.finish?.projected else 0) == projected.sum()
   prove parts.map(part => max(all_expected(part) - groups_expected(part), 0))
     == splits.map(each => max(each.others.booked + each.others.still_to_come, 0))
-  prove parts.sum(part => max(all_expected(part) - groups_expected(part), 0))
-    == splits.sum(each => max(each.others.booked + each.others.still_to_come, 0))
   prove parts.map(part => taken_if_projected(part)) == splits.map(each => each.taken)
   prove parts.sum(part => taken_if_projected(part)) == splits.sum(each => each.taken)
   prove parts.map(part => groups_expected(part) - taken_if_projected(part))
     == splits.map(each => each.held.booked + each.held.still_to_come)
   prove parts.sum(part => groups_expected(part) - taken_if_projected(part))
-    == splits.sum(each => each.held.booked + each.held.still_to_come)
-  prove parts.sum(part => groups_expected(part) - taken_if_projected(part))
     == parts.sum(part => groups_expected(part)) - parts.sum(part => taken_if_projected(part))
-  prove parts.sum(part => taken_if_projected(part))
-    == parts.sum(part => part.this_year.booked.taken)
   prove parts.sum(part => max(all_expected(part) - groups_expected(part), 0)) >= 0
 
   parts
