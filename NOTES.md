@@ -6,8 +6,8 @@ None.
 ## Rules that must always hold
 1. A past snapshot never uses a change that was made after its date.
 2. Departure day is never a night stayed.
-3. A room that's taken from a group hold counts once, and comes out of only one hold. It never leaves
-   that hold because another hold or reservation changed.
+3. A room that's taken from a group hold counts once, and comes out of only one hold. It never
+   leaves that hold because another hold or reservation changed.
 4. A night is compared with the same weekday last year, unless the calendar pairs it by a movable
    event, and both are seen from the same number of days before arrival.
 5. A projection is never below zero or above the hotel's rooms, and its customer types add up to it.
@@ -89,9 +89,9 @@ None.
 - The report's introduction says how many days earlier Was is, even if no night is ranked.
 - Pace and the ranking compare rooms, even if the hotel's size has changed since last year. Of two
   nights with the same score, the nearer is ranked first, and then they go by hotel name.
-- If a night is projected to sell out, booked rooms come first, and the types share the rest by their
-  expected gains, group rooms included. There and in sharing the group part, odd rooms go to the
-  largest remainders, and then by name. Booked occupancy can be over 100%.
+- If a night is projected to sell out, booked rooms come first, and the types share the rest by
+  their expected gains, group rooms included. There and in sharing the group part, odd rooms go to
+  the largest remainders, and then by name. Booked occupancy can be over 100%.
 - A customer type with nothing in either year is left out. There's no total for the chain, since its
   hotels may use different currencies.
 - A group room is a held room, or one whose reservation names a group on the day that it's seen

@@ -65,11 +65,11 @@ gives up any rooms that have no hold and then those that got one last, and a hol
 the rooms that were taken from it last.
 
 A projection has two parts, and stops at the hotel's rooms. Rooms that aren't group rooms are
-projected by customer type: each type's rooms plus what it went on to gain last year, and never below
-zero. Group rooms are projected together, whatever their groups and types: this year's, plus last
-year's final, less last year's at the same point, and never fewer than are taken. Of that part, each
-customer type has the rooms that it has taken. They share the rest in proportion to how many more
-each would have if its group rooms were projected alone.
+projected by customer type: each type's rooms plus what it went on to gain last year, and never
+below zero. Group rooms are projected together, whatever their groups and types: this year's, plus
+last year's final, less last year's at the same point, and never fewer than are taken. Of that part,
+each customer type has the rooms that it has taken. They share the rest in proportion to how many
+more each would have if its group rooms were projected alone.
 
 `groups` shows which groups to chase before their release. It takes `--as-of`, `--from`, `--to`,
 `--month`, `--hotel` and `--gain-days`, and counts room nights on the chosen nights only. For every
@@ -126,11 +126,11 @@ take about 10 seconds and 2.5 GB of memory.
   and the projection.
 - **Extend a hold by changing its `release_on`.** A hold with a new id is an addition, so the rooms
   that were taken from the first would count twice.
-- **Give each hold's guests a reservation of their own, with a time.** A row names only its group. If
-  a reservation across two holds is cut, the hold that it drew on last gets the rooms back, even if
-  the guests who left were in the other. If just one of the two is released, Rooms and Held can then
-  be out by as many rooms as were cut. The same goes for reservations made at the same time, which
-  take their holds in order of id.
+- **Give each hold's guests a reservation of their own, with a time.** A row names only its group.
+  If a reservation across two holds is cut, the hold that it drew on last gets the rooms back, even
+  if the guests who left were in the other. If just one of the two is released, Rooms and Held can
+  then be out by as many rooms as were cut. The same goes for reservations made at the same time,
+  which take their holds in order of id.
 - **A change of customer type last year can look like a gain,** unless it was among group rooms. If
   40 rooms went from `business` to `leisure` at check-in, `leisure` is expected to gain 40, but
   `business` can lose only the rooms that it has this year. So can a reservation that joined or
@@ -153,8 +153,11 @@ the same as-of date, the same start of the records, and the same customer types 
   on the day of a timed `booked` row. Reading times and gathering the rows by id are only tested.
 - **Rooms.** A reservation counts once on each night from arrival, and never on departure day. A
   group counts as its unreleased holds plus the rooms taken from its released ones, or as all its
-  reserved rooms if that's more. No more rooms come out of its holds than it has reserved. Which
-  hold they come out of is only tested.
+  reserved rooms if that's more. No more rooms come out of its holds than it has reserved. Where
+  its holds compete, its changes are followed one at a time. After each, every reserved room is in
+  one hold or none, no room has left its hold for a change to another reservation or hold, and none
+  has joined a released hold. Gathering and ordering those changes, which room goes in a cut, which
+  open hold is filled first, and carrying the outcome into the snapshot are only tested.
 - **Room counts.** A night has the latest count that had begun and been decided, or 0 if there's
   none. Counts decided after the as-of date make no difference.
 - **Comparison nights.** Every night that a movable event can pair is paired, with the same place in
@@ -175,13 +178,15 @@ the same as-of date, the same start of the records, and the same customer types 
 - **Each group's night.** Its Block, Taken, Held and Gain are those of that night's holds and
   snapshots. If it has held rooms, its Release is the first day on which any of them go. The groups'
   Taken and Held add up to the rooms that `--no-groups` leaves out, given that every hold names a
-  group. The table's rows are in order of Release. Finding each night's bookings, combining the
-  nights into a row, choosing the rows and ordering ties are only tested.
-- **Projections.** A compared night has one once last year's night has come. Its total is each
-  customer type's rooms plus what that type went on to gain last year, with no type below zero, and
-  stops at the hotel's rooms. Without groups, it also stops at the rooms that groups leave, or at
-  those booked if that's more. The types' own projections add up to that total, and none is below
-  zero. How much of it each type gets is only tested, even on a night that doesn't sell out.
+  group. The table's rows are in order of Release. Finding each night's bookings, letting one night
+  stand for a run of like ones, combining the nights into a row, choosing the rows and ordering ties
+  are only tested.
+- **Projections.** A compared night has one once last year's night has come. Its total is the sum of
+  the two parts under Groups above, and stops at the hotel's rooms. With groups, it's never below
+  the rooms that they've taken, unless the hotel has fewer. Without groups, it also stops at the
+  rooms that they leave, or at those booked if that's more. The types' own projections add up to
+  that total, and none is below zero. How much of it each type gets is only tested, even on a night
+  that doesn't sell out, and so is the rule that relabeling a group room never changes the total.
 - **Totals.** A total is the sum of its parts, and has last year's figures just when all of them do.
   An average rate is revenue over rooms, to the nearest hundredth. Which nights go into a month's
   total is only tested.
@@ -205,9 +210,11 @@ The tests generate chains of two hotels, with holds, times of day, dated room co
 overlapping events. They compare every column of all four commands, with and without groups, with a
 room-by-room model (src/model.tests), and check that deleting later changes and room counts leaves
 each as it was. They also check that deleting the gain window's changes leaves every Was as it was,
-and that the exported rooms without groups, plus the printed Taken and Held, are all of a hotel's
-rooms. Those chains cover about a fortnight in each year, with two customer types and two groups.
-Longer spans have tests by example, and a script runs the built program on half a million changes.
+that no change to one hold takes a room from another, that a cancellation gives each hold what it
+took, and that the exported rooms without groups, plus the printed Taken and Held, are all of a
+hotel's rooms. Those chains cover about a fortnight in each year, with two customer types and two
+groups. Longer spans have tests by example, and a script runs the built program on half a million
+changes.
 
 Checks at run time stop the program if a number overflows. How well the projection forecasts a real
 hotel hasn't been measured.

@@ -1,5 +1,7 @@
 # Reviews
 
+The three bugs below have since been fixed. The owner has decided cases 9 and 10, as README.md says.
+
 ## 2027-01-08, after Was was added
 
 ### Bug: rooms taken from a released hold come out of the group's other hold too
