@@ -1022,3 +1022,158 @@ test "the table of groups can go to the last date there is, and has those that a
     ]
   })
 }
+
+test "the types share a night's group rooms in the export, which accepts --top and ignores it" {
+  stay_rows = """
+    Harbor,1,2026-02-20,booked,2026-03-03,2026-03-05,30,100,leisure,Old
+    Harbor,2,2026-02-20,booked,2026-03-03,2026-03-05,10,100,business,Old
+    Harbor,3,2027-01-15,booked,2027-03-02,2027-03-04,5,100,group,G
+    Harbor,4,2027-01-15,booked,2027-03-02,2027-03-04,2,100,business,G
+    Harbor,5,2027-01-20,booked,2027-03-03,2027-03-04,70,120,leisure,
+    Harbor,6,2026-02-25,booked,2026-03-04,2026-03-05,20,150,business,
+    """
+  hold_rows = """
+    Harbor,H1,2026-01-01,booked,2026-03-03,2026-03-05,40,90,group,Old,2026-02-25
+    Harbor,H2,2027-01-01,booked,2027-03-02,2027-03-04,17,90,group,G,2027-02-25
+    """
+  with_groups(stay_rows, hold_rows, () => {
+    options = "--as-of 2027-02-10 --from 2027-03-02 --to 2027-03-03 --by-type --top 1"
+    expect output_of("export in {options}") == """
+      hotel,night,days_before,customer_type,capacity,rooms,held,occupancy,gain,average_rate,last_year_night,matched_by,last_year_rooms,pace,score,last_year_gain,last_year_average_rate,last_year_final,projected_rooms,projected_occupancy,events
+      Harbor,2027-03-02,20,business,100,2,0,2.0,0,100.00,2026-03-03,weekday,0,2,1.41,0,,10,5,5.0,
+      "Harbor","2027-03-02","20","group","100","15","10","15.0","0","93.33","2026-03-03","weekday","40","-25","-3.37","0","90.00","0","5","5.0",""
+      Harbor,2027-03-02,20,leisure,100,0,0,0.0,0,,2026-03-03,weekday,0,0,0.00,0,,30,7,7.0,
+      Harbor,2027-03-03,21,business,100,2,0,2.0,0,100.00,2026-03-04,weekday,0,2,1.41,0,,30,20,20.0,
+      "Harbor","2027-03-03","21","group","100","15","10","15.0","0","93.33","2026-03-04","weekday","40","-25","-3.37","0","90.00","0","5","5.0",""
+      Harbor,2027-03-03,21,leisure,100,70,0,70.0,0,120.00,2026-03-04,weekday,0,70,8.36,0,,30,75,75.0,
+
+      """
+  })
+}
+
+test "a reservation that's cut gives up its rooms with no hold, and then those in its last hold" {
+  stay_rows = """
+    Harbor,R1,2027-01-20,booked,2027-03-02,2027-03-03,25,100,group,G
+    Harbor,R1,2027-02-10,booked,2027-03-02,2027-03-03,16,100,group,G
+    """
+  with_groups(stay_rows, two_rates, () => {
+    expect output_of("groups in --as-of 2027-02-10") == """
+      Groups as of Wed 2027-02-10, for Thu 2027-02-11 to Tue 2027-05-11
+      Figures are room nights. Gain is over the last 7 days.
+
+      Hotel   Group  First night     Last night      Block  Taken  Held  Pickup  Gain  Release
+      Harbor  G      Tue 2027-03-02  Tue 2027-03-02     20     16     4   80.0%    -9  Thu 2027-02-25
+
+      """
+  })
+}
+
+const two_rates = """
+  Harbor,H1,2027-01-05,booked,2027-03-02,2027-03-03,10,90,group,G,2027-02-01
+  Harbor,H2,2027-01-10,booked,2027-03-02,2027-03-03,10,80,group,G,2027-02-25
+  """
+
+test "the rooms that a released hold loses in a cut move to the open one" {
+  stay_rows = """
+    Harbor,R1,2027-01-20,booked,2027-03-02,2027-03-03,6,100,group,G
+    Harbor,R2,2027-01-21,booked,2027-03-02,2027-03-03,4,110,group,G
+    Harbor,R2,2027-02-28,canceled,,,,,,
+    Harbor,R0,2026-01-05,booked,2026-03-03,2026-03-04,12,95,leisure,
+    """
+  hold_rows = """
+    Harbor,H1,2027-01-05,booked,2027-03-02,2027-03-03,10,90,group,G,2027-02-26
+    Harbor,H2,2027-01-10,booked,2027-03-02,2027-03-03,10,80,group,G,
+    Harbor,H1,2027-02-27,booked,2027-03-02,2027-03-03,7,90,group,G,2027-02-26
+    """
+  with_groups(stay_rows, hold_rows, () => {
+    expect output_of("curve in Harbor 2027-03-02 --as-of 2027-02-28 --days 5") == """
+      Booking curve as of Sun 2027-02-28
+
+      == Harbor, Tue 2027-03-02, LY is Tue 2026-03-03 ==
+      Seen on         Days before  Rooms  Held   Rate  LY  LY held  LY rate  Pace
+      Thu 2027-02-25            5     20    10  92.00  12        0    95.00    +8
+      Fri 2027-02-26            4     20    10  92.00  12        0    95.00    +8
+      Sat 2027-02-27            3     17     7  94.12  12        0    95.00    +5
+      Sun 2027-02-28            2     16    10  87.50  12        0    95.00    +4
+      Mon 2027-03-01            1      -     -      -  12        0    95.00     -
+      Tue 2027-03-02            0      -     -      -  12        0    95.00     -
+
+      """
+  })
+}
+
+test "reservations made at the same time take their holds in order of id, compared as text" {
+  stay_rows = """
+    Harbor,R2,2027-01-20,booked,2027-03-02,2027-03-03,10,100,group,G
+    Harbor,R10,2027-01-20,booked,2027-03-02,2027-03-03,10,100,group,G
+    Harbor,R2,2027-02-10,canceled,,,,,,
+    """
+  with_groups(stay_rows, two_rates, () => {
+    expect exported(one_night) == ["Harbor,2027-03-02,20,,100,20,10,20.0,0,90.00,,,,,,,,,,,"]
+  })
+}
+
+test "a month is split at a closed night, and a night names last year's fixed event" {
+  stay_rows = """
+    Harbor,1,2026-02-24,booked,2026-04-01,2026-04-04,40,100,leisure,
+    Harbor,2,2027-01-10,booked,2027-03-31,2027-04-02,9,120,leisure,
+    Harbor,3,2027-02-25,booked,2027-04-01,2027-04-03,30,150,business,
+    """
+  with_groups(stay_rows, "", () => {
+    counts = "Harbor,2025-01-01,100,\nHarbor,2027-04-02,0,2027-02-26"
+    write_file("in/rooms.csv", "{rooms.lines()[0]}\n{counts}")
+    write_file("in/events.csv", "{events.lines()[0]}\nGala,2026-04-01,2026-04-01,no,Harbor")
+    expect output_of("report in --as-of 2027-02-26 --from 2027-03-31 --to 2027-04-02 --by-type")
+      == """
+        Booking pace as of Fri 2027-02-26, for Wed 2027-03-31 to Fri 2027-04-02
+        Rooms include those Held for groups. LY is last year, the same number of days before arrival.
+        Gain is over the last 7 days. A Score of 2 or more, either way, is unusual.
+        Was is the Score 7 days earlier.
+
+        == Unusually behind ==
+        Hotel   Night           Score  Was  Rooms  LY  Pace  Gain  Proj occ  Mostly       Notes
+        Harbor  Wed 2027-03-31  -4.42    -      9  40   -31     0      9.0%  leisure -31  LY Gala
+
+        == Unusually ahead ==
+        No nights.
+
+        == Harbor, by month ==
+        Nights      Type      Rooms  Held    Occ  LY  Pace  Gain  LY gain    Rate  LY rate  LY final  Proj occ
+        2027-03-31  all           9     0   9.0%  40   -31     0      +40  120.00   100.00        40      9.0%
+                    leisure       9     0   9.0%  40   -31     0      +40  120.00   100.00        40      9.0%
+        2027-04-01  all          39     0  39.0%  40    -1   +30      +40  143.08   100.00        40     39.0%
+                    business     30     0  30.0%   0   +30   +30        0  150.00        -         0     30.0%
+                    leisure       9     0   9.0%  40   -31     0      +40  120.00   100.00        40      9.0%
+        2027-04-02  all          30     0      -   -     -   +30        -  150.00        -         -         -
+                    business     30     0      -   -     -   +30        -  150.00        -         -         -
+
+        == Harbor, by night ==
+        Night           Rooms  Held    Occ  LY  Pace  Gain  LY gain    Rate  LY rate  LY final  Proj occ  Notes
+        Wed 2027-03-31      9     0   9.0%  40   -31     0      +40  120.00   100.00        40      9.0%  LY Gala
+          leisure           9     0   9.0%  40   -31     0      +40  120.00   100.00        40      9.0%
+        Thu 2027-04-01     39     0  39.0%  40    -1   +30      +40  143.08   100.00        40     39.0%
+          business         30     0  30.0%   0   +30   +30        0  150.00        -         0     30.0%
+          leisure           9     0   9.0%  40   -31     0      +40  120.00   100.00        40      9.0%
+        Fri 2027-04-02     30     0      -   -     -   +30        -  150.00        -         -         -  closed
+          business         30     0      -   -     -   +30        -  150.00        -         -         -
+
+        """
+  })
+}
+
+test "a group's name has to match its hold's, even in its case" {
+  stay_rows = "Harbor,R1,2027-01-20,booked,2027-03-02,2027-03-03,10,100,group,g"
+  with_groups(stay_rows, two_rates, () => {
+    expect run_command("export in --as-of 2027-02-10")
+      == refusal(1, "reservations.csv, line 2: the group \"g\" has no hold at this hotel")
+  })
+}
+
+test "a hotel has no curve on the day before its first count is decided" {
+  with_groups("", two_rates, () => {
+    counts = "Harbor,2025-01-01,100,\nPark,2027-03-01,40,2027-02-11"
+    write_file("in/rooms.csv", "{rooms.lines()[0]}\n{counts}")
+    expect run_command("curve in Park 2027-03-02 --as-of 2027-02-10")
+      == refusal(2, "there's no hotel \"Park\" as of 2027-02-10")
+  })
+}
