@@ -4,9 +4,10 @@ import ./days { Day }
 import ./figures
 import ./hotel { Hotel }
 import ./layout
-import ./ledger { Ledger, Tally }
+import ./ledger { Ledger }
 import ./options { BadRequest }
 import ./pace
+import ./snapshot { Tally }
 
 const default_days = 90
 

@@ -1,6 +1,6 @@
 // The numbers that the report gives for a night or a period, and how they add up.
 import ./history { Rate }
-import ./ledger { Tally }
+import ./snapshot { Tally }
 
 // What was booked at one point, and how many rooms that was up on a few days before.
 pub data Position { booked: Tally = Tally {}, gain: Int = 0 }

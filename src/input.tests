@@ -1,4 +1,5 @@
 import random
+import ./snapshot { Tally }
 import ./world { Hour, Small, date }
 
 const rooms_header = "hotel,first_night,rooms,changed_on\n"
@@ -91,12 +92,11 @@ test "a reservation draws on its own group's hold" {
   stays = "Park,R1,1970-01-02,booked,1970-02-01,1970-02-02,2,90,wedding,Lee"
   park = Sample { holds, stays }.hotels()[1]
   expect park.customer_types == ["crew", "wedding"]
-  expect park.ledger.snapshot(31, 19).tally(0)
-    == ledger.Tally { rooms: 3, held: 3, revenue: 181_50 }
+  expect park.ledger.snapshot(31, 19).tally(0) == Tally { rooms: 3, held: 3, revenue: 181_50 }
   expect park.ledger.snapshot(31, 19).tally(1)
-    == ledger.Tally { rooms: 5, held: 3, taken: 2, revenue: 390_00 }
+    == Tally { rooms: 5, held: 3, taken: 2, revenue: 390_00 }
   expect park.ledger.snapshot(31, 20).tally(1)
-    == ledger.Tally { rooms: 2, held: 0, taken: 2, revenue: 180_00 }
+    == Tally { rooms: 2, held: 0, taken: 2, revenue: 180_00 }
 }
 
 test "a bad reservation or hold is refused with its line" {

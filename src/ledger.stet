@@ -1,19 +1,11 @@
-// A hotel's reservations and group holds, and what they added up to on any day.
+// A hotel's reservations and group holds, and the snapshots that they give of any night.
 import ./allotment
 import ./days { Day, Span }
 import ./history { History, Rooms, Stay }
+import ./snapshot { Snapshot, rooms_in_group }
 
 // The holds are in the order that they're used up.
 pub data Ledger { reservations: List<History> = [], holds: List<History> = [] }
-
-// What was booked for one night. Each of `held` has only the rooms that nobody had taken yet.
-pub data Snapshot { reserved: List<Stay>, held: List<Stay> }
-
-// `rooms` includes those that are `held` for groups, and those that groups have `taken`. `revenue`
-// is in hundredths of the hotel's currency.
-pub data Tally { rooms: Int = 0, held: Int = 0, taken: Int = 0, revenue: i128 = 0 }
-
-pub fn Tally.for_groups(self) -> Int { @held + @taken }
 
 // A hold, and how many of its group's rooms were taken from it.
 data Share { hold: Stay, taken: Rooms } where taken <= hold.rooms
@@ -24,9 +16,9 @@ pub fn Ledger.snapshot(self, night: Day, as_of: Day) -> Snapshot {
   // it has taken if that's more.
   spec shares = @shares(result.reserved, night, as_of)
   claim every group: Size {
-    group_rooms(result.reserved, group) + group_rooms(result.held, group) == max(
-      group_rooms(stays_on(@reservations, night, as_of), group),
-      group_rooms(open_holds(@holds, night, as_of), group)
+    rooms_in_group(result.reserved, group) + rooms_in_group(result.held, group) == max(
+      rooms_in_group(stays_on(@reservations, night, as_of), group),
+      rooms_in_group(open_holds(@holds, night, as_of), group)
         + taken_from_released(shares, group, night, as_of),
     )
   }
@@ -189,10 +181,6 @@ spec fn open_holds(holds: [History], night: Day, as_of: Day) -> List<Stay> {
   holds.filter_map(hold => hold.stay_on(night, as_of)).filter(hold => is_open(hold, night, as_of))
 }
 
-pub spec fn group_rooms(stays: [Stay], group: Size) -> Int {
-  stays.sum(stay => if stay.group == group { stay.rooms } else { 0 })
-}
-
 spec fn group_taken(shares: [Share], group: Size) -> Int {
   shares.sum(share => if share.hold.group == group { share.taken } else { 0 })
 }
@@ -274,11 +262,14 @@ fn share_out(holds: [Stay], kept: [Size], reserved: [Stay], night: Day, as_of: D
   before = List.filled_by(holds.size, at => Share { hold: holds[at], taken: kept[at] })
   var shares = List<Share>()
   for at, Share { hold, taken } in before {
-    invariant every group: Size { group_taken(shares, group) <= group_rooms(reserved, group) }
+    invariant every group: Size {
+      group_taken(shares, group) <= rooms_in_group(reserved, group)
+    }
+
     invariant every group: Size {
       group_space(shares, group, night, as_of) == 0
         or group_taken(shares, group) + group_taken(before[at..], group)
-          >= group_rooms(reserved, group)
+          >= rooms_in_group(reserved, group)
     }
 
     booked = reserved.sum(stay => if stay.group == hold.group { stay.rooms } else { 0 })
@@ -302,8 +293,8 @@ spec fn is_shared_out(
   night: Day,
   as_of: Day,
 ) -> Bool {
-  group_taken(shares, group) == group_rooms(reserved, group)
-    or (group_taken(shares, group) < group_rooms(reserved, group)
+  group_taken(shares, group) == rooms_in_group(reserved, group)
+    or (group_taken(shares, group) < rooms_in_group(reserved, group)
       and group_space(shares, group, night, as_of) == 0)
 }
 
@@ -323,12 +314,12 @@ fn untaken(shares: [Share], night: Day, as_of: Day) -> List<Stay> {
   }
 
   claim every group: Size {
-    group_rooms(result, group) == group_space(shares, group, night, as_of)
+    rooms_in_group(result, group) == group_space(shares, group, night, as_of)
   }
 
   claim every group: Size {
     group_space(shares, group, night, as_of) + group_taken(shares, group)
-      == group_rooms(open, group) + taken_from_released(shares, group, night, as_of)
+      == rooms_in_group(open, group) + taken_from_released(shares, group, night, as_of)
   }
 
   var remaining = List<Stay>()
@@ -337,89 +328,4 @@ fn untaken(shares: [Share], night: Day, as_of: Day) -> List<Stay> {
   }
 
   remaining
-}
-
-// With `no_groups`, this leaves out the held rooms and those whose reservation names a group.
-pub fn Snapshot.counted(take self, no_groups: Bool) -> Snapshot {
-  claim if no_groups {
-    result.held.is_empty() and every stay: Stay {
-      result.reserved.count_of(stay)
-        == if stay.group is none { @reserved.count_of(stay) } else { 0 }
-    }
-  } else {
-    result == self
-  }
-
-  if not no_groups { return self }
-
-  Snapshot { reserved: @reserved.filter(stay => stay.group is none), held: [] }
-}
-
-// Returns the held rooms plus those whose reservation names a group.
-pub fn Snapshot.rooms_for_groups(self) -> Size {
-  claim result + @counted(no_groups: true).total().rooms == @total().rooms
-
-  prove @reserved.filter(stay => stay.group is none).sum(stay => stay.rooms)
-      + @reserved.sum(stay => if stay.group is none { 0 } else { stay.rooms })
-    == @reserved.sum(stay => stay.rooms)
-
-  @held.sum(stay => stay.rooms) + @taken()
-}
-
-fn Snapshot.taken(self) -> Int {
-  @reserved.sum(stay => if stay.group is none { 0 } else { stay.rooms })
-}
-
-pub fn Snapshot.tally(self, customer_type: Size) -> Tally {
-  claim result.held == type_rooms(@held, customer_type)
-  claim result.taken == type_taken(@reserved, customer_type)
-  claim result.rooms == type_rooms(@reserved, customer_type) + result.held
-  claim result.revenue
-    == type_revenue(@reserved, customer_type) + type_revenue(@held, customer_type)
-
-  Snapshot {
-    reserved: @reserved.filter(stay => stay.customer_type == customer_type),
-    held: @held.filter(stay => stay.customer_type == customer_type),
-  }.total()
-}
-
-pub fn Snapshot.total(self) -> Tally {
-  claim result.held == @held.sum(stay => stay.rooms)
-  claim result.taken == @reserved.sum(stay => if stay.group is none { 0 } else { stay.rooms })
-  claim result.rooms == (@reserved + @held).sum(stay => stay.rooms)
-  claim result.revenue == (@reserved + @held).sum(stay => stay.rate.units * stay.rooms)
-
-  held = @held.sum(stay => stay.rooms)
-  Tally {
-    rooms: @reserved.sum(stay => stay.rooms) + held,
-    held,
-    taken: @taken(),
-    revenue: revenue_of(@reserved) + revenue_of(@held),
-  }
-}
-
-spec fn type_rooms(stays: [Stay], customer_type: Size) -> Int {
-  stays.sum(stay => if stay.customer_type == customer_type { stay.rooms } else { 0 })
-}
-
-spec fn type_taken(stays: [Stay], customer_type: Size) -> Int {
-  stays.sum(stay => {
-    if stay.customer_type == customer_type and stay.group is not none { stay.rooms } else { 0 }
-  })
-}
-
-spec fn type_revenue(stays: [Stay], customer_type: Size) -> Int {
-  stays.sum(stay => if stay.customer_type == customer_type {
-    stay.rate.units * stay.rooms
-  } else {
-    0
-  })
-}
-
-fn revenue_of(stays: [Stay]) -> i128 {
-  claim result == stays.sum(stay => stay.rate.units * stay.rooms)
-
-  var revenue: i128 = 0
-  for stay in stays { revenue += i128(stay.rate.units) * stay.rooms }
-  revenue
 }

@@ -1,4 +1,5 @@
 import ./history { Change }
+import ./snapshot { Tally }
 
 // Each of these is for night 50, and is made on the given day.
 fn hold_of(rooms: Rooms, day: Day, release: Day? = none) -> History {

@@ -3,9 +3,10 @@ import ./calendar { Match }
 import ./days { Day, DayCount, Span }
 import ./figures { Figures, Finish, Position }
 import ./hotel { Hotel }
-import ./ledger { Ledger, Snapshot, Tally }
+import ./ledger { Ledger }
 import ./projection { Outlook, Split }
 import ./ranking { Score }
+import ./snapshot { Snapshot, Tally }
 
 pub const batch_nights = 21  // This only affects speed.
 
@@ -226,9 +227,9 @@ fn measure(hotel: Hotel, night: Day, view: Viewpoint) -> Night {
   claim result.left_out
     == if view.no_groups {
       LeftOut {
-        this_year: hotel.ledger.snapshot(night, view.as_of).rooms_for_groups(),
+        this_year: hotel.ledger.snapshot(night, view.as_of).total().group_rooms(),
         last_year: if result.comparison is some(found) {
-          hotel.ledger.snapshot(found.night, view.as_of - night + found.night).rooms_for_groups()
+          hotel.ledger.snapshot(found.night, view.as_of - night + found.night).total().group_rooms()
         } else {
           0
         },
@@ -386,7 +387,11 @@ fn counted(hotel: Hotel, night: Day, seen_on: Day, view: Viewpoint) -> Snapshot 
 }
 
 fn rooms_left_out(hotel: Hotel, night: Day, view: Viewpoint) -> Size {
-  if view.no_groups { hotel.ledger.snapshot(night, view.as_of).rooms_for_groups() } else { 0 }
+  if view.no_groups {
+    hotel.ledger.snapshot(night, view.as_of).total().group_rooms()
+  } else {
+    0
+  }
 }
 
 fn positions(hotel: Hotel, night: Day, view: Viewpoint) -> List<Position> {
@@ -429,7 +434,7 @@ fn finished(
     last_year: last_year[kind],
     finish: Finish {
       last_year: final[kind].rooms,
-      last_year_groups: final[kind].for_groups(),
+      last_year_groups: final[kind].group_rooms(),
       projected: projected[kind],
     },
   })
@@ -450,10 +455,10 @@ fn finished(
 
 // `then` is last year at the same point.
 fn split(now: Tally, then: Tally, final: Tally) -> Split {
-  groups_gained = final.for_groups() - then.for_groups()
+  groups_gained = final.group_rooms() - then.group_rooms()
   Split {
     others: Outlook {
-      booked: now.rooms - now.for_groups(),
+      booked: now.rooms - now.group_rooms(),
       still_to_come: final.rooms - then.rooms - groups_gained,
     },
     taken: now.taken,

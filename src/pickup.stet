@@ -2,8 +2,9 @@
 import ./days { Day, Span }
 import ./history { History, Stay }
 import ./hotel { Hotel }
-import ./ledger { Ledger, group_rooms }
+import ./ledger { Ledger }
 import ./pace { Viewpoint, batch_nights }
+import ./snapshot { rooms_in_group }
 
 // One group's room nights.
 pub data Pickup {
@@ -61,16 +62,16 @@ fn measure(books: Ledger, group_count: Size, night: Day, view: Viewpoint) -> Lis
   spec before_gain = books.snapshot(night, view.as_of - view.gain_days)
   claim result.size == group_count
   claim every group, part in result {
-    part.block == group_rooms(books.holds_on(night, view.as_of), group)
-      and part.taken == group_rooms(seen.reserved, group)
-      and part.held == group_rooms(seen.held, group)
-      and part.gain == part.taken - group_rooms(before_gain.reserved, group)
+    part.block == rooms_in_group(books.holds_on(night, view.as_of), group)
+      and part.taken == rooms_in_group(seen.reserved, group)
+      and part.held == rooms_in_group(seen.held, group)
+      and part.gain == part.taken - rooms_in_group(before_gain.reserved, group)
   }
 
   // The groups have every room that `--no-groups` leaves out, and no others.
-  claim if seen.rooms_for_groups() returns left_out {
+  claim if seen.total() returns whole {
     if every hold in seen.held { hold.group is not none } {
-      result.sum(part => part.taken) + result.sum(part => part.held) == left_out
+      result.sum(part => part.taken) + result.sum(part => part.held) == whole.group_rooms()
     }
   }
 
@@ -110,7 +111,7 @@ fn measure(books: Ledger, group_count: Size, night: Day, view: Viewpoint) -> Lis
 
 fn rooms_by_group(stays: [Stay], group_count: Size) -> List<Int> {
   claim result.size == group_count
-  claim every group, rooms in result { rooms == group_rooms(stays, group) }
+  claim every group, rooms in result { rooms == rooms_in_group(stays, group) }
   claim result.sum() == stays.sum(stay => if stay.group is none { 0 } else { stay.rooms })
 
   var rooms = List.filled(group_count, 0)
