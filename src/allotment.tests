@@ -1,4 +1,4 @@
-import ./history { Change }
+import ./history { Change, Rooms }
 
 // Each pair is a day, and the rooms that it leaves for night 50.
 fn changing(pairs: [(Day, Rooms)], release: Day? = none) -> History {
@@ -6,7 +6,9 @@ fn changing(pairs: [(Day, Rooms)], release: Day? = none) -> History {
   History { changes: pairs.map(((day, rooms)) => Change { day, stay: Stay { ..stay, rooms } }) }
 }
 
-fn taken(holds: [History], guests: [History]) -> List<Size> { rooms_taken(holds, guests, 0, 50) }
+fn taken(holds: [History], guests: [History]) -> List<Size> {
+  rooms_taken(holds, guests, 0, 50, as_of: 9)
+}
 
 test "a reservation that's cut gives up the rooms with no hold, and then the last that got one" {
   holds = [changing([(1, 10)], release: 5), changing([(1, 10)])]

@@ -31,6 +31,12 @@ pub fn Stay.covers(self, night: Day) -> Bool {
 // held isn't stayed in.
 pub fn Stay.release_day(self, night: Day) -> Day { min(@release else night, night) }
 
+pub fn Stay.is_open(self, night: Day, as_of: Day) -> Bool {
+  claim result == (as_of < night and not (@release is some(day) and day <= as_of))
+
+  as_of < @release_day(night)
+}
+
 // Returns the stay as it stood at the end of the day `as_of`, if it then included this night.
 pub fn History.stay_on(self, night: Day, as_of: Day) -> Stay? {
   claim if result is some(stay) {
@@ -55,6 +61,16 @@ pub fn History.stay_on(self, night: Day, as_of: Day) -> Stay? {
   latest = try @changes.last_where(change => change.day <= as_of)
   stay = try latest.stay
   if stay.covers(night) { stay } else { none }
+}
+
+pub fn stays_on(histories: [History], night: Day, as_of: Day) -> List<Stay> {
+  // No booking is lost, counted twice or made up.
+  claim result.size == histories.count(history => history.stay_on(night, as_of) is not none)
+  claim every stay: Stay {
+    result.count_of(stay) == histories.count(history => history.stay_on(night, as_of) == stay)
+  }
+
+  histories.filter_map(history => history.stay_on(night, as_of))
 }
 
 // Whether it has ever included a night in any of these spans.

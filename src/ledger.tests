@@ -1,4 +1,4 @@
-import ./history { Change }
+import ./history { Change, Rooms }
 import ./snapshot { Tally }
 
 // Each of these is for night 50, and is made on the given day.

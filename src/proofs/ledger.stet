@@ -22,6 +22,12 @@ pub proof fn later_bookings_are_ignored(a: Ledger, b: Ledger, night: Day, as_of:
   stays_were_made_by_then(b.reservations, night, as_of)  // the changes that they share,
   stays_were_made_by_then(a.holds, night, as_of)         // and so do their holds. A snapshot
   stays_were_made_by_then(b.holds, night, as_of)         // reads nothing else.
+
+  // The same goes for the changes that are followed where a group's holds compete.
+  changes_were_made_by_then(a.reservations, night, as_of, needs_group: true)
+  changes_were_made_by_then(b.reservations, night, as_of, needs_group: true)
+  changes_were_made_by_then(a.holds, night, as_of, needs_group: false)
+  changes_were_made_by_then(b.holds, night, as_of, needs_group: false)
 }
 
 // It leaves every earlier day's snapshots as they were, too.
@@ -55,11 +61,18 @@ pub proof fn narrowing_loses_nothing(whole: Ledger, spans: [Span], night: Day, a
   same_bookings_give_same_snapshot(whole.narrowed(spans), whole, night, as_of)
 }
 
+spec fn have_same_changes(a: [History], b: [History], night: Day, as_of: Day) -> Bool {
+  every needs_group: Bool {
+    a.filter_map(each => sharing.changes_so_far(each, night, as_of, needs_group))
+      == b.filter_map(each => sharing.changes_so_far(each, night, as_of, needs_group))
+  }
+}
+
 proof fn same_bookings_give_same_snapshot(a: Ledger, b: Ledger, night: Day, as_of: Day) {
   require stays_on(a.holds, night, as_of) == stays_on(b.holds, night, as_of)
   require stays_on(a.reservations, night, as_of) == stays_on(b.reservations, night, as_of)
-  require for_groups(a.holds, night, as_of) == for_groups(b.holds, night, as_of)
-  require for_groups(a.reservations, night, as_of) == for_groups(b.reservations, night, as_of)
+  require have_same_changes(a.holds, b.holds, night, as_of)
+  require have_same_changes(a.reservations, b.reservations, night, as_of)
 
   claim if a.snapshot(night, as_of) returns one {
     if b.snapshot(night, as_of) returns other { one == other }
@@ -80,8 +93,6 @@ proof fn earlier_cut_decides(histories: [History], until: Day, as_of: Day) {
 proof fn stays_were_made_by_then(histories: [History], night: Day, as_of: Day) {
   claim stays_on(histories, night, as_of)
     == made_by(histories, as_of).filter_map(cut => cut.stay_on(night, as_of))
-  claim histories.filter_map(whole => for_group(whole, night, as_of))
-    == made_by(histories, as_of).filter_map(cut => for_group(cut, night, as_of))
 
   if histories.last() is some(whole) {
     stays_were_made_by_then(histories[..histories.size - 1], night, as_of)
@@ -90,13 +101,33 @@ proof fn stays_were_made_by_then(histories: [History], night: Day, as_of: Day) {
   }
 }
 
+proof fn changes_were_made_by_then(
+  histories: [History],
+  night: Day,
+  as_of: Day,
+  needs_group: Bool,
+) {
+  claim histories.filter_map(each => sharing.changes_so_far(each, night, as_of, needs_group))
+    == made_by(histories, as_of)
+      .filter_map(each => sharing.changes_so_far(each, night, as_of, needs_group))
+
+  if histories.last() is some(whole) {
+    changes_were_made_by_then(histories[..histories.size - 1], night, as_of, needs_group)
+    cut = History { changes: whole.changes.filter(change => change.day <= as_of) }
+    prove sharing.changes_so_far(whole, night, as_of, needs_group)
+      == sharing.changes_so_far(cut, night, as_of, needs_group)
+    prove if cut.changes.is_empty() {
+      sharing.changes_so_far(cut, night, as_of, needs_group) is none
+    }
+  }
+}
+
 proof fn untouched_are_absent(histories: [History], spans: [Span], night: Day, as_of: Day) {
   require spans.any(span => span.has(night))
 
   spec touching = histories.filter(history => history.touches(spans))
   claim stays_on(touching, night, as_of) == stays_on(histories, night, as_of)
-  claim touching.filter_map(history => for_group(history, night, as_of))
-    == histories.filter_map(history => for_group(history, night, as_of))
+  claim have_same_changes(touching, histories, night, as_of)
 
   if histories.size > 0 {
     untouched_are_absent(histories[..histories.size - 1], spans, night, as_of)
