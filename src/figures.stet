@@ -5,8 +5,8 @@ import ./snapshot { Tally }
 // What was booked at one point, and how many rooms that was up on a few days before.
 pub data Position { booked: Tally = Tally {}, gain: Int = 0 }
 
-// The rooms that last year's night finished with include its `last_year_groups`.
-pub data Finish { last_year: Int, last_year_groups: Int = 0, projected: Int }
+// The rooms that last year's night finished with, and those that this year's is expected to.
+pub data Finish { last_year: Int, projected: Int }
 
 // `last_year` is none if there's nothing to compare with. `finish` is also none if the comparison
 // night hasn't happened yet.
@@ -80,7 +80,6 @@ pub spec fn adds_up(sum: Figures, parts: [Figures]) -> Bool {
     }
     and if sum.finish is some(end) {
       end.last_year == parts.sum(part => part.finish?.last_year else 0)
-        and end.last_year_groups == parts.sum(part => part.finish?.last_year_groups else 0)
         and end.projected == parts.sum(part => part.finish?.projected else 0)
     }
 }
@@ -105,11 +104,7 @@ fn Position.plus(self, other: Position) -> Position {
 }
 
 fn Finish.plus(self, other: Finish) -> Finish {
-  Finish {
-    last_year: @last_year + other.last_year,
-    last_year_groups: @last_year_groups + other.last_year_groups,
-    projected: @projected + other.projected,
-  }
+  Finish { last_year: @last_year + other.last_year, projected: @projected + other.projected }
 }
 
 // Returns none if no rooms are booked.

@@ -4,9 +4,9 @@ import ./days { Day, DayCount, Span }
 import ./figures { Figures, Finish, Position }
 import ./hotel { Hotel }
 import ./ledger { Ledger }
-import ./projection { Outlook, Split }
+import ./projection { Course }
 import ./ranking { Score }
-import ./snapshot { Snapshot, Tally }
+import ./snapshot { Snapshot }
 
 pub const batch_nights = 21  // This only affects speed.
 
@@ -218,9 +218,7 @@ fn measure(hotel: Hotel, night: Day, view: Viewpoint) -> Night {
     if each.finish is some(end) {
       spec earlier = hotel.calendar.comparison(night).night
       spec final = counted(hotel, earlier, view.as_of, view).tally(kind)
-      end.last_year == final.rooms
-        and end.last_year_groups == final.held + final.taken
-        and end.projected >= 0
+      end.last_year == final.rooms and end.projected >= 0
     }
   }
 
@@ -243,8 +241,13 @@ fn measure(hotel: Hotel, night: Day, view: Viewpoint) -> Night {
     result.capacity - result.left_out.this_year,
     result.by_type.sum(each => each.this_year.booked.rooms),
   )
-  claim result.by_type.sum(each => each.finish?.projected else 0)
-    == min(expected_demand(result.by_type), min(result.capacity, not_for_groups))
+  claim if result.comparison is some(found) and found.night <= view.as_of {
+    spec final = counted(hotel, found.night, view.as_of, view)
+    if courses_of(result.by_type, final) returns courses {
+      result.by_type.sum(each => each.finish?.projected else 0)
+        == min(projection.expected_rooms(courses), min(result.capacity, not_for_groups))
+    }
+  }
 
   // It has every room that groups have taken, unless the hotel has fewer.
   claim if not view.no_groups and result.comparison is some(found) and found.night <= view.as_of {
@@ -263,19 +266,17 @@ fn measure(hotel: Hotel, night: Day, view: Viewpoint) -> Night {
   last_view = Viewpoint { ..view, as_of: same_point(night, view.as_of, found) }
   last_year = positions(hotel, found.night, last_view)
   left_out.last_year = rooms_left_out(hotel, found.night, last_view)
-  booked = this_year.sum(position => position.booked.rooms)
-  limit = projection.limit(capacity, left_out.this_year, booked)
-  by_type = if found.night <= view.as_of {
-    final = counted(hotel, found.night, view.as_of, view)
-    finished(this_year, last_year, List.filled_by(this_year.size, kind => final.tally(kind)), limit)
-  } else {
-    List.filled_by(this_year.size, kind => Figures {
-      this_year: this_year[kind],
-      last_year: last_year[kind],
-    })
-  }
+  var by_type = List.filled_by(this_year.size, kind => Figures {
+    this_year: this_year[kind],
+    last_year: last_year[kind],
+  })
 
-  prove by_type.sum(each => each.this_year.booked.rooms) == booked
+  if found.night <= view.as_of {
+    booked = this_year.sum(position => position.booked.rooms)
+    limit = projection.limit(capacity, left_out.this_year, booked)
+    by_type = finished(by_type, counted(hotel, found.night, view.as_of, view), limit)
+    prove by_type.sum(each => each.this_year.booked.rooms) == booked
+  }
 
   Night { day: night, capacity, comparison: found, by_type, left_out }
 }
@@ -356,28 +357,6 @@ proof fn same_rooms_score_the_same(one: Night, other: Night, a: Hotel, b: Hotel,
   }
 }
 
-// Both kinds of room gain what they went on to gain last year. Each type's other rooms stop at 0,
-// and the group rooms together stop at those that are taken.
-spec fn expected_demand(parts: [Figures]) -> Int {
-  parts.sum(part => max(all_expected(part) - groups_expected(part), 0))
-    + max(parts.sum(part => groups_expected(part)), parts.sum(part => taken_if_projected(part)))
-}
-
-spec fn all_expected(part: Figures) -> Int {
-  (some(position), some(end)) = (part.last_year, part.finish) else return 0
-  part.this_year.booked.rooms + end.last_year - position.booked.rooms
-}
-
-spec fn groups_expected(part: Figures) -> Int {
-  (some(position), some(end)) = (part.last_year, part.finish) else return 0
-  (now, then) = (part.this_year.booked, position.booked)
-  now.held + now.taken + end.last_year_groups - then.held - then.taken
-}
-
-spec fn taken_if_projected(part: Figures) -> Int {
-  if part.finish is none { 0 } else { part.this_year.booked.taken }
-}
-
 fn counted(hotel: Hotel, night: Day, seen_on: Day, view: Viewpoint) -> Snapshot {
   // The claims on `measure` rest on this function, so it has one of its own.
   spec whole = hotel.ledger.snapshot(night, seen_on)
@@ -403,65 +382,47 @@ fn positions(hotel: Hotel, night: Day, view: Viewpoint) -> List<Position> {
   })
 }
 
-fn finished(
-  this_year: [Position],
-  last_year: [Position],
-  final: [Tally],
-  limit: Size,
-) -> List<Figures> {
-  proved require last_year.size == this_year.size and final.size == this_year.size
-
-  claim result.size == this_year.size
-  claim every kind, part in result {
-    part.this_year == this_year[kind]
-      and part.last_year == last_year[kind]
+// Adds last year's `final` rooms, and the projection, to figures that have both years.
+fn finished(by_type: [Figures], final: Snapshot, limit: Size) -> List<Figures> {
+  claim result.size == by_type.size and every kind, part in result {
+    part.this_year == by_type[kind].this_year
+      and part.last_year == by_type[kind].last_year
       and part.finish is some(end)
-      and end.last_year == final[kind].rooms
-      and end.last_year_groups == final[kind].held + final[kind].taken
+      and end.last_year == final.tally(kind).rooms
       and end.projected >= 0
   }
 
-  claim result.sum(part => part.finish?.projected else 0) == min(expected_demand(result), limit)
-  claim expected_demand(result) >= result.sum(part => part.this_year.booked.taken)
+  spec total = result.sum(part => part.finish?.projected else 0)
+  claim if courses_of(result, final) returns courses {
+    total == min(projection.expected_rooms(courses), limit)
+  }
 
-  splits = List.filled_by(this_year.size, kind => {
-    split(this_year[kind].booked, last_year[kind].booked, final[kind])
-  })
+  claim total >= min(result.sum(part => part.this_year.booked.taken), limit)
 
-  projected = projection.project(projection.combine(splits), limit)
-  parts = List.filled_by(projected.size, kind => Figures {
-    this_year: this_year[kind],
-    last_year: last_year[kind],
-    finish: Finish {
-      last_year: final[kind].rooms,
-      last_year_groups: final[kind].group_rooms(),
-      projected: projected[kind],
-    },
+  courses = courses_of(by_type, final)
+  projected = projection.project(courses, limit)
+  parts = List.filled_by(by_type.size, kind => Figures {
+    ..by_type[kind],
+    finish: Finish { last_year: courses[kind].final.rooms, projected: projected[kind] },
   })
 
   prove parts.sum(part => part.finish?.projected else 0) == projected.sum()
-  prove parts.map(part => max(all_expected(part) - groups_expected(part), 0))
-    == splits.map(each => max(each.others.booked + each.others.still_to_come, 0))
-  prove parts.map(part => taken_if_projected(part)) == splits.map(each => each.taken)
-  prove parts.sum(part => taken_if_projected(part)) == splits.sum(each => each.taken)
-  prove parts.map(part => groups_expected(part) - taken_if_projected(part))
-    == splits.map(each => each.held.booked + each.held.still_to_come)
-  prove parts.sum(part => groups_expected(part) - taken_if_projected(part))
-    == parts.sum(part => groups_expected(part)) - parts.sum(part => taken_if_projected(part))
-  prove parts.sum(part => max(all_expected(part) - groups_expected(part), 0)) >= 0
-
+  prove parts.sum(part => part.this_year.booked.taken) == courses.sum(course => course.now.taken)
+  prove if courses_of(parts, final) returns same { same == courses }
   parts
 }
 
-// `then` is last year at the same point.
-fn split(now: Tally, then: Tally, final: Tally) -> Split {
-  groups_gained = final.group_rooms() - then.group_rooms()
-  Split {
-    others: Outlook {
-      booked: now.rooms - now.group_rooms(),
-      still_to_come: final.rooms - then.rooms - groups_gained,
-    },
-    taken: now.taken,
-    held: Outlook { booked: now.held, still_to_come: groups_gained },
+fn courses_of(by_type: [Figures], final: Snapshot) -> List<Course> {
+  // The claims on a projection rest on this function, so it has one of its own.
+  claim result.size == by_type.size and every kind, course in result {
+    course.now == by_type[kind].this_year.booked
+      and course.then == by_type[kind].last_year?.booked
+      and course.final == final.tally(kind)
   }
+
+  List.filled_by(by_type.size, kind => Course {
+    now: by_type[kind].this_year.booked,
+    then: by_type[kind].last_year?.booked else panic("a projected night has a comparison"),
+    final: final.tally(kind),
+  })
 }

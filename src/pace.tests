@@ -1,6 +1,7 @@
 import ./calendar { Event }
 import ./history { Change, History, Rooms, Stay }
 import ./hotel { RoomCount }
+import ./snapshot { Tally }
 
 // Night 1000 is 30 days off. Its comparison night is 636, and the same point last year is 606.
 const view = Viewpoint { as_of: 970, gain_days: 7 }

@@ -1,51 +1,39 @@
 // Projects where a night will finish, by assuming that it gains what its comparison night went on
 // to gain.
+import ./snapshot { Tally }
 
-// One customer type's rooms. `still_to_come` is negative if last year lost rooms from here on.
-pub data Outlook { booked: Size, still_to_come: Int }
+// One customer type's rooms: this year's, last year's at the same point, and last year's in the
+// end.
+pub data Course { now: Tally, then: Tally, final: Tally }
 
-fn Outlook.demand(self) -> Size { max(@booked + @still_to_come, 0) }
-fn Outlook.kept(self) -> Size { min(@booked, @demand()) }
+// One customer type's rooms, and how many it would finish with if there were no limit.
+data Outlook { booked: Size, demand: Size }
 
-// One customer type's rooms, with its group rooms apart. Whatever its group rooms went on to gain
-// or lose last year is still to come for the `held` ones, since those that are `taken` are kept.
-pub data Split { others: Outlook, taken: Size, held: Outlook }
+// Returns the projected rooms of each customer type.
+pub fn project(courses: [Course], limit: Size) -> List<Size> {
+  claim result.size == courses.size
+  claim result.sum() == min(expected_rooms(courses), limit)
 
-// Returns each type's outlook, once the group rooms have been projected together. Each type has its
-// taken rooms, and they share the rest of the group part by how many more each would have had
-// alone.
-pub fn combine(splits: [Split]) -> List<Outlook> {
-  claim result.size == splits.size
-  claim result.sum(each => max(each.booked + each.still_to_come, 0))
-    == splits.sum(each => max(each.others.booked + each.others.still_to_come, 0))
-      + splits.sum(each => each.taken)
-      + max(splits.sum(each => each.held.booked + each.held.still_to_come), 0)
+  // It has every room that groups have taken, unless the limit is lower.
+  claim result.sum() >= min(courses.sum(course => course.now.taken), limit)
 
-  rest = splits.sum(split => split.held.booked + split.held.still_to_come)
-  shares = if rest > 0 {
-    share(rest, splits.map(split => split.held.demand()))
-  } else {
-    List.filled(splits.size, Size(0))
-  }
+  fit(outlooks_of(courses), limit)
+}
 
-  prove shares.sum() == max(rest, 0)
+// Both kinds of room gain what they went on to gain last year. Each type's other rooms stop at 0,
+// and the group rooms together stop at those that are taken.
+pub spec fn expected_rooms(courses: [Course]) -> Int {
+  courses.sum(course => max(all_expected(course) - groups_expected(course), 0))
+    + max(courses.sum(course => groups_expected(course)), courses.sum(course => course.now.taken))
+}
 
-  var outlooks = List<Outlook>()
-  for kind, Split { others, taken, held } in splits {
-    invariant outlooks.size == kind
-    invariant outlooks.sum(each => max(each.booked + each.still_to_come, 0))
-      == splits[..kind].sum(each => max(each.others.booked + each.others.still_to_come, 0))
-        + splits[..kind].sum(each => each.taken)
-        + shares[..kind].sum()
+spec fn all_expected(course: Course) -> Int {
+  course.now.rooms + course.final.rooms - course.then.rooms
+}
 
-    booked = others.booked + taken + held.booked
-    outlooks.push(Outlook {
-      booked,
-      still_to_come: others.demand() + taken + shares[kind] - booked,
-    })
-  }
-
-  outlooks
+spec fn groups_expected(course: Course) -> Int {
+  Course { now, then, final } = course
+  now.held + now.taken + final.held + final.taken - then.held - then.taken
 }
 
 // Returns the most rooms that can be projected for the business that isn't groups.
@@ -60,26 +48,68 @@ pub fn limit(capacity: Size, group_rooms: Size, booked: Size) -> Size {
   min(max(capacity - group_rooms, booked), capacity)
 }
 
-// Returns the projected rooms of each customer type. If they wouldn't fit in the hotel, the rooms
-// that are already booked come first, and the types share what's left by their expected gains.
-pub fn project(outlooks: [Outlook], capacity: Size) -> List<Size> {
-  claim result.size == outlooks.size
-  claim result.sum() <= capacity
-  claim result.sum()
-    == min(outlooks.sum(each => max(each.booked + each.still_to_come, 0)), capacity)
+// Each type has its other rooms and its taken ones. The rest of the group rooms are projected
+// together, and the types share them by how many each would have had alone.
+fn outlooks_of(courses: [Course]) -> List<Outlook> {
+  claim result.size == courses.size
+  claim result.sum(outlook => outlook.demand) == expected_rooms(courses)
 
-  demand = outlooks.map(outlook => outlook.demand())
-  if demand.sum() <= capacity { return demand }
+  together = courses.sum(course => course.more_group_rooms())
+  shares = if together > 0 {
+    share(together, courses.map(course => Size(max(course.more_group_rooms(), 0))))
+  } else {
+    List.filled(courses.size, Size(0))
+  }
+
+  prove together
+    == courses.sum(course => groups_expected(course)) - courses.sum(course => course.now.taken)
+  prove shares.sum() == max(together, 0)
+
+  var outlooks = List<Outlook>()
+  for kind, course in courses {
+    invariant outlooks.size == kind
+    invariant outlooks.sum(outlook => outlook.demand)
+      == courses[..kind].sum(each => max(all_expected(each) - groups_expected(each), 0))
+        + courses[..kind].sum(each => each.now.taken)
+        + shares[..kind].sum()
+
+    demand = max(course.other_rooms(), 0) + course.now.taken + shares[kind]
+    outlooks.push(Outlook { booked: course.now.rooms, demand })
+  }
+
+  outlooks
+}
+
+// Returns the rooms that aren't group rooms, plus what those went on to gain last year.
+fn Course.other_rooms(self) -> Int {
+  @now.other_rooms() + @final.other_rooms() - @then.other_rooms()
+}
+
+// Returns the group rooms to expect beyond those that are taken: the held ones, plus what all the
+// group rooms went on to gain last year.
+fn Course.more_group_rooms(self) -> Int { @now.held + @final.group_rooms() - @then.group_rooms() }
+
+// Returns the projected rooms of each customer type. If they would pass the limit, the rooms
+// that are already booked come first, and the types share what's left by their expected gains.
+fn fit(outlooks: [Outlook], limit: Size) -> List<Size> {
+  claim result.size == outlooks.size
+  claim result.sum() <= limit
+  claim result.sum() == min(outlooks.sum(outlook => outlook.demand), limit)
+
+  demand = outlooks.map(outlook => outlook.demand)
+  if demand.sum() <= limit { return demand }
 
   kept = outlooks.map(outlook => outlook.kept())
-  if kept.sum() > capacity { return share(capacity, kept) }
+  if kept.sum() > limit { return share(limit, kept) }
 
-  gains = outlooks.map(outlook => Size(outlook.demand() - outlook.kept()))
-  var projected = share(capacity - kept.sum(), gains)
+  gains = outlooks.map(outlook => Size(outlook.demand - outlook.kept()))
+  var projected = share(limit - kept.sum(), gains)
   for at, rooms in kept { projected[at] += rooms }
 
   projected
 }
+
+fn Outlook.kept(self) -> Size { min(@booked, @demand) }
 
 // Splits whole rooms in proportion to the weights. Those left over go to the largest remainders.
 fn share(rooms: Size, weights: [Size]) -> List<Size> {

@@ -1,5 +1,12 @@
+// Each type has no group rooms. Its pair is its rooms, and what it went on to gain last year.
 fn project_pairs(pairs: [(Int, Int)], capacity: Size) -> List<Size> {
-  project(pairs.map(((booked, still_to_come)) => Outlook { booked, still_to_come }), capacity)
+  courses = pairs.map(((booked, still_to_come)) => Course {
+    now: Tally { rooms: booked },
+    then: Tally { rooms: 200 },
+    final: Tally { rooms: 200 + still_to_come },
+  })
+
+  project(courses, capacity)
 }
 
 test "each type gains what it gained last year" {
@@ -28,10 +35,10 @@ test "no type is given more than its demand, or loses booked rooms that fit" (
   pairs: List<(u8, i8)>,
   capacity: u8,
 ) {
-  outlooks = pairs.map(((booked, still_to_come)) => Outlook { booked, still_to_come })
-  fits = outlooks.sum(outlook => outlook.booked) <= capacity
-  for at, rooms in project(outlooks, capacity) {
-    Outlook { booked, still_to_come } = outlooks[at]
+  types = pairs.map(((booked, still_to_come)) => (Int(booked), Int(still_to_come)))
+  fits = types.sum(((booked, _)) => booked) <= capacity
+  for at, rooms in project_pairs(types, capacity) {
+    (booked, still_to_come) = types[at]
     expect rooms <= max(booked + still_to_come, 0)
     if fits and still_to_come >= 0 { expect rooms >= booked }
   }
@@ -46,13 +53,13 @@ test "groups lower the limit, but not below the other rooms that are booked and 
 
 // Each type has only group rooms: those taken, those held, and what it went on to gain last year.
 fn project_groups(types: [(Size, Size, Int)]) -> List<Size> {
-  splits = types.map(((taken, booked, still_to_come)) => Split {
-    others: Outlook { booked: 0, still_to_come: 0 },
-    taken,
-    held: Outlook { booked, still_to_come },
+  courses = types.map(((taken, held, still_to_come)) => Course {
+    now: Tally { rooms: taken + held, held, taken },
+    then: Tally { rooms: 200, held: 200 },
+    final: Tally { rooms: 200 + still_to_come, taken: 200 + still_to_come },
   })
 
-  project(combine(splits), 100)
+  project(courses, 100)
 }
 
 test "each type keeps its taken rooms, and shares the rest by what it would have added alone" {

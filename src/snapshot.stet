@@ -9,6 +9,7 @@ pub data Snapshot { reserved: List<Stay>, held: List<Stay> }
 pub data Tally { rooms: Int = 0, held: Int = 0, taken: Int = 0, revenue: i128 = 0 }
 
 pub fn Tally.group_rooms(self) -> Int { @held + @taken }
+pub fn Tally.other_rooms(self) -> Int { @rooms - @group_rooms() }
 
 // With `no_groups`, this leaves out the held rooms and those whose reservation names a group.
 pub fn Snapshot.counted(take self, no_groups: Bool) -> Snapshot {
