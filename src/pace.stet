@@ -5,7 +5,6 @@ import ./figures { Figures, Finish, Position }
 import ./hotel { Hotel }
 import ./ledger { Ledger }
 import ./projection { Course }
-import ./ranking { Score }
 import ./snapshot { Snapshot }
 
 pub const batch_nights = 21  // This only affects speed.
@@ -24,6 +23,7 @@ pub data Night {
   comparison: Match?,
   by_type: List<Figures>,
   left_out: LeftOut,
+  is_last_year_gain_known: Bool = false,  // the records had begun when last year's window did
 }
 
 pub fn Night.total(self) -> Figures {
@@ -55,39 +55,6 @@ fn same_point(night: Day, as_of: Day, found: Match) -> Day { found.night - (nigh
 fn comparison_at_same_point(hotel: Hotel, night: Day, as_of: Day) -> Match? {
   found = try comparison(hotel, night, as_of)
   if hotel.has_records_by(same_point(night, as_of, found)) { found } else { none }
-}
-
-// Returns the night's score at the start of the gain window. It has none if last year would then be
-// seen from before the hotel's records began, when the rooms are unknown and not 0.
-pub fn Night.earlier_score(self, hotel: Hotel, view: Viewpoint) -> Score? {
-  // Like any score, it never rests on a day before the records began, but is there from that day.
-  claim (result is not none)
-    == (@comparison is some(found)
-      and hotel.first_change is some(first)
-      and first <= view.as_of - view.gain_days - @day + found.night
-      and @by_type.size > 0
-      and every part in @by_type { part.last_year is not none })
-
-  claim if result is some(was) {
-    spec rooms = @by_type.sum(part => rooms_less_gain(part))
-    spec last_year = @by_type.sum(part => last_year_less_gain(part))
-    0 <= rooms <= 1 << 56 and 0 <= last_year <= 1 << 56 and was == ranking.score(rooms, last_year)
-  }
-
-  seen_on = same_point(@day, view.as_of - view.gain_days, try @comparison)
-  if not hotel.has_records_by(seen_on) { return none }
-
-  total = @total()
-  prove @by_type.sum(part => last_year_less_gain(part))
-    == @by_type.sum(part => part.last_year?.booked.rooms else 0)
-      - @by_type.sum(part => part.last_year?.gain else 0)
-  ranking.score(total.this_year.rooms_before_gain(), (try total.last_year).rooms_before_gain())
-}
-
-spec fn rooms_less_gain(part: Figures) -> Int { part.this_year.booked.rooms - part.this_year.gain }
-
-spec fn last_year_less_gain(part: Figures) -> Int {
-  (part.last_year?.booked.rooms else 0) - (part.last_year?.gain else 0)
 }
 
 // A snapshot reads the whole ledger, so the nights go in batches, each with only the bookings that
@@ -167,7 +134,7 @@ fn comparison_span(hotel: Hotel, span: Span) -> Span {
   found
 }
 
-fn measure(hotel: Hotel, night: Day, view: Viewpoint) -> Night {
+pub fn measure(hotel: Hotel, night: Day, view: Viewpoint) -> Night {
   claim before Ledger.snapshot(_, _, seen_on) { seen_on <= view.as_of }
   claim result.day == night and result.capacity == hotel.capacity(night, view.as_of)
   claim result.by_type.size == hotel.customer_types.size
@@ -180,6 +147,12 @@ fn measure(hotel: Hotel, night: Day, view: Viewpoint) -> Night {
   } else {
     result.comparison is none
   }
+
+  // Like any score, Was never rests on a day before the records began, but is there from that day.
+  claim result.is_last_year_gain_known
+    == (result.comparison is some(found)
+      and hotel.first_change is some(first)
+      and first <= view.as_of - view.gain_days - night + found.night)
 
   claim every kind, each in result.by_type {
     spec before_gain = counted(hotel, night, view.as_of - view.gain_days, view).tally(kind)
@@ -278,7 +251,8 @@ fn measure(hotel: Hotel, night: Day, view: Viewpoint) -> Night {
     prove by_type.sum(each => each.this_year.booked.rooms) == booked
   }
 
-  Night { day: night, capacity, comparison: found, by_type, left_out }
+  is_last_year_gain_known = hotel.has_records_by(last_view.as_of - view.gain_days)
+  Night { day: night, capacity, comparison: found, by_type, left_out, is_last_year_gain_known }
 }
 
 // Without groups, two hotels that differ only in their holds have the same rooms in both years,
@@ -296,64 +270,6 @@ pub proof fn holds_change_no_pace(a: Hotel, b: Hotel, night: Day, view: Viewpoin
             and part.last_year == other.by_type[kind].last_year
         }
     }
-  }
-}
-
-// Two hotels that differ only in the changes made since the gain window began have the same Was.
-pub proof fn recent_changes_leave_earlier_score(a: Hotel, b: Hotel, night: Day, view: Viewpoint) {
-  spec start = view.as_of - view.gain_days
-
-  require b == Hotel { ..a, ledger: b.ledger, last_change: b.last_change }
-  require ledger.made_by(a.ledger.reservations, start)
-    == ledger.made_by(b.ledger.reservations, start)
-  require ledger.made_by(a.ledger.holds, start) == ledger.made_by(b.ledger.holds, start)
-
-  claim if measure(a, night, view) returns one {
-    if measure(b, night, view) returns other {
-      if one.earlier_score(a, view) returns first {
-        if other.earlier_score(b, view) returns second { first == second }
-      }
-    }
-  }
-
-  prove every stayed: Day {
-    every day: Day {
-      if day <= start {
-        if a.ledger.snapshot(stayed, day) returns one {
-          if b.ledger.snapshot(stayed, day) returns other { one == other }
-        }
-      }
-    }
-  } by {
-    ledger.earlier_snapshots_agree(a.ledger, b.ledger, start, stayed, day)
-  }
-
-  prove if measure(a, night, view) returns one {
-    if measure(b, night, view) returns other {
-      one.comparison == other.comparison and every kind, part in one.by_type {
-        rooms_less_gain(part) == rooms_less_gain(other.by_type[kind])
-          and last_year_less_gain(part) == last_year_less_gain(other.by_type[kind])
-      }
-    }
-  }
-
-  if measure(a, night, view) returns one {
-    if measure(b, night, view) returns other { same_rooms_score_the_same(one, other, a, b, view) }
-  }
-}
-
-proof fn same_rooms_score_the_same(one: Night, other: Night, a: Hotel, b: Hotel, view: Viewpoint) {
-  require a.first_change == b.first_change
-  require one.day == other.day and one.comparison == other.comparison
-  require one.by_type.size == other.by_type.size
-  require every kind, part in one.by_type {
-    (part.last_year is none) == (other.by_type[kind].last_year is none)
-      and rooms_less_gain(part) == rooms_less_gain(other.by_type[kind])
-      and last_year_less_gain(part) == last_year_less_gain(other.by_type[kind])
-  }
-
-  claim if one.earlier_score(a, view) returns first {
-    if other.earlier_score(b, view) returns second { first == second }
   }
 }
 

@@ -4,7 +4,7 @@ import ./hotel { RoomCount }
 import ./snapshot { Tally }
 
 // Night 1000 is 30 days off. Its comparison night is 636, and the same point last year is 606.
-const view = Viewpoint { as_of: 970, gain_days: 7 }
+pub const view = Viewpoint { as_of: 970, gain_days: 7 }
 
 fn booking(day: Day, night: Day, rooms: Rooms) -> History {
   stay = Stay { arrival: night, departure: night + 1, rooms, rate: 1, customer_type: 0 }
@@ -18,7 +18,7 @@ fn moved_group_stay(day: Day, arrival: Day, rooms: Rooms) -> History {
   History { changes: [Change { day, stay }, Change { day: day + 50, stay: moved }] }
 }
 
-fn harbor() -> Hotel {
+pub fn harbor() -> Hotel {
   last_year = [booking(599, 636, 8), booking(606, 636, 4), booking(607, 636, 20)]
   this_year = [booking(963, 1000, 5), booking(964, 1000, 2), booking(971, 1000, 40)]
   Hotel {
@@ -48,27 +48,6 @@ test "last year isn't seen from before the records begin, wherever the gain's wi
   expect measure(harbor(), 1000, Viewpoint { as_of: 598 + 364, gain_days }).comparison is none
   total = measure(harbor(), 1000, Viewpoint { as_of: 599 + 364, gain_days }).total()
   expect total.last_year == Position { booked: Tally { rooms: 8, revenue: 8_00 }, gain: 8 }
-}
-
-fn earlier_score_over(gain_days: DayCount) -> Score? {
-  window = Viewpoint { ..view, gain_days }
-  measure(harbor(), 1000, window).earlier_score(harbor(), window)
-}
-
-test "a night's earlier score is from the rooms that both years had before their gains" {
-  expect earlier_score_over(6) == -0.25  // 7 rooms against 8
-  expect earlier_score_over(7) == -0.83  // 5 against 8, on the day that last year's records begin
-}
-
-test "there's no earlier score if last year's gain is counted from before the records begin" {
-  gain_days = each(8, 400, 3_652_425)
-  expect earlier_score_over(gain_days) is none
-}
-
-test "there's no earlier score without a comparison" {
-  expect measure(harbor(), 1000, view).earlier_score(harbor(), view) is not none
-  closed = Hotel { ..harbor(), room_counts: [] }
-  expect measure(closed, 1000, view).earlier_score(closed, view) is none
 }
 
 test "there's no comparison if the hotel is closed on either night" {

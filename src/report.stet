@@ -6,6 +6,7 @@ import ./layout
 import ./options { Scope }
 import ./pace { LeftOut, Night, Viewpoint }
 import ./ranking { Candidate, Direction }
+import ./was
 
 const figure_headings: List<Text> = [
   "Rooms", "Held", "Occ", "LY", "Pace", "Gain", "LY gain", "Rate", "LY rate", "LY final",
@@ -21,7 +22,7 @@ pub fn render(scope: Scope) -> Text {
   for direction in Direction.all {
     ranked = ranking.rank(candidates, direction, top)
     report.add(layout.heading("Unusually {direction}"))
-    report.add(ranking_table(hotels, measured, ranked, view))
+    report.add(ranking_table(hotels, measured, ranked))
   }
 
   for at, hotel in hotels {
@@ -86,12 +87,7 @@ spec fn stands_for(candidate: Candidate, hotel: Int, night: Night) -> Bool {
     and candidate.last_year == night.by_type.sum(part => part.last_year?.booked.rooms else 0)
 }
 
-fn ranking_table(
-  hotels: [Hotel],
-  measured: [List<Night>],
-  ranked: [Candidate],
-  view: Viewpoint,
-) -> Text {
+fn ranking_table(hotels: [Hotel], measured: [List<Night>], ranked: [Candidate]) -> Text {
   if ranked.is_empty() { return "No nights.\n" }
 
   var rows: List<List<Text>> = [
@@ -109,7 +105,7 @@ fn ranking_table(
       hotel.name,
       layout.date(night.day),
       layout.score(ranking.score(candidate.rooms, candidate.last_year)),
-      layout.score(night.earlier_score(hotel, view)),
+      layout.score(was.score(night)),
       layout.count(candidate.rooms),
       layout.count(candidate.last_year),
       layout.signed(total.pace()),

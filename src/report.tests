@@ -157,7 +157,7 @@ test "the rankings, the months and the nights match a room-by-room model" (chain
 fn earlier_scores(scope: Scope) -> List<ranking.Score?> {
   scope.hotels.flat_map(hotel => {
     nights = pace.measure_span(hotel, scope.span, scope.view)
-    nights.map(night => night.earlier_score(hotel, scope.view))
+    nights.map(night => was.score(night))
   })
 }
 
