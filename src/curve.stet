@@ -8,6 +8,7 @@ import ./ledger { Ledger }
 import ./options { BadRequest }
 import ./pace
 import ./snapshot { Tally }
+import ./viewpoint { Viewpoint }
 
 const default_days = 90
 
@@ -15,11 +16,11 @@ const default_days = 90
 // night to compare, or its day is before the hotel's records began.
 data Point { days_before: Int, this_year: Tally?, last_year: Tally? }
 
-pub fn render(hotel: Hotel, night: Day, as_of: Day, days_back: Int?, no_groups: Bool) -> Text {
-  claim before Ledger.snapshot(_, _, seen_on) { seen_on <= as_of }
+pub fn render(hotel: Hotel, night: Day, view: Viewpoint, days_back: Int?) -> Text {
+  claim before Ledger.snapshot(_, _, seen_on) { seen_on <= view.as_of }
 
-  earlier = pace.comparison(hotel, night, as_of)?.night
-  longest = days_back else max(default_days, night - as_of)
+  earlier = pace.comparison(hotel, night, view.as_of)?.night
+  longest = days_back else max(default_days, night - view.as_of)
   if time.DayNumber.of((earlier else night) - longest) is none {
     fail BadRequest { problem: "the curve would begin before the year 0" }
   }
@@ -27,7 +28,7 @@ pub fn render(hotel: Hotel, night: Day, as_of: Day, days_back: Int?, no_groups: 
   var rows: List<List<Text>> = [
     ["Seen on", "Days before", "Rooms", "Held", "Rate", "LY", "LY held", "LY rate", "Pace"],
   ]
-  curve = points(hotel, night, as_of, longest, no_groups)
+  curve = points(hotel, night, view, longest)
   for Point { days_before, this_year, last_year } in curve {
     gap = if (this_year, last_year) is (some(a), some(b)) { a.rooms - b.rooms } else { none }
     labels: List<Text> = [layout.date(night - days_before), "{days_before}"]
@@ -35,12 +36,12 @@ pub fn render(hotel: Hotel, night: Day, as_of: Day, days_back: Int?, no_groups: 
   }
 
   against = if earlier is some(day) { "LY is {layout.date(day)}" } else { "with no comparison" }
-  "Booking curve as of {layout.date(as_of)}{layout.groups_remark(no_groups)}\n"
+  "Booking curve as of {layout.date(view.as_of)}{layout.groups_remark(view.no_groups)}\n"
     + layout.heading("{hotel.name}, {layout.date(night)}, {against}")
     + layout.columns(rows, labels: 1, numbers: 8)
 }
 
-fn points(hotel: Hotel, night: Day, as_of: Day, longest: Int, no_groups: Bool) -> List<Point> {
+fn points(hotel: Hotel, night: Day, view: Viewpoint, longest: Int) -> List<Point> {
   require longest >= 0
 
   claim result.size == longest + 1
@@ -49,19 +50,19 @@ fn points(hotel: Hotel, night: Day, as_of: Day, longest: Int, no_groups: Bool) -
   // In both years, a row is the snapshot of its own day, so it uses no change from after that.
   claim every point in result {
     spec seen_on = night - point.days_before
-    if seen_on <= as_of {
-      point.this_year == hotel.ledger.snapshot(night, seen_on).counted(no_groups).total()
+    if seen_on <= view.as_of {
+      point.this_year == hotel.ledger.snapshot(night, seen_on).counted(view.no_groups).total()
     } else {
       point.this_year is none
     }
   }
 
   claim every point in result {
-    if pace.comparison(hotel, night, as_of) is some(found)
+    if pace.comparison(hotel, night, view.as_of) is some(found)
         and hotel.first_change is some(first)
-        and first <= found.night - point.days_before <= as_of {
+        and first <= found.night - point.days_before <= view.as_of {
       spec seen_on = found.night - point.days_before
-      point.last_year == hotel.ledger.snapshot(found.night, seen_on).counted(no_groups).total()
+      point.last_year == hotel.ledger.snapshot(found.night, seen_on).counted(view.no_groups).total()
     } else {
       point.last_year is none
     }
@@ -76,14 +77,14 @@ fn points(hotel: Hotel, night: Day, as_of: Day, longest: Int, no_groups: Bool) -
     }
   }
 
-  earlier = pace.comparison(hotel, night, as_of)?.night
+  earlier = pace.comparison(hotel, night, view.as_of)?.night
   List.filled_by(longest + 1, at => {
     days_before = longest - at
     Point {
       days_before,
-      this_year: booked(hotel, night, days_before, as_of, no_groups),
+      this_year: tally_before(hotel, night, days_before, view),
       last_year: if earlier is some(day) and hotel.has_records_by(day - days_before) {
-        booked(hotel, day, days_before, as_of, no_groups)
+        tally_before(hotel, day, days_before, view)
       } else {
         none
       },
@@ -91,12 +92,10 @@ fn points(hotel: Hotel, night: Day, as_of: Day, longest: Int, no_groups: Bool) -
   })
 }
 
-// Returns none for a day that hadn't come by `as_of`.
-fn booked(hotel: Hotel, night: Day, days_before: Int, as_of: Day, no_groups: Bool) -> Tally? {
+// Returns none for a day that hasn't come yet.
+fn tally_before(hotel: Hotel, night: Day, days_before: Int, view: Viewpoint) -> Tally? {
   seen_on = night - days_before
-  if seen_on > as_of { return none }
-
-  hotel.ledger.snapshot(night, seen_on).counted(no_groups).total()
+  if seen_on > view.as_of { none } else { view.counted(hotel.ledger, night, seen_on).total() }
 }
 
 fn cells(tally: Tally?) -> List<Text> {

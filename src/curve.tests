@@ -6,8 +6,8 @@ import ./world { Offset, Site, World }
 const days_back = 16
 
 fn curve_of(chain: World, site: Site, night: Day, until: Day, no_groups: Bool) -> Text {
-  hotels = chain.scope(chain.texts(until), by_type: false).hotels
-  render(hotels[Int(site)], night, chain.as_of(), days_back, no_groups)
+  hotels = chain.scope(chain.texts(until)).hotels
+  render(hotels[Int(site)], night, Viewpoint { as_of: chain.as_of(), no_groups }, days_back)
 }
 
 fn model_rooms(

@@ -2,13 +2,14 @@
 import csv
 import time
 import ./calendar { Basis }
+import ./days { Day }
 import ./figures { Figures, Percent }
 import ./history { Rate }
 import ./hotel { Hotel }
-import ./options { Scope }
-import ./pace { Night, Viewpoint }
+import ./options { Detail, Scope }
+import ./pace { Night }
 import ./ranking { Score }
-import ./days
+import ./viewpoint { Viewpoint }
 
 data Row is csv.Csv {
   hotel: Text,
@@ -34,13 +35,15 @@ data Row is csv.Csv {
   events: Text,
 }
 
-pub fn render(scope: Scope) -> Text {
-  Scope { hotels, span, view, by_type, .. } = scope
+// It lists every night, so `detail.top` plays no part.
+pub fn render(scope: Scope, detail: Detail) -> Text {
+  Scope { hotels, span, as_of, gain_days } = scope
+  view = Viewpoint { as_of, no_groups: detail.no_groups }
   var sheet = csv.Writer.for_people(',', line_ending: :lf)
   sheet.write_header<Row>()
   for hotel in hotels {
-    for night in pace.measure_span(hotel, span, view) {
-      for row in rows_of(hotel, night, view, by_type) {
+    for night in pace.measure_span(hotel, span, view, gain_days) {
+      for row in rows_of(hotel, night, as_of, detail.by_type) {
         sheet.write_record(row) catch e { panic("every field has a column: {e}") }
       }
     }
@@ -49,20 +52,20 @@ pub fn render(scope: Scope) -> Text {
   sheet.take_text()
 }
 
-fn rows_of(hotel: Hotel, night: Night, view: Viewpoint, by_type: Bool) -> List<Row> {
-  if not by_type { return [row_of(hotel, night, view, night.total())] }
+fn rows_of(hotel: Hotel, night: Night, as_of: Day, by_type: Bool) -> List<Row> {
+  if not by_type { return [row_of(hotel, night, as_of, night.total())] }
 
   figures.named(hotel.customer_types, night.by_type).map(((name, part)) => {
-    Row { ..row_of(hotel, night, view, part), customer_type: name }
+    Row { ..row_of(hotel, night, as_of, part), customer_type: name }
   })
 }
 
-fn row_of(hotel: Hotel, night: Night, view: Viewpoint, part: Figures) -> Row {
+fn row_of(hotel: Hotel, night: Night, as_of: Day, part: Figures) -> Row {
   booked = part.this_year.booked
   Row {
     hotel: hotel.name,
     night: days.date_of(night.day),
-    days_before: night.day - view.as_of,
+    days_before: night.day - as_of,
     customer_type: none,
     capacity: night.capacity,
     rooms: booked.rooms,

@@ -54,7 +54,7 @@ fn expect_rows(text: Str, expected: [List<(Text, Text)>]) {
 test "the export matches a room-by-room model" (chain: World) {
   no_groups = each(false, true)
   expected = model.nights(chain, no_groups).map(night => model_row(chain, night, ""))
-  expect_rows(render(chain.scope(chain.texts(), by_type: false, no_groups)), expected)
+  expect_rows(render(chain.scope(chain.texts()), chain.detail(by_type: false, no_groups)), expected)
 }
 
 test "each customer type's figures match the model" (chain: World) {
@@ -63,7 +63,7 @@ test "each customer type's figures match the model" (chain: World) {
     night.by_type().map(((kind, part)) => model_row(chain, part, kind.name))
   })
 
-  expect_rows(render(chain.scope(chain.texts(), by_type: true, no_groups)), expected)
+  expect_rows(render(chain.scope(chain.texts()), chain.detail(by_type: true, no_groups)), expected)
 }
 
 test "the rooms left in each of a group's competing holds match the model" (drawn: World) {
@@ -72,20 +72,20 @@ test "the rooms left in each of a group's competing holds match the model" (draw
     night.by_type().map(((kind, part)) => model_row(chain, part, kind.name))
   })
 
-  expect_rows(render(chain.scope(chain.texts(), by_type: true)), expected)
+  expect_rows(render(chain.scope(chain.texts()), chain.detail(by_type: true)), expected)
 }
 
 test "deleting every later change leaves the report and the export as they were" (chain: World) {
-  no_groups = each(false, true)
-  whole = chain.scope(chain.texts(), by_type: true, no_groups)
-  cut = chain.scope(chain.texts(until: chain.as_of()), by_type: true, no_groups)
-  expect render(whole) == render(cut)
-  expect report.render(whole) == report.render(cut)
+  detail = chain.detail(by_type: true, no_groups: each(false, true))
+  whole = chain.scope(chain.texts())
+  cut = chain.scope(chain.texts(until: chain.as_of()))
+  expect render(whole, detail) == render(cut, detail)
+  expect report.render(whole, detail) == report.render(cut, detail)
 }
 
 // Returns each night's projected rooms, if it has a projection.
 fn projections(chain: World) -> List<Int?> {
-  text = render(chain.scope(chain.texts(), by_type: false))
+  text = render(chain.scope(chain.texts()), chain.detail(by_type: false))
   var sheet = csv.named_reader(text, ','), found = List<Int?>()
   while sheet.next() {
     found.push((sheet.get("projected_rooms") else panic("no column")).to_int())
@@ -114,8 +114,8 @@ test "a projection has every room that groups have taken, if the hotel does" (ch
   }
 }
 
-fn paces_and_scores(scope: Scope) -> List<(Text, Text)> {
-  text = render(scope)
+fn paces_and_scores(scope: Scope, detail: Detail) -> List<(Text, Text)> {
+  text = render(scope, detail)
   var sheet = csv.named_reader(text, ','), found = List<(Text, Text)>()
   while sheet.next() {
     (some(gap), some(score)) = (sheet.get("pace"), sheet.get("score")) else panic("no column")
@@ -126,8 +126,8 @@ fn paces_and_scores(scope: Scope) -> List<(Text, Text)> {
 }
 
 // Returns the hotel, night, Score and Was of each ranked row.
-fn ranked_nights(scope: Scope) -> List<Text> {
-  text = report.render(scope)
+fn ranked_nights(scope: Scope, detail: Detail) -> List<Text> {
+  text = report.render(scope, detail)
   rows = printed.rows(text, "Unusually behind") + printed.rows(text, "Unusually ahead")
   rows.map(row => row.words().list()[..5].join(" "))
 }
@@ -141,11 +141,10 @@ test "without groups, the holds' rooms change no pace, score or place in the ran
     if resized.edits[at].is_hold { resized.edits[at].rooms = rooms }
   }
 
-  by_type = each(false, true)
-  before = chain.scope(chain.texts(), by_type, no_groups: true)
-  after = resized.scope(resized.texts(), by_type, no_groups: true)
-  expect paces_and_scores(before) == paces_and_scores(after)
-  expect ranked_nights(before) == ranked_nights(after)
+  detail = chain.detail(by_type: each(false, true), no_groups: true)
+  (before, after) = (chain.scope(chain.texts()), resized.scope(resized.texts()))
+  expect paces_and_scores(before, detail) == paces_and_scores(after, detail)
+  expect ranked_nights(before, detail) == ranked_nights(after, detail)
 }
 
 test "a damaged file is refused or read, and never crashes the report" (
@@ -160,6 +159,6 @@ test "a damaged file is refused or read, and never crashes the report" (
   if new_byte is some(byte) { bytes[at] = byte } else { bytes.truncate(at) }
   texts[file] = bytes.utf8() else panic("it's all ASCII")
 
-  scope = chain.scope(texts, by_type: true) catch BadInput(_) { return }
-  expect report.render(scope).starts_with("Booking pace")
+  scope = chain.scope(texts) catch BadInput(_) { return }
+  expect report.render(scope, chain.detail(by_type: true)).starts_with("Booking pace")
 }

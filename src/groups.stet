@@ -8,10 +8,10 @@ import ./pickup { Pickup }
 data Row { hotel: Text, group: Text, nights: Span, pickup: Pickup }
 
 pub fn render(scope: Scope) -> Text {
-  Scope { span, view, .. } = scope
+  Scope { span, as_of, gain_days, .. } = scope
   introduction = """
-    Groups as of {layout.date(view.as_of)}, for {layout.date(span.first)} to {layout.date(span.last)}
-    Figures are room nights. Gain is over the last {view.gain_days.with_noun("day", "days")}.
+    Groups as of {layout.date(as_of)}, for {layout.date(span.first)} to {layout.date(span.last)}
+    Figures are room nights. Gain is over the last {gain_days.with_noun("day", "days")}.
     """
   "{introduction}\n\n{group_table(in_order(rows_of(scope)))}"
 }
@@ -19,7 +19,7 @@ pub fn render(scope: Scope) -> Text {
 fn rows_of(scope: Scope) -> List<Row> {
   var rows = List<Row>()
   for hotel in scope.hotels {
-    for group, total in pickup.measure_span(hotel, scope.span, scope.view) {
+    for group, total in pickup.measure_span(hotel, scope.span, scope.as_of, scope.gain_days) {
       nights = total.nights else continue
       rows.push(Row { hotel: hotel.name, group: hotel.groups[group], nights, pickup: total })
     }

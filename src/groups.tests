@@ -2,16 +2,17 @@
 import csv
 import ./export
 import ./model
+import ./options { Detail }
 import ./printed { signed, weekday_date }
 import ./world { Group, Offset, Site, World }
 
 // Chooses some of the future nights, so that stays and holds run over both ends.
-fn scope_of(chain: World, texts: [Text], ends: [Offset; 2], no_groups: Bool = false) -> Scope {
+fn scope_of(chain: World, texts: [Text], ends: [Offset; 2]) -> Scope {
   [a, b] = ends
   future = world.last_night - chain.as_of()
   (one, other) = (chain.as_of() + 1 + a % future, world.last_night - b % future)
   span = Span { first: min(one, other), last: max(one, other) }
-  Scope { ..chain.scope(texts, by_type: false, no_groups), span }
+  Scope { ..chain.scope(texts), span }
 }
 
 // Returns the words of each row below the headings.
@@ -62,8 +63,8 @@ test "the table of groups matches a room-by-room model" (chain: World, ends: [Of
 
 fn number(cell: Str) -> Int { cell.replace(",", "").to_int() else panic("it's a count") }
 
-fn exported_rooms(scope: Scope, site: Site) -> Int {
-  text = export.render(scope)
+fn exported_rooms(scope: Scope, site: Site, no_groups: Bool) -> Int {
+  text = export.render(scope, Detail { no_groups })
   rows = csv.rows(text, ',')
   expect rows[0][5] == "rooms"
   rows.sum(row => if row[0] == site.name { number(row[5]) } else { 0 })
@@ -73,12 +74,12 @@ test "a hotel's rooms without groups, plus its groups' taken and held, are all i
   chain: World,
   ends: [Offset; 2],
 ) {
-  whole = scope_of(chain, chain.texts(), ends)
-  rest = scope_of(chain, chain.texts(), ends, no_groups: true)
+  scope = scope_of(chain, chain.texts(), ends)
   for site in Site.all {
-    own = printed_rows(whole).filter(row => row[0] == site.name)
+    own = printed_rows(scope).filter(row => row[0] == site.name)
     taken_and_held = own.sum(row => number(row[7]) + number(row[8]))
-    expect exported_rooms(rest, site) + taken_and_held == exported_rooms(whole, site)
+    expect exported_rooms(scope, site, no_groups: true) + taken_and_held
+      == exported_rooms(scope, site, no_groups: false)
   }
 }
 

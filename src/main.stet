@@ -11,6 +11,7 @@ import ./input
 import ./options { BadRequest, Command }
 import ./report
 import ./rows { BadInput, File }
+import ./viewpoint { Viewpoint }
 
 const exit_bad_input: u8 = 1
 const exit_bad_request: u8 = 2
@@ -39,17 +40,18 @@ fn read_folder(folder: Path) -> List<Hotel> {
 fn run(command: Command) -> Text {
   match command {
     :report(folder, selection, detail) => {
-      report.render(selection.scope(read_folder(folder.path()), detail))
+      report.render(selection.scope(read_folder(folder.path())), detail)
     }
     :export(folder, selection, detail) => {
-      export.render(selection.scope(read_folder(folder.path()), detail))
+      export.render(selection.scope(read_folder(folder.path())), detail)
     }
     :groups(folder, selection) => groups.render(selection.scope(read_folder(folder.path())))
     :curve(folder, name, night, settings) => {
       chain = read_folder(folder.path())
       as_of = options.day_seen(settings.as_of, chain)
       hotels = options.choose_hotels(chain, [name], as_of)
-      curve.render(hotels[0], night.day_number(), as_of, settings.days, settings.no_groups)
+      view = Viewpoint { as_of, no_groups: settings.no_groups }
+      curve.render(hotels[0], night.day_number(), view, settings.days)
     }
   }
 }

@@ -3,7 +3,6 @@ import cli
 import time
 import ./days { Day, DayCount, Span }
 import ./hotel { Hotel }
-import ./pace { Viewpoint }
 import ./rows { BadInput }
 
 const default_nights = 90
@@ -54,7 +53,7 @@ pub Selection is cli.Cli {
 }
 
 // What a report, an export or a table of groups covers.
-pub data Scope { hotels: List<Hotel>, span: Span, view: Viewpoint, by_type: Bool, top: Top }
+pub data Scope { hotels: List<Hotel>, span: Span, as_of: Day, gain_days: DayCount }
 
 // A command line that doesn't fit the data.
 pub data BadRequest { problem: Text }
@@ -78,14 +77,13 @@ pub fn day_seen(as_of: time.Date?, hotels: [Hotel]) -> Day {
   latest.day
 }
 
-pub fn Selection.scope(self, take chain: List<Hotel>, detail: Detail = Detail {}) -> Scope {
+pub fn Selection.scope(self, take chain: List<Hotel>) -> Scope {
   as_of = day_seen(@as_of, chain)
   Scope {
     span: @span(as_of),
     hotels: choose_hotels(chain, @hotels, as_of),
-    view: Viewpoint { as_of, gain_days: @gain_days, no_groups: detail.no_groups },
-    by_type: detail.by_type,
-    top: detail.top,
+    as_of,
+    gain_days: @gain_days,
   }
 }
 

@@ -6,12 +6,9 @@ import ./hotel { Hotel }
 import ./ledger { Ledger }
 import ./projection { Course }
 import ./snapshot { Snapshot }
+import ./viewpoint { Viewpoint }
 
 pub const batch_nights = 21  // This only affects speed.
-
-// The report is as of the end of the day `as_of`, and its gains are over the last `gain_days`.
-// With `no_groups`, every figure leaves out group rooms.
-pub data Viewpoint { as_of: Day, gain_days: DayCount, no_groups: Bool = false }
 
 // The group rooms that a night's figures leave out, now and at the same point last year.
 pub data LeftOut { this_year: Size = 0, last_year: Size = 0 }
@@ -57,30 +54,30 @@ fn comparison_at_same_point(hotel: Hotel, night: Day, as_of: Day) -> Match? {
   if hotel.has_records_by(same_point(night, as_of, found)) { found } else { none }
 }
 
-// A snapshot reads the whole ledger, so the nights go in batches, each with only the bookings that
-// can affect it.
-pub fn measure_span(hotel: Hotel, span: Span, view: Viewpoint) -> List<Night> {
+// Gains are over the last `gain_days`. A snapshot reads the whole ledger, so the nights go in
+// batches, each with only the bookings that can affect it.
+pub fn measure_span(hotel: Hotel, span: Span, view: Viewpoint, gain_days: DayCount) -> List<Night> {
   claim before Ledger.snapshot(_, _, seen_on) { seen_on <= view.as_of }
 
   // Every night is there, as the whole ledger gives it, so the claims on `measure` hold of each.
   claim result.size == span.last - span.first + 1
   claim every at, night in result {
-    if measure(hotel, span.first + at, view) returns whole { night == whole }
+    if measure(hotel, span.first + at, view, gain_days) returns whole { night == whole }
   }
 
   var nights = List<Night>(), narrowed = Hotel { ..hotel, ledger: Ledger {} }
   for first in span.first..=span.last by batch_nights {
     invariant nights.size == first - span.first
     invariant every at, night in nights {
-      if measure(hotel, span.first + at, view) returns whole { night == whole }
+      if measure(hotel, span.first + at, view, gain_days) returns whole { night == whole }
     }
 
     batch = Span { first, last: min(first + batch_nights - 1, span.last) }
     spans = [batch, comparison_span(hotel, batch)]
     narrowed.ledger = hotel.ledger.narrowed(spans)
     for night in batch.first..=batch.last {
-      nights.push(measure(narrowed, night, view))
-      proof narrowing_keeps_night(hotel, narrowed, spans, night, view)
+      nights.push(measure(narrowed, night, view, gain_days))
+      proof narrowing_keeps_night(hotel, narrowed, spans, night, view, gain_days)
     }
   }
 
@@ -94,13 +91,14 @@ proof fn narrowing_keeps_night(
   spans: [Span],
   night: Day,
   view: Viewpoint,
+  gain_days: DayCount,
 ) {
   require narrowed == Hotel { ..whole, ledger: whole.ledger.narrowed(spans) }
   require spans.any(span => span.has(night))
   require spans.any(span => span.has(whole.calendar.comparison(night).night))
 
-  claim if measure(narrowed, night, view) returns a {
-    if measure(whole, night, view) returns b { a == b }
+  claim if measure(narrowed, night, view, gain_days) returns a {
+    if measure(whole, night, view, gain_days) returns b { a == b }
   }
 
   earlier = whole.calendar.comparison(night).night
@@ -134,7 +132,7 @@ fn comparison_span(hotel: Hotel, span: Span) -> Span {
   found
 }
 
-pub fn measure(hotel: Hotel, night: Day, view: Viewpoint) -> Night {
+pub fn measure(hotel: Hotel, night: Day, view: Viewpoint, gain_days: DayCount) -> Night {
   claim before Ledger.snapshot(_, _, seen_on) { seen_on <= view.as_of }
   claim result.day == night and result.capacity == hotel.capacity(night, view.as_of)
   claim result.by_type.size == hotel.customer_types.size
@@ -152,11 +150,11 @@ pub fn measure(hotel: Hotel, night: Day, view: Viewpoint) -> Night {
   claim result.is_last_year_gain_known
     == (result.comparison is some(found)
       and hotel.first_change is some(first)
-      and first <= view.as_of - view.gain_days - night + found.night)
+      and first <= view.as_of - gain_days - night + found.night)
 
   claim every kind, each in result.by_type {
-    spec before_gain = counted(hotel, night, view.as_of - view.gain_days, view).tally(kind)
-    each.this_year.booked == counted(hotel, night, view.as_of, view).tally(kind)
+    spec before_gain = view.counted(hotel.ledger, night, view.as_of - gain_days).tally(kind)
+    each.this_year.booked == view.counted(hotel.ledger, night, view.as_of).tally(kind)
       and each.this_year.gain == each.this_year.booked.rooms - before_gain.rooms
   }
 
@@ -181,8 +179,8 @@ pub fn measure(hotel: Hotel, night: Day, view: Viewpoint) -> Night {
     if each.last_year is some(position) {
       spec earlier = hotel.calendar.comparison(night).night
       spec seen_on = view.as_of - night + earlier
-      spec before_gain = counted(hotel, earlier, seen_on - view.gain_days, view).tally(kind)
-      position.booked == counted(hotel, earlier, seen_on, view).tally(kind)
+      spec before_gain = view.counted(hotel.ledger, earlier, seen_on - gain_days).tally(kind)
+      position.booked == view.counted(hotel.ledger, earlier, seen_on).tally(kind)
         and position.gain == position.booked.rooms - before_gain.rooms
     }
   }
@@ -190,7 +188,7 @@ pub fn measure(hotel: Hotel, night: Day, view: Viewpoint) -> Night {
   claim every kind, each in result.by_type {
     if each.finish is some(end) {
       spec earlier = hotel.calendar.comparison(night).night
-      spec final = counted(hotel, earlier, view.as_of, view).tally(kind)
+      spec final = view.counted(hotel.ledger, earlier, view.as_of).tally(kind)
       end.last_year == final.rooms and end.projected >= 0
     }
   }
@@ -215,7 +213,7 @@ pub fn measure(hotel: Hotel, night: Day, view: Viewpoint) -> Night {
     result.by_type.sum(each => each.this_year.booked.rooms),
   )
   claim if result.comparison is some(found) and found.night <= view.as_of {
-    spec final = counted(hotel, found.night, view.as_of, view)
+    spec final = view.counted(hotel.ledger, found.night, view.as_of)
     if courses_of(result.by_type, final) returns courses {
       result.by_type.sum(each => each.finish?.projected else 0)
         == min(projection.expected_rooms(courses), min(result.capacity, not_for_groups))
@@ -229,16 +227,16 @@ pub fn measure(hotel: Hotel, night: Day, view: Viewpoint) -> Night {
   }
 
   capacity = hotel.capacity(night, view.as_of)
-  this_year = positions(hotel, night, view)
-  var left_out = LeftOut { this_year: rooms_left_out(hotel, night, view) }
+  this_year = positions(hotel, night, view, gain_days)
+  var left_out = LeftOut { this_year: view.rooms_left_out(hotel.ledger, night) }
   found = comparison_at_same_point(hotel, night, view.as_of) else {
     by_type = this_year.map(position => Figures { this_year: position })
     return Night { day: night, capacity, comparison: none, by_type, left_out }
   }
 
   last_view = Viewpoint { ..view, as_of: same_point(night, view.as_of, found) }
-  last_year = positions(hotel, found.night, last_view)
-  left_out.last_year = rooms_left_out(hotel, found.night, last_view)
+  last_year = positions(hotel, found.night, last_view, gain_days)
+  left_out.last_year = last_view.rooms_left_out(hotel.ledger, found.night)
   var by_type = List.filled_by(this_year.size, kind => Figures {
     this_year: this_year[kind],
     last_year: last_year[kind],
@@ -247,22 +245,28 @@ pub fn measure(hotel: Hotel, night: Day, view: Viewpoint) -> Night {
   if found.night <= view.as_of {
     booked = this_year.sum(position => position.booked.rooms)
     limit = projection.limit(capacity, left_out.this_year, booked)
-    by_type = finished(by_type, counted(hotel, found.night, view.as_of, view), limit)
+    by_type = finished(by_type, view.counted(hotel.ledger, found.night, view.as_of), limit)
     prove by_type.sum(each => each.this_year.booked.rooms) == booked
   }
 
-  is_last_year_gain_known = hotel.has_records_by(last_view.as_of - view.gain_days)
+  is_last_year_gain_known = hotel.has_records_by(last_view.as_of - gain_days)
   Night { day: night, capacity, comparison: found, by_type, left_out, is_last_year_gain_known }
 }
 
 // Without groups, two hotels that differ only in their holds have the same rooms in both years,
 // which are all that a pace, a score and the ranking go by.
-pub proof fn holds_change_no_pace(a: Hotel, b: Hotel, night: Day, view: Viewpoint) {
+pub proof fn holds_change_no_pace(
+  a: Hotel,
+  b: Hotel,
+  night: Day,
+  view: Viewpoint,
+  gain_days: DayCount,
+) {
   require view.no_groups
   require b == Hotel { ..a, ledger: Ledger { ..a.ledger, holds: b.ledger.holds } }
 
-  claim if measure(a, night, view) returns one {
-    if measure(b, night, view) returns other {
+  claim if measure(a, night, view, gain_days) returns one {
+    if measure(b, night, view, gain_days) returns other {
       one.comparison == other.comparison
         and one.by_type.size == other.by_type.size
         and every kind, part in one.by_type {
@@ -273,25 +277,9 @@ pub proof fn holds_change_no_pace(a: Hotel, b: Hotel, night: Day, view: Viewpoin
   }
 }
 
-fn counted(hotel: Hotel, night: Day, seen_on: Day, view: Viewpoint) -> Snapshot {
-  // The claims on `measure` rest on this function, so it has one of its own.
-  spec whole = hotel.ledger.snapshot(night, seen_on)
-  claim result == if view.no_groups { whole.counted(no_groups: true) } else { whole }
-
-  hotel.ledger.snapshot(night, seen_on).counted(view.no_groups)
-}
-
-fn rooms_left_out(hotel: Hotel, night: Day, view: Viewpoint) -> Size {
-  if view.no_groups {
-    hotel.ledger.snapshot(night, view.as_of).total().group_rooms()
-  } else {
-    0
-  }
-}
-
-fn positions(hotel: Hotel, night: Day, view: Viewpoint) -> List<Position> {
-  now = counted(hotel, night, view.as_of, view)
-  earlier = counted(hotel, night, view.as_of - view.gain_days, view)
+fn positions(hotel: Hotel, night: Day, view: Viewpoint, gain_days: DayCount) -> List<Position> {
+  now = view.counted(hotel.ledger, night, view.as_of)
+  earlier = view.counted(hotel.ledger, night, view.as_of - gain_days)
   List.filled_by(hotel.customer_types.size, kind => {
     booked = now.tally(kind)
     Position { booked, gain: booked.rooms - earlier.tally(kind).rooms }

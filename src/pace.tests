@@ -4,7 +4,7 @@ import ./hotel { RoomCount }
 import ./snapshot { Tally }
 
 // Night 1000 is 30 days off. Its comparison night is 636, and the same point last year is 606.
-pub const view = Viewpoint { as_of: 970, gain_days: 7 }
+pub const view = Viewpoint { as_of: 970 }
 
 fn booking(day: Day, night: Day, rooms: Rooms) -> History {
   stay = Stay { arrival: night, departure: night + 1, rooms, rate: 1, customer_type: 0 }
@@ -31,7 +31,7 @@ pub fn harbor() -> Hotel {
 }
 
 test "a night has its rooms, its gain, last year's at the same point, and a projection" {
-  expect measure(harbor(), 1000, view).total() == Figures {
+  expect measure(harbor(), 1000, view, gain_days: 7).total() == Figures {
     this_year: Position { booked: Tally { rooms: 7, revenue: 7_00 }, gain: 2 },
     last_year: Position { booked: Tally { rooms: 12, revenue: 12_00 }, gain: 4 },
     finish: Finish { last_year: 32, projected: 27 },
@@ -45,8 +45,8 @@ test "there's no comparison with a night before the records begin" {
 
 test "last year isn't seen from before the records begin, wherever the gain's window starts" {
   gain_days = each(1, 7, 400)
-  expect measure(harbor(), 1000, Viewpoint { as_of: 598 + 364, gain_days }).comparison is none
-  total = measure(harbor(), 1000, Viewpoint { as_of: 599 + 364, gain_days }).total()
+  expect measure(harbor(), 1000, Viewpoint { as_of: 598 + 364 }, gain_days).comparison is none
+  total = measure(harbor(), 1000, Viewpoint { as_of: 599 + 364 }, gain_days).total()
   expect total.last_year == Position { booked: Tally { rooms: 8, revenue: 8_00 }, gain: 8 }
 }
 
@@ -55,13 +55,13 @@ test "there's no comparison if the hotel is closed on either night" {
   var hotel = harbor()
   hotel.room_counts.push(RoomCount { first_night: closed, rooms: 0 })
   hotel.room_counts.push(RoomCount { first_night: closed + 1, rooms: 100 })
-  total = measure(hotel, 1000, view).total()
+  total = measure(hotel, 1000, view, gain_days: 7).total()
   expect total.this_year.booked.rooms == 7 and total.last_year is none and total.finish is none
 }
 
 test "there's no projection until the comparison night has happened" {
-  expect measure(harbor(), 970 + 364, view).total().finish is not none
-  expect measure(harbor(), 970 + 365, view).total().finish is none
+  expect measure(harbor(), 970 + 364, view, gain_days: 7).total().finish is not none
+  expect measure(harbor(), 970 + 365, view, gain_days: 7).total().finish is none
 }
 
 test "nights come out the same in batches, even if an event moves their comparison far away" {
@@ -78,7 +78,7 @@ test "nights come out the same in batches, even if an event moves their comparis
   ]
 
   count = each(1, batch_nights, batch_nights + 1, 80)
-  nights = measure_span(hotel, Span { first: 971, last: 970 + count }, view)
-  expect nights == List.filled_by(count, at => measure(hotel, 971 + at, view))
+  nights = measure_span(hotel, Span { first: 971, last: 970 + count }, view, gain_days: 7)
+  expect nights == List.filled_by(count, at => measure(hotel, 971 + at, view, gain_days: 7))
   expect nights.all(night => night.total().this_year.booked.held > 0)
 }

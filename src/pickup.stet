@@ -1,9 +1,9 @@
 // How much of each group's block has been taken, and when the rest is given up.
-import ./days { Day, Span }
+import ./days { Day, DayCount, Span }
 import ./history { History, Stay }
 import ./hotel { Hotel }
 import ./ledger { Ledger }
-import ./pace { Viewpoint, batch_nights }
+import ./pace { batch_nights }
 import ./snapshot { rooms_in_group }
 
 // One group's room nights.
@@ -17,11 +17,11 @@ pub data Pickup {
 }
 
 // The result is in the order of the hotel's groups.
-pub fn measure_span(hotel: Hotel, span: Span, view: Viewpoint) -> List<Pickup> {
-  require span.first > view.as_of  // Otherwise a hold could be open on only some of a run's nights.
+pub fn measure_span(hotel: Hotel, span: Span, as_of: Day, gain_days: DayCount) -> List<Pickup> {
+  require span.first > as_of  // Otherwise a hold could be open on only some of a run's nights.
 
-  claim before Ledger.snapshot(_, _, seen_on) { seen_on <= view.as_of }
-  claim before Ledger.holds_on(_, _, seen_on) { seen_on <= view.as_of }
+  claim before Ledger.snapshot(_, _, seen_on) { seen_on <= as_of }
+  claim before Ledger.holds_on(_, _, seen_on) { seen_on <= as_of }
 
   var totals = List.filled(hotel.groups.size, Pickup {})
   runs = runs_of(hotel.ledger, span)
@@ -29,7 +29,7 @@ pub fn measure_span(hotel: Hotel, span: Span, view: Viewpoint) -> List<Pickup> {
     measured = Span { first: batch[0].first, last: batch[batch.size - 1].first }
     narrowed = hotel.ledger.narrowed([measured])
     for run in batch {
-      parts = measure(narrowed, totals.size, run.first, view)
+      parts = measure(narrowed, totals.size, run.first, as_of, gain_days)
       totals = List.filled_by(totals.size, group => totals[group].plus(parts[group].over(run)))
     }
   }
@@ -57,12 +57,18 @@ fn add_edges(edit edges: Set<Day>, histories: [History]) {
   }
 }
 
-fn measure(books: Ledger, group_count: Size, night: Day, view: Viewpoint) -> List<Pickup> {
-  spec seen = books.snapshot(night, view.as_of)
-  spec before_gain = books.snapshot(night, view.as_of - view.gain_days)
+fn measure(
+  books: Ledger,
+  group_count: Size,
+  night: Day,
+  as_of: Day,
+  gain_days: DayCount,
+) -> List<Pickup> {
+  spec seen = books.snapshot(night, as_of)
+  spec before_gain = books.snapshot(night, as_of - gain_days)
   claim result.size == group_count
   claim every group, part in result {
-    part.block == rooms_in_group(books.holds_on(night, view.as_of), group)
+    part.block == rooms_in_group(books.holds_on(night, as_of), group)
       and part.taken == rooms_in_group(seen.reserved, group)
       and part.held == rooms_in_group(seen.held, group)
       and part.gain == part.taken - rooms_in_group(before_gain.reserved, group)
@@ -83,9 +89,9 @@ fn measure(books: Ledger, group_count: Size, night: Day, view: Viewpoint) -> Lis
     }
   }
 
-  now = books.snapshot(night, view.as_of)
-  earlier = books.snapshot(night, view.as_of - view.gain_days)
-  blocks = rooms_by_group(books.holds_on(night, view.as_of), group_count)
+  now = books.snapshot(night, as_of)
+  earlier = books.snapshot(night, as_of - gain_days)
+  blocks = rooms_by_group(books.holds_on(night, as_of), group_count)
   taken = rooms_by_group(now.reserved, group_count)
   taken_earlier = rooms_by_group(earlier.reserved, group_count)
   held = rooms_by_group(now.held, group_count)

@@ -1,7 +1,5 @@
 import ./history { Change, History, Rooms }
 
-const view = Viewpoint { as_of: 20, gain_days: 7 }
-
 // A change that books the nights from `first` to `last` for the only group.
 fn booked(day: Day, first: Day, last: Day, rooms: Rooms, release: Day? = none) -> Change {
   stay = Stay { arrival: first, departure: last + 1, rooms, rate: 1, customer_type: 0, group: 0 }
@@ -12,7 +10,7 @@ fn once(change: Change) -> History { History { changes: [change] } }
 
 fn pickup_of(books: Ledger, first: Day, last: Day) -> Pickup {
   hotel = Hotel { name: "Harbor", groups: ["Choir"], ledger: books }
-  measure_span(hotel, Span { first, last }, view)[0]
+  measure_span(hotel, Span { first, last }, as_of: 20, gain_days: 7)[0]
 }
 
 test "only the chosen nights count, however many there are" {

@@ -1,11 +1,12 @@
 // The report for people: the chain's unusual nights, and then each hotel's months and nights.
-import ./days { Span }
+import ./days { DayCount, Span }
 import ./figures { Figures }
 import ./hotel { Hotel }
 import ./layout
-import ./options { Scope }
-import ./pace { LeftOut, Night, Viewpoint }
+import ./options { Detail, Scope }
+import ./pace { LeftOut, Night }
 import ./ranking { Candidate, Direction }
+import ./viewpoint { Viewpoint }
 import ./was
 
 const figure_headings: List<Text> = [
@@ -13,12 +14,14 @@ const figure_headings: List<Text> = [
   "Proj occ",
 ]
 
-pub fn render(scope: Scope) -> Text {
-  Scope { hotels, span, view, by_type, top } = scope
-  measured = hotels.map(hotel => pace.measure_span(hotel, span, view))
+pub fn render(scope: Scope, detail: Detail) -> Text {
+  Scope { hotels, span, as_of, gain_days } = scope
+  Detail { by_type, no_groups, top } = detail
+  view = Viewpoint { as_of, no_groups }
+  measured = hotels.map(hotel => pace.measure_span(hotel, span, view, gain_days))
   candidates = candidates_of(measured)
 
-  var report = introduction(span, view)
+  var report = introduction(span, view, gain_days)
   for direction in Direction.all {
     ranked = ranking.rank(candidates, direction, top)
     report.add(layout.heading("Unusually {direction}"))
@@ -34,9 +37,9 @@ pub fn render(scope: Scope) -> Text {
   report
 }
 
-fn introduction(span: Span, view: Viewpoint) -> Text {
+fn introduction(span: Span, view: Viewpoint, gain_days: DayCount) -> Text {
   held = if view.no_groups { "" } else { "Rooms include those Held for groups. " }
-  window = view.gain_days.with_noun("day", "days")
+  window = gain_days.with_noun("day", "days")
   """
     Booking pace as of {layout.date(view.as_of)}, for {layout.date(span.first)} to {layout.date(span.last)}{layout.groups_remark(view.no_groups)}
     {held}LY is last year, the same number of days before arrival.

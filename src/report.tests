@@ -138,13 +138,13 @@ fn ranking_rows(
 
 test "the rankings, the months and the nights match a room-by-room model" (chain: World) {
   no_groups = each(false, true)
-  scope = chain.scope(chain.texts(), by_type: true, no_groups)
-  text = render(scope)
+  detail = chain.detail(by_type: true, no_groups)
+  text = render(chain.scope(chain.texts()), detail)
   nights = model.nights(chain, no_groups)
   expect printed.rows(text, "Unusually ahead")
-    == ranking_rows(chain, nights, 1, scope.top, no_groups)
+    == ranking_rows(chain, nights, 1, detail.top, no_groups)
   expect printed.rows(text, "Unusually behind")
-    == ranking_rows(chain, nights, -1, scope.top, no_groups)
+    == ranking_rows(chain, nights, -1, detail.top, no_groups)
 
   for site in Site.all {
     own = nights.filter(night => night.site == site)
@@ -154,9 +154,10 @@ test "the rankings, the months and the nights match a room-by-room model" (chain
 }
 
 // Returns every night's Was, whether or not it's ranked.
-fn earlier_scores(scope: Scope) -> List<ranking.Score?> {
+fn earlier_scores(scope: Scope, no_groups: Bool) -> List<ranking.Score?> {
+  view = Viewpoint { as_of: scope.as_of, no_groups }
   scope.hotels.flat_map(hotel => {
-    nights = pace.measure_span(hotel, scope.span, scope.view)
+    nights = pace.measure_span(hotel, scope.span, view, scope.gain_days)
     nights.map(night => was.score(night))
   })
 }
@@ -166,17 +167,17 @@ test "deleting the gain window's bookings, changes and cancellations changes no 
 ) {
   no_groups = each(false, true)
   texts = chain.texts()
-  whole = chain.scope(texts, by_type: false, no_groups)
+  whole = chain.scope(texts)
 
   // The room counts stay, since they decide which nights are compared.
-  changes_before = chain.texts(until: chain.as_of() - whole.view.gain_days)[2..]
-  cut = chain.scope(texts[..2] + changes_before, by_type: false, no_groups)
-  expect earlier_scores(whole) == earlier_scores(cut)
+  changes_before = chain.texts(until: chain.as_of() - whole.gain_days)[2..]
+  cut = chain.scope(texts[..2] + changes_before)
+  expect earlier_scores(whole, no_groups) == earlier_scores(cut, no_groups)
 }
 
 // Returns each ranked row's hotel, night, Score, Rooms, LY and Pace.
-fn ranked_paces(scope: Scope) -> List<Text> {
-  text = render(scope)
+fn ranked_paces(scope: Scope, detail: Detail) -> List<Text> {
+  text = render(scope, detail)
   rows = printed.rows(text, "Unusually behind") + printed.rows(text, "Unusually ahead")
   rows.map(row => {
     cells = row.words().list()
@@ -187,7 +188,8 @@ fn ranked_paces(scope: Scope) -> List<Text> {
 test "the same nights are ranked in the same order, whatever their Was, or if they have none" (
   chain: World,
 ) {
-  scope = chain.scope(chain.texts(), by_type: false, no_groups: each(false, true))
-  view = Viewpoint { ..scope.view, gain_days: each(14, 3_652_425) }
-  expect ranked_paces(Scope { ..scope, view }) == ranked_paces(scope)
+  detail = chain.detail(by_type: false, no_groups: each(false, true))
+  scope = chain.scope(chain.texts())
+  longer = Scope { ..scope, gain_days: each(14, 3_652_425) }
+  expect ranked_paces(longer, detail) == ranked_paces(scope, detail)
 }

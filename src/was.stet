@@ -1,12 +1,13 @@
 // Was: the score that a night had at the start of the gain window.
 part proofs/was
 
-import ./days { Day }
+import ./days { Day, DayCount }
 import ./figures { Figures }
 import ./hotel { Hotel }
 import ./ledger
-import ./pace { Night, Viewpoint, measure }
+import ./pace { Night, measure }
 import ./ranking { Score }
+import ./viewpoint { Viewpoint }
 
 // Returns none if last year would then be seen from before the hotel's records began, when the
 // rooms are unknown and not 0.

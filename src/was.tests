@@ -1,9 +1,7 @@
-import ./days { DayCount }
 import ./pace { harbor, view }
 
 fn earlier_score_over(gain_days: DayCount) -> Score? {
-  window = Viewpoint { ..view, gain_days }
-  score(measure(harbor(), 1000, window))
+  score(measure(harbor(), 1000, view, gain_days))
 }
 
 test "a night's earlier score is from the rooms that both years had before their gains" {
@@ -17,7 +15,7 @@ test "there's no earlier score if last year's gain is counted from before the re
 }
 
 test "there's no earlier score without a comparison" {
-  expect score(measure(harbor(), 1000, view)) is not none
+  expect score(measure(harbor(), 1000, view, gain_days: 7)) is not none
   closed = Hotel { ..harbor(), room_counts: [] }
-  expect score(measure(closed, 1000, view)) is none
+  expect score(measure(closed, 1000, view, gain_days: 7)) is none
 }

@@ -2,8 +2,7 @@
 import time
 import ./days { Span }
 import ./input
-import ./options { Scope }
-import ./pace { Viewpoint }
+import ./options { Detail, Scope }
 import ./rows { File }
 
 // Days are offsets into a fortnight that has the end of a month, this year or 52 weeks before.
@@ -197,7 +196,7 @@ pub fn World.texts(self, until: Int = last_night) -> List<Text> {
   ]
 }
 
-pub fn World.scope(self, texts: [Text], by_type: Bool, no_groups: Bool = false) -> Scope {
+pub fn World.scope(self, texts: [Text]) -> Scope {
   hotels = input.read_hotels(input.Files {
     room_counts: File { name: "rooms", text: texts[0] },
     events: File { name: "events", text: texts[1] },
@@ -206,6 +205,9 @@ pub fn World.scope(self, texts: [Text], by_type: Bool, no_groups: Bool = false) 
   })
 
   span = Span { first: @as_of() + 1, last: last_night }
-  view = Viewpoint { as_of: @as_of(), gain_days: 1 + @gain_days, no_groups }
-  Scope { hotels, span, view, by_type, top: 1 + 3 * @top }
+  Scope { hotels, span, as_of: @as_of(), gain_days: 1 + @gain_days }
+}
+
+pub fn World.detail(self, by_type: Bool, no_groups: Bool = false) -> Detail {
+  Detail { by_type, no_groups, top: 1 + 3 * @top }
 }

@@ -2,16 +2,22 @@
 part of was
 
 // Two hotels that differ only in the changes made since the gain window began have the same Was.
-pub proof fn recent_changes_are_ignored(a: Hotel, b: Hotel, night: Day, view: Viewpoint) {
-  spec start = view.as_of - view.gain_days
+pub proof fn recent_changes_are_ignored(
+  a: Hotel,
+  b: Hotel,
+  night: Day,
+  view: Viewpoint,
+  gain_days: DayCount,
+) {
+  spec start = view.as_of - gain_days
 
   require b == Hotel { ..a, ledger: b.ledger, last_change: b.last_change }
   require ledger.made_by(a.ledger.reservations, start)
     == ledger.made_by(b.ledger.reservations, start)
   require ledger.made_by(a.ledger.holds, start) == ledger.made_by(b.ledger.holds, start)
 
-  claim if measure(a, night, view) returns one {
-    if measure(b, night, view) returns other {
+  claim if measure(a, night, view, gain_days) returns one {
+    if measure(b, night, view, gain_days) returns other {
       if score(one) returns first {
         if score(other) returns second { first == second }
       }
@@ -30,8 +36,8 @@ pub proof fn recent_changes_are_ignored(a: Hotel, b: Hotel, night: Day, view: Vi
     ledger.earlier_snapshots_agree(a.ledger, b.ledger, start, stayed, day)
   }
 
-  prove if measure(a, night, view) returns one {
-    if measure(b, night, view) returns other {
+  prove if measure(a, night, view, gain_days) returns one {
+    if measure(b, night, view, gain_days) returns other {
       one.comparison == other.comparison and every kind, part in one.by_type {
         rooms_less_gain(part) == rooms_less_gain(other.by_type[kind])
           and last_year_less_gain(part) == last_year_less_gain(other.by_type[kind])
@@ -39,8 +45,8 @@ pub proof fn recent_changes_are_ignored(a: Hotel, b: Hotel, night: Day, view: Vi
     }
   }
 
-  if measure(a, night, view) returns one {
-    if measure(b, night, view) returns other { same_rooms_score_the_same(one, other) }
+  if measure(a, night, view, gain_days) returns one {
+    if measure(b, night, view, gain_days) returns other { same_rooms_score_the_same(one, other) }
   }
 }
 
