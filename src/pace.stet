@@ -8,7 +8,7 @@ import ./projection { Course }
 import ./snapshot { Snapshot }
 import ./viewpoint { Viewpoint }
 
-pub const batch_nights = 21  // This only affects speed.
+const batch_nights = 21  // This only affects speed.
 
 // The group rooms that a night's figures leave out, now and at the same point last year.
 pub data LeftOut { this_year: Size = 0, last_year: Size = 0 }

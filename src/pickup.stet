@@ -3,8 +3,9 @@ import ./days { Day, DayCount, Span }
 import ./history { History, Stay }
 import ./hotel { Hotel }
 import ./ledger { Ledger }
-import ./pace { batch_nights }
 import ./snapshot { rooms_in_group }
+
+const batch_stretches = 21  // This only affects speed.
 
 // One group's room nights.
 pub data Pickup {
@@ -18,28 +19,29 @@ pub data Pickup {
 
 // The result is in the order of the hotel's groups.
 pub fn measure_span(hotel: Hotel, span: Span, as_of: Day, gain_days: DayCount) -> List<Pickup> {
-  require span.first > as_of  // Otherwise a hold could be open on only some of a run's nights.
+  // Otherwise a hold could be open on only some of a stretch's nights.
+  require span.first > as_of
 
   claim before Ledger.snapshot(_, _, seen_on) { seen_on <= as_of }
   claim before Ledger.holds_on(_, _, seen_on) { seen_on <= as_of }
 
   var totals = List.filled(hotel.groups.size, Pickup {})
-  runs = runs_of(hotel.ledger, span)
-  for batch in runs.chunks(batch_nights) {
+  stretches = stretches_of(hotel.ledger, span)
+  for batch in stretches.chunks(batch_stretches) {
     measured = Span { first: batch[0].first, last: batch[batch.size - 1].first }
     narrowed = hotel.ledger.narrowed([measured])
-    for run in batch {
-      parts = measure(narrowed, totals.size, run.first, as_of, gain_days)
-      totals = List.filled_by(totals.size, group => totals[group].plus(parts[group].over(run)))
+    for stretch in batch {
+      parts = measure(narrowed, totals.size, stretch.first, as_of, gain_days)
+      totals = List.filled_by(totals.size, group => totals[group].plus(parts[group].over(stretch)))
     }
   }
 
   totals
 }
 
-// Cuts the span wherever a group's stay has ever begun or ended. A run's nights then all have the
-// same group rooms, so only its first has to be measured.
-fn runs_of(books: Ledger, span: Span) -> List<Span> {
+// Cuts the span wherever a group's stay has ever begun or ended. A stretch's nights then all have
+// the same group rooms, so only its first has to be measured.
+fn stretches_of(books: Ledger, span: Span) -> List<Span> {
   var edges = Set.of([span.first, span.last + 1])
   add_edges(edit edges, books.holds)
   add_edges(edit edges, books.reservations)
@@ -150,15 +152,15 @@ fn first_release(held: [Stay], group: Size, night: Day) -> Day? {
 
 spec fn is_held_for(hold: Stay, group: Size) -> Bool { hold.group == group and hold.rooms > 0 }
 
-// Returns a run's total, given its first night's. No later night's held rooms go sooner.
-fn Pickup.over(self, run: Span) -> Pickup {
-  count = run.last - run.first + 1
+// Returns a stretch's total, given its first night's. No later night's held rooms go sooner.
+fn Pickup.over(self, stretch: Span) -> Pickup {
+  count = stretch.last - stretch.first + 1
   Pickup {
     block: @block * count,
     taken: @taken * count,
     held: @held * count,
     gain: @gain * count,
-    nights: if @nights is none { none } else { run },
+    nights: if @nights is none { none } else { stretch },
     release: @release,
   }
 }

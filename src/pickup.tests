@@ -19,7 +19,7 @@ test "only the chosen nights count, however many there are" {
     reservations: [once(booked(13, 25, 199, 3)), once(booked(14, 25, 199, 1))],
   }
 
-  count = each(1, batch_nights, batch_nights + 1, 80)
+  count = each(1, batch_stretches, batch_stretches + 1, 80)
   expect pickup_of(books, 30, 29 + count) == Pickup {
     block: 10 * count,
     taken: 4 * count,
@@ -32,7 +32,7 @@ test "only the chosen nights count, however many there are" {
 
 test "no night is lost between batches, when each night has a reservation of its own" {
   books = Ledger { reservations: List.filled_by(99, at => once(booked(1, 21 + at, 21 + at, at))) }
-  count = each(batch_nights, batch_nights + 1, 80)
+  count = each(batch_stretches, batch_stretches + 1, 80)
   expect pickup_of(books, 22, 21 + count)
     == Pickup { taken: count * (count + 1) / 2, nights: Span { first: 22, last: 21 + count } }
 }
