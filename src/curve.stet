@@ -1,12 +1,12 @@
 // One night's booking curve: what was booked at each number of days before arrival, in both years.
 import time
+import ./comparison
 import ./days { Day }
 import ./figures
 import ./hotel { Hotel }
 import ./layout
 import ./ledger { Ledger }
 import ./options { BadRequest }
-import ./pace
 import ./snapshot { Tally }
 import ./viewpoint { Viewpoint }
 
@@ -19,7 +19,7 @@ data Point { days_before: Int, this_year: Tally?, last_year: Tally? }
 pub fn render(hotel: Hotel, night: Day, view: Viewpoint, days_back: Int?) -> Text {
   claim before Ledger.snapshot(_, _, seen_on) { seen_on <= view.as_of }
 
-  earlier = pace.comparison(hotel, night, view.as_of)?.night
+  earlier = comparison.find(hotel, night, view.as_of)?.night
   longest = days_back else max(default_days, night - view.as_of)
   if time.DayNumber.of((earlier else night) - longest) is none {
     fail BadRequest { problem: "the curve would begin before the year 0" }
@@ -58,7 +58,7 @@ fn points(hotel: Hotel, night: Day, view: Viewpoint, longest: Int) -> List<Point
   }
 
   claim every point in result {
-    if pace.comparison(hotel, night, view.as_of) is some(found)
+    if comparison.find(hotel, night, view.as_of) is some(found)
         and hotel.first_change is some(first)
         and first <= found.night - point.days_before <= view.as_of {
       spec seen_on = found.night - point.days_before
@@ -77,7 +77,7 @@ fn points(hotel: Hotel, night: Day, view: Viewpoint, longest: Int) -> List<Point
     }
   }
 
-  earlier = pace.comparison(hotel, night, view.as_of)?.night
+  earlier = comparison.find(hotel, night, view.as_of)?.night
   List.filled_by(longest + 1, at => {
     days_before = longest - at
     Point {

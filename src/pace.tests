@@ -39,8 +39,8 @@ test "a night has its rooms, its gain, last year's at the same point, and a proj
 }
 
 test "there's no comparison with a night before the records begin" {
-  expect comparison(harbor(), 598 + 364, 900) is none
-  expect comparison(harbor(), 599 + 364, 900) is not none
+  expect comparison.find(harbor(), 598 + 364, 900) is none
+  expect comparison.find(harbor(), 599 + 364, 900) is not none
 }
 
 test "last year isn't seen from before the records begin, wherever the gain's window starts" {
