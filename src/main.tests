@@ -1,30 +1,68 @@
-// These tests run the real main on a simulated machine, with the files in example/.
+// These tests run the real main on a simulated machine.
 import csv
 import server/scenarios { CommandResult, run_command, start_command, write_file }
 import ./printed
 
-const rooms: Str = embed "../example/rooms.csv"
-const events: Str = embed "../example/events.csv"
-const holds: Str = embed "../example/holds.csv"
-const reservations: Str = embed "../example/reservations.csv"
+const example_rooms: Str = embed "../example/rooms.csv"
+const example_events: Str = embed "../example/events.csv"
+const example_holds: Str = embed "../example/holds.csv"
+const example_reservations: Str = embed "../example/reservations.csv"
+
+const bay = "Bay,2026-01-01,100,"
+
+// The rows below each file's header. `stays` are those of reservations.csv.
+data Rows {
+  rooms: Text = "Harbor,2025-01-01,100,",
+  events: Text = "",
+  holds: Text = "",
+  stays: Text = "",
+}
 
 with scenarios
 
+// Runs a scene with the files of example/ in the folder "in".
 fn with_example(scene: fn()) {
   files = [
-    ("in/rooms.csv", rooms),
-    ("in/events.csv", events),
-    ("in/holds.csv", holds),
-    ("in/reservations.csv", reservations),
+    ("in/rooms.csv", example_rooms),
+    ("in/events.csv", example_events),
+    ("in/holds.csv", example_holds),
+    ("in/reservations.csv", example_reservations),
   ]
   scenarios.run(main, autostart: false, files: files.map(x => (x.0, x.1.bytes)), scene)
 }
 
+// Runs a scene with these rows in place of the example's.
+fn with_rows(rows: Rows, scene: fn()) {
+  with_example(() => {
+    write_file("in/rooms.csv", "{example_rooms.lines()[0]}\n{rows.rooms}")
+    write_file("in/events.csv", "{example_events.lines()[0]}\n{rows.events}")
+    write_file("in/holds.csv", "{example_holds.lines()[0]}\n{rows.holds}")
+    write_file("in/reservations.csv", "{example_reservations.lines()[0]}\n{rows.stays}")
+    scene()
+  })
+}
+
+// Expects the command to succeed.
+fn output_of(command: Str) -> Text {
+  outcome = run_command(command)
+  expect outcome.exit_code == 0 and outcome.stderr == ""
+  outcome.stdout
+}
+
 // Returns the rows below the header, without the quotes that a row with a minus sign gets.
 fn exported(arguments: Str) -> List<Text> {
-  outcome = run_command("export in {arguments}")
-  expect outcome.exit_code == 0 and outcome.stderr == ""
-  csv.rows(outcome.stdout, ',')[1..].map(cells => cells.join(","))
+  text = output_of("export in {arguments}")
+  csv.rows(text, ',')[1..].map(cells => cells.join(","))
+}
+
+fn table_of(command: Str, title: Str) -> List<Text> { printed.rows(output_of(command), title) }
+
+fn reported(arguments: Str, title: Str) -> List<Text> { table_of("report in {arguments}", title) }
+
+// Returns the rows of the table of groups, with one space between cells.
+fn listed(arguments: Str) -> List<Text> {
+  text = output_of("groups in {arguments}")
+  text.lines()[4..].map(line => line.words().list().join(" "))
 }
 
 fn refusal(exit_code: u8, message: Str) -> CommandResult {
@@ -48,14 +86,6 @@ test "a night can be split by customer type" {
   })
 }
 
-fn reported(arguments: Str, title: Str) -> List<Text> { table_of("report in {arguments}", title) }
-
-fn table_of(command: Str, title: Str) -> List<Text> {
-  outcome = run_command(command)
-  expect outcome.exit_code == 0 and outcome.stderr == ""
-  printed.rows(outcome.stdout, title)
-}
-
 test "the report ranks the whole chain's unusual nights, and names the main cause" {
   with_example(() => {
     expect reported("--top 2", "Unusually behind") == [
@@ -77,7 +107,7 @@ test "the main cause of a gap is a type that moved the same way, even if another
       Park,302,2027-02-01,booked,2027-05-01,2027-05-02,25,90,business,
       Park,303,2027-02-01,booked,2027-05-01,2027-05-02,28,90,leisure,
       """
-    write_file("in/reservations.csv", reservations + added)
+    write_file("in/reservations.csv", example_reservations + added)
     expect reported("--from 2027-05-01 --to 2027-05-01", "Unusually ahead")
       == ["Park Sat 2027-05-01 2.52 2.52 53 30 +23 0 100.0% leisure +28"]
   })
@@ -185,8 +215,8 @@ test "a request that doesn't fit the data exits with 2" {
 
 test "with no bookings at all, the date has to be given, and nothing is compared" {
   with_example(() => {
-    write_file("in/reservations.csv", reservations.lines()[0])
-    write_file("in/holds.csv", holds.lines()[0])
+    write_file("in/reservations.csv", example_reservations.lines()[0])
+    write_file("in/holds.csv", example_holds.lines()[0])
     expect run_command("report in")
       == refusal(2, "there are no reservations or holds, so --as-of is needed")
     expect reported("--as-of 2027-01-08 --to 2027-01-09", "Park, by night")
@@ -198,7 +228,7 @@ test "a hotel that was added later isn't in a past report" {
   with_example(() => {
     commands = ["report in --as-of 2027-01-08", "export in --as-of 2027-01-08"]
     before = commands.map(command => run_command(command))
-    write_file("in/rooms.csv", rooms + "Annex,2027-02-01,10,2027-01-09\n")
+    write_file("in/rooms.csv", example_rooms + "Annex,2027-02-01,10,2027-01-09\n")
     expect commands.map(command => run_command(command)) == before
     expect run_command("curve in Annex 2027-02-01 --as-of 2027-01-08")
       == refusal(2, "there's no hotel \"Annex\" as of 2027-01-08")
@@ -222,7 +252,7 @@ test "the options choose the day seen and the days of a gain" {
 
 test "a bad row exits with 1, and nothing is printed" {
   with_example(() => {
-    write_file("in/reservations.csv", reservations + "Park,999,2027-02-26,canceled,,,,,,\n")
+    write_file("in/reservations.csv", example_reservations + "Park,999,2027-02-26,canceled,,,,,,\n")
     expect run_command("export in")
       == refusal(1, "reservations.csv, line 26: \"999\" is canceled before it's booked")
   })
@@ -231,7 +261,12 @@ test "a bad row exits with 1, and nothing is printed" {
 test "a row that isn't UTF-8 is named like any other bad row" {
   with_example(() => {
     latin1: List<u8> = [0xe9]
-    write_file("in/events.csv", concat([events, "Caf", latin1, ",2027-03-01,2027-03-01,no,\n"]))
+    write_file("in/events.csv", concat([
+      example_events,
+      "Caf",
+      latin1,
+      ",2027-03-01,2027-03-01,no,\n",
+    ]))
     expect run_command("export in") == refusal(1, "events.csv, line 5: it isn't UTF-8 text")
   })
 }
@@ -244,17 +279,6 @@ test "a reader that goes away ends the tool with 141" {
   })
 }
 
-// Runs a scene on one hotel of 100 rooms, which has these rows and no holds.
-fn with_bay(stay_rows: Str, event_rows: Str, scene: fn()) {
-  with_example(() => {
-    write_file("in/rooms.csv", "{rooms.lines()[0]}\nBay,2026-01-01,100,\n")
-    write_file("in/events.csv", "{events.lines()[0]}\n{event_rows}")
-    write_file("in/holds.csv", holds.lines()[0])
-    write_file("in/reservations.csv", "{reservations.lines()[0]}\n{stay_rows}")
-    scene()
-  })
-}
-
 const loaded_in_march = """
   Bay,1,2026-03-01,booked,2026-03-04,2026-03-05,40,100.00,leisure,
   Bay,2,2026-03-03,booked,2026-03-04,2026-03-05,10,150.00,leisure,
@@ -262,7 +286,7 @@ const loaded_in_march = """
   """
 
 test "a night isn't compared until last year is seen from the hotel's first change" {
-  with_bay(loaded_in_march, "", () => {
+  with_rows(Rows { rooms: bay, stays: loaded_in_march }, () => {
     night = "--from 2027-03-03 --to 2027-03-03"
     expect exported("--as-of 2027-02-27 {night}")
       == ["Bay,2027-03-03,4,,100,40,0,40.0,0,120.00,,,,,,,,,,,"]
@@ -274,7 +298,7 @@ test "a night isn't compared until last year is seen from the hotel's first chan
 }
 
 test "a curve leaves last year blank on just the days before the hotel's first change" {
-  with_bay(loaded_in_march, "", () => {
+  with_rows(Rows { rooms: bay, stays: loaded_in_march }, () => {
     title = "Bay, Wed 2027-03-03, LY is Wed 2026-03-04"
     expect table_of("curve in Bay 2027-03-03 --as-of 2027-02-27 --days 5", title) == [
       "Fri 2027-02-26 5 40 0 120.00 - - - -",
@@ -288,17 +312,17 @@ test "a curve leaves last year blank on just the days before the hotel's first c
 }
 
 test "a night with a new event still avoids last Easter" {
-  stay_rows = """
+  stays = """
     Bay,1,2026-01-05,booked,2026-04-04,2026-04-05,80,180.00,leisure,
     Bay,2,2026-01-06,booked,2026-03-28,2026-03-29,20,100.00,leisure,
     Bay,3,2027-01-10,booked,2027-04-03,2027-04-04,29,120.00,leisure,
     """
-  event_rows = """
+  events = """
     Easter,2026-04-03,2026-04-05,yes,
     Easter,2027-03-26,2027-03-28,yes,
     Gig,2027-04-03,2027-04-03,yes,
     """
-  with_bay(stay_rows, event_rows, () => {
+  with_rows(Rows { rooms: bay, stays, events }, () => {
     expect exported("--as-of 2027-02-26 --from 2027-04-03 --to 2027-04-03") == [
       "Bay,2027-04-03,36,,100,29,0,29.0,0,120.00,2026-03-28,nearby_weekday,20,9,1.28,0,100.00,20,29,29.0,Gig",
     ]
@@ -311,7 +335,7 @@ test "adding a new event to the example changes only its night's list of events"
     figures =
       "Harbor,2027-04-03,36,,80,13,0,16.3,0,128.00,2026-03-28,nearby_weekday,0,13,3.60,0,,0,13,16.3"
     expect exported(night) == ["{figures},"]
-    write_file("in/events.csv", events + "Gig,2027-04-03,2027-04-03,yes,\n")
+    write_file("in/events.csv", example_events + "Gig,2027-04-03,2027-04-03,yes,\n")
     expect exported(night) == ["{figures},Gig"]
   })
 }
@@ -329,7 +353,7 @@ fn late_change(place: Str, day: Str) -> CommandResult {
 
 test "a mistyped year is refused, unless the date is given" {
   mistyped = "Bay,3,2072-01-11,booked,2027-03-03,2027-03-04,5,120.00,leisure,"
-  with_bay(booked_for_march + mistyped, "", () => {
+  with_rows(Rows { rooms: bay, stays: booked_for_march + mistyped }, () => {
     for command in ["export in", "report in", "curve in Bay 2027-03-03", "groups in"] {
       expect run_command(command) == late_change("reservations.csv, line 4", "2072-01-11")
       expect run_command("{command} --as-of 2027-01-10").exit_code == 0
@@ -340,13 +364,15 @@ test "a mistyped year is refused, unless the date is given" {
 }
 
 test "a cancellation can't set the date from 31 days after departure" {
-  with_bay(booked_for_march + "Bay,2,2027-04-04,canceled,,,,,,", "", () => {
+  stays = booked_for_march + "Bay,2,2027-04-04,canceled,,,,,,"
+  with_rows(Rows { rooms: bay, stays }, () => {
     expect run_command("export in") == late_change("reservations.csv, line 4", "2027-04-04")
   })
 }
 
 test "a no-show can set the date from 30 days after departure" {
-  with_bay(booked_for_march + "Bay,2,2027-04-03,no_show,,,,,,", "", () => {
+  stays = booked_for_march + "Bay,2,2027-04-03,no_show,,,,,,"
+  with_rows(Rows { rooms: bay, stays }, () => {
     expect exported("--to 2027-04-04")
       == ["Bay,2027-04-04,1,,100,0,0,0.0,0,,2026-04-05,weekday,0,0,0.00,0,,0,0,0.0,"]
   })
@@ -354,7 +380,7 @@ test "a no-show can set the date from 30 days after departure" {
 
 test "a hold's mistyped year is refused too, even for another hotel's report" {
   with_example(() => {
-    write_file("in/holds.csv", holds.replace("2027-01-20", "2072-01-20"))
+    write_file("in/holds.csv", example_holds.replace("2027-01-20", "2072-01-20"))
     expect run_command("report in --hotel Park") == late_change("holds.csv, line 4", "2072-01-20")
   })
 }
@@ -365,7 +391,7 @@ test "a cancellation with no time is refused beside a change that has one" {
     Bay,2,2027-02-01,canceled,,,,,,
     """
   problem = "changed_at needs a time, since \"2\" is also booked at a time on that day"
-  with_bay(booked_for_march + same_day, "", () => {
+  with_rows(Rows { rooms: bay, stays: booked_for_march + same_day }, () => {
     for options in [
       "--as-of 2027-02-26 --from 2027-03-03 --to 2027-03-03",
       "--as-of 2027-01-10",
@@ -376,26 +402,8 @@ test "a cancellation with no time is refused beside a change that has one" {
   })
 }
 
-// Runs a scene on Harbor, with 100 rooms, and Park, with 40 if any of these rows are its own.
-fn with_groups(stay_rows: Str, hold_rows: Str, scene: fn()) {
-  with_example(() => {
-    park = if hold_rows.contains("Park,") { "Park,2025-01-01,40,\n" } else { "" }
-    write_file("in/rooms.csv", "{rooms.lines()[0]}\nHarbor,2025-01-01,100,\n{park}")
-    write_file("in/events.csv", events.lines()[0])
-    write_file("in/holds.csv", "{holds.lines()[0]}\n{hold_rows}")
-    write_file("in/reservations.csv", "{reservations.lines()[0]}\n{stay_rows}")
-    scene()
-  })
-}
-
-fn output_of(command: Str) -> Text {
-  outcome = run_command(command)
-  expect outcome.exit_code == 0 and outcome.stderr == ""
-  outcome.stdout
-}
-
 test "without groups, a curve loses a reservation that joins one and gains one that leaves" {
-  stay_rows = """
+  stays = """
     Harbor,1,2026-03-20,booked,2026-03-30,2026-03-31,20,130,leisure,
     Harbor,2,2026-03-20,booked,2026-03-30,2026-03-31,5,100,leisure,Dentists
     Harbor,2,2026-03-29,booked,2026-03-30,2026-03-31,5,150,leisure,
@@ -403,11 +411,11 @@ test "without groups, a curve loses a reservation that joins one and gains one t
     Harbor,5,2027-03-01,booked,2027-03-29,2027-03-30,4,175,leisure,
     Harbor,5,2027-03-27,booked,2027-03-29,2027-03-30,4,115,leisure,Boat Builders
     """
-  hold_rows = """
+  holds = """
     Harbor,H1,2025-11-03,booked,2026-03-30,2026-03-31,10,100,group,Dentists,
     Harbor,H2,2026-10-12,booked,2027-03-29,2027-03-30,30,115,group,Boat Builders,
     """
-  with_groups(stay_rows, hold_rows, () => {
+  with_rows(Rows { stays, holds }, () => {
     expect output_of("curve in Harbor 2027-03-29 --as-of 2027-03-28 --days 3 --no-groups") == """
       Booking curve as of Sun 2027-03-28, without groups
 
@@ -423,7 +431,7 @@ test "without groups, a curve loses a reservation that joins one and gains one t
 }
 
 test "a group room is told by its reservation's group on the day seen, and not by its type" {
-  stay_rows = """
+  stays = """
     Harbor,1,2026-02-01,booked,2026-03-30,2026-03-31,20,130,leisure,
     Harbor,2,2026-02-01,booked,2026-03-30,2026-03-31,6,100,leisure,
     Harbor,2,2026-03-10,booked,2026-03-30,2026-03-31,6,100,leisure,Dentists
@@ -434,11 +442,11 @@ test "a group room is told by its reservation's group on the day seen, and not b
     Harbor,6,2027-02-25,booked,2027-03-29,2027-03-30,3,120,group,
     Harbor,7,2027-02-01,booked,2027-03-29,2027-03-30,5,115,business,Boat Builders
     """
-  hold_rows = """
+  holds = """
     Harbor,H1,2025-11-03,booked,2026-03-30,2026-03-31,10,100,group,Dentists,2026-03-16
     Harbor,H2,2026-10-12,booked,2027-03-29,2027-03-30,30,115,group,Boat Builders,2027-03-15
     """
-  with_groups(stay_rows, hold_rows, () => {
+  with_rows(Rows { stays, holds }, () => {
     expect exported("--as-of 2027-02-26 --from 2027-03-29 --to 2027-03-29 --by-type --no-groups")
       == [
         "Harbor,2027-03-29,31,group,100,3,0,3.0,3,120.00,2026-03-30,weekday,0,3,1.73,0,,0,3,3.0,",
@@ -448,19 +456,19 @@ test "a group room is told by its reservation's group on the day seen, and not b
 }
 
 test "without groups, a projection stops at the rooms that they leave, or at those booked" {
-  stay_rows = """
+  stays = """
     Harbor,1,2026-03-01,booked,2026-03-30,2026-04-03,50,130,leisure,
     Harbor,2,2027-01-10,booked,2027-03-29,2027-04-02,20,140,leisure,
     Harbor,3,2027-01-10,booked,2027-04-01,2027-04-02,90,140,leisure,
     Harbor,4,2027-01-10,booked,2027-03-30,2027-03-31,15,115,group,Boat Builders
     """
-  hold_rows = """
+  holds = """
     Harbor,H0,2025-11-03,booked,2026-01-10,2026-01-11,10,100,group,Dentists,
     Harbor,H1,2026-10-12,booked,2027-03-29,2027-03-30,10,115,group,Boat Builders,2027-03-15
     Harbor,H2,2026-10-12,booked,2027-03-30,2027-03-31,60,115,group,Boat Builders,2027-03-15
     Harbor,H3,2026-10-12,booked,2027-03-31,2027-04-02,95,115,group,Boat Builders,2027-03-15
     """
-  with_groups(stay_rows, hold_rows, () => {
+  with_rows(Rows { stays, holds }, () => {
     expect exported("--as-of 2027-02-26 --from 2027-03-29 --to 2027-04-01 --no-groups") == [
       "Harbor,2027-03-29,31,,100,20,0,20.0,0,140.00,2026-03-30,weekday,0,20,4.47,0,,50,70,70.0,",
       "Harbor,2027-03-30,32,,100,20,0,20.0,0,140.00,2026-03-31,weekday,0,20,4.47,0,,50,40,40.0,",
@@ -471,35 +479,35 @@ test "without groups, a projection stops at the rooms that they leave, or at tho
 }
 
 test "without groups, a hold's rows still set the date, begin the records and can be refused" {
-  hold_rows = """
+  holds = """
     Harbor,H1,2026-01-05,booked,2026-03-04,2026-03-05,10,100,group,Choir,
     Harbor,H2,2027-02-26,booked,2027-03-03,2027-03-04,30,100,group,Choir,
     """
-  with_groups("", hold_rows, () => {
+  with_rows(Rows { holds }, () => {
     expect exported("--no-groups --from 2027-03-03 --to 2027-03-03")
       == ["Harbor,2027-03-03,5,,100,0,0,0.0,0,,2026-03-04,weekday,0,0,0.00,0,,0,0,0.0,"]
 
-    write_file("in/holds.csv", "{holds.lines()[0]}\nHarbor,H3,2027-02-26,canceled,,,,,,,")
+    write_file("in/holds.csv", "{example_holds.lines()[0]}\nHarbor,H3,2027-02-26,canceled,,,,,,,")
     expect run_command("export in --no-groups")
       == refusal(1, "holds.csv, line 2: \"H3\" is canceled before it's booked")
   })
 }
 
 test "a report without groups says so, and each night's notes end with the rooms left out" {
-  stay_rows = """
+  stays = """
     Harbor,1,2026-01-05,booked,2026-03-30,2026-03-31,30,130,leisure,
     Harbor,2,2026-01-05,booked,2026-03-31,2026-04-01,12,130,leisure,
     Harbor,3,2026-03-20,booked,2026-03-30,2026-04-01,15,150,business,
     Harbor,4,2027-02-22,booked,2027-03-29,2027-03-31,12,140,leisure,
     Harbor,5,2027-02-01,booked,2027-03-29,2027-03-30,5,115,group,Boat Builders
     """
-  hold_rows = """
+  holds = """
     Harbor,H1,2025-11-03,booked,2026-03-30,2026-03-31,10,100,group,Dentists,2026-03-16
     Harbor,H2,2025-11-03,booked,2026-03-31,2026-04-01,45,100,group,Dentists,2026-03-16
     Harbor,H3,2026-10-12,booked,2027-03-29,2027-03-30,60,115,group,Boat Builders,2027-03-15
     """
-  with_groups(stay_rows, hold_rows, () => {
-    write_file("in/events.csv", "{events.lines()[0]}\nBoat Show,2027-03-29,2027-03-29,no,\n")
+  events = "Boat Show,2027-03-29,2027-03-29,no,"
+  with_rows(Rows { stays, holds, events }, () => {
     options = "--as-of 2027-02-26 --from 2027-03-29 --to 2027-03-31"
     expect output_of("report in {options} --no-groups") == """
       Booking pace as of Fri 2027-02-26, for Mon 2027-03-29 to Wed 2027-03-31, without groups
@@ -551,8 +559,14 @@ const four_groups_holds = """
   Park,H2,2026-12-01,booked,2027-03-02,2027-03-03,5,80,group,Choir,2027-03-01
   """
 
+const harbor_and_park = "Harbor,2025-01-01,100,\nPark,2025-01-01,40,"
+
+fn four_groups() -> Rows {
+  Rows { rooms: harbor_and_park, stays: four_groups_stays, holds: four_groups_holds }
+}
+
 test "the chain's groups are listed in order of release, as they stood at the as-of date" {
-  with_groups(four_groups_stays, four_groups_holds, () => {
+  with_rows(four_groups(), () => {
     expect output_of("groups in --as-of 2027-02-26") == """
       Groups as of Fri 2027-02-26, for Sat 2027-02-27 to Thu 2027-05-27
       Figures are room nights. Gain is over the last 7 days.
@@ -568,14 +582,14 @@ test "the chain's groups are listed in order of release, as they stood at the as
 }
 
 test "a group's row counts only the chosen nights, and no hold that was canceled" {
-  stay_rows = """
+  stays = """
     Harbor,1,2027-01-10,booked,2027-03-31,2027-04-03,10,110,group,Dentists
     Harbor,2,2027-02-15,booked,2027-04-01,2027-04-02,2,110,group,Dentists
     Harbor,3,2027-01-05,booked,2027-04-10,2027-04-11,4,100,group,Rowers
     Harbor,4,2027-01-05,booked,2027-04-20,2027-04-22,7,100,group,Tour
     Harbor,4,2027-02-20,canceled,,,,,,
     """
-  hold_rows = """
+  holds = """
     Harbor,B,2026-09-01,booked,2027-03-31,2027-04-03,10,110,group,Dentists,2027-03-01
     Harbor,A,2026-12-01,booked,2027-04-01,2027-04-03,6,120,group,Dentists,2027-03-20
     Harbor,C,2026-12-01,booked,2027-04-10,2027-04-11,15,100,group,Rowers,2027-03-10
@@ -583,7 +597,7 @@ test "a group's row counts only the chosen nights, and no hold that was canceled
     Harbor,D,2026-12-01,booked,2027-04-20,2027-04-22,25,100,group,Tour,2027-03-10
     Harbor,D,2027-02-20,canceled,,,,,,,
     """
-  with_groups(stay_rows, hold_rows, () => {
+  with_rows(Rows { stays, holds }, () => {
     expect output_of("groups in --as-of 2027-02-26 --month 2027-04 --gain-days 14") == """
       Groups as of Fri 2027-02-26, for Thu 2027-04-01 to Fri 2027-04-30
       Figures are room nights. Gain is over the last 14 days.
@@ -598,21 +612,20 @@ test "a group's row counts only the chosen nights, and no hold that was canceled
 }
 
 test "groups with the same release go by first night, hotel and name, and not by the file's order" {
-  hold_rows = """
+  holds = """
     Park,1,2027-01-05,booked,2027-03-10,2027-03-11,5,90,group,Anglers,2027-03-01
     Harbor,1,2027-01-05,booked,2027-03-10,2027-03-11,5,90,group,Rowers,2027-03-01
     Harbor,2,2027-01-05,booked,2027-03-10,2027-03-11,5,90,group,Choir,2027-03-01
     Park,2,2027-01-05,booked,2027-03-09,2027-03-12,5,90,group,Wedding,2027-03-01
     """
-  with_groups("", hold_rows, () => {
-    text = output_of("groups in")
-    expect text.lines()[4..].map(line => line.words().list()[..2].join(" "))
+  with_rows(Rows { rooms: harbor_and_park, holds }, () => {
+    expect listed("").map(line => line.words().list()[..2].join(" "))
       == ["Park Wedding", "Harbor Choir", "Harbor Rowers", "Park Anglers"]
   })
 }
 
 test "with no group on the chosen nights, there's no table" {
-  with_groups(four_groups_stays, four_groups_holds, () => {
+  with_rows(four_groups(), () => {
     options = "--as-of 2027-02-26 --hotel Park --from 2027-03-12 --to 2027-03-31"
     expect output_of("groups in {options}") == """
       Groups as of Fri 2027-02-26, for Fri 2027-03-12 to Wed 2027-03-31
@@ -625,7 +638,7 @@ test "with no group on the chosen nights, there's no table" {
 }
 
 test "the table of groups has the report's defaults and refusals, and none of its other options" {
-  with_groups(four_groups_stays, four_groups_holds, () => {
+  with_rows(four_groups(), () => {
     expect output_of("groups in")
       == output_of("groups in --as-of 2027-02-27 --from 2027-02-28 --to 2027-05-28 --gain-days 7")
 
@@ -659,7 +672,7 @@ const recent_changes = """
   """
 
 test "Was is a ranked night's score a week earlier, which can be 0 or have the other sign" {
-  with_groups(recent_changes, "", () => {
+  with_rows(Rows { stays: recent_changes }, () => {
     expect output_of("report in --as-of 2027-02-26 --from 2027-03-29 --to 2027-04-01") == """
       Booking pace as of Fri 2027-02-26, for Mon 2027-03-29 to Thu 2027-04-01
       Rooms include those Held for groups. LY is last year, the same number of days before arrival.
@@ -696,7 +709,7 @@ test "Was is a ranked night's score a week earlier, which can be 0 or have the o
 }
 
 test "Was follows the length of the gain window" {
-  with_groups(recent_changes, "", () => {
+  with_rows(Rows { stays: recent_changes }, () => {
     options = "--as-of 2027-02-26 --from 2027-03-29 --to 2027-04-01 --gain-days 1 --top 1"
     expect output_of("report in {options}") == """
       Booking pace as of Fri 2027-02-26, for Mon 2027-03-29 to Thu 2027-04-01
@@ -732,7 +745,7 @@ test "Was follows the length of the gain window" {
 }
 
 test "the introduction explains Was even if no night is ranked" {
-  with_groups(recent_changes, "", () => {
+  with_rows(Rows { stays: recent_changes }, () => {
     options = "--as-of 2027-02-26 --from 2027-04-05 --to 2027-04-05 --gain-days 14"
     expect output_of("report in {options}") == """
       Booking pace as of Fri 2027-02-26, for Mon 2027-04-05 to Mon 2027-04-05
@@ -759,7 +772,7 @@ test "the introduction explains Was even if no night is ranked" {
 }
 
 test "the export has no column for Was" {
-  with_groups(recent_changes, "", () => {
+  with_rows(Rows { stays: recent_changes }, () => {
     expect output_of("export in --as-of 2027-02-26 --from 2027-03-31 --to 2027-03-31") == """
       hotel,night,days_before,customer_type,capacity,rooms,held,occupancy,gain,average_rate,last_year_night,matched_by,last_year_rooms,pace,score,last_year_gain,last_year_average_rate,last_year_final,projected_rooms,projected_occupancy,events
       Harbor,2027-03-31,33,,100,25,0,25.0,25,150.00,2026-04-01,weekday,0,25,5.00,0,,0,25,25.0,
@@ -769,19 +782,18 @@ test "the export has no column for Was" {
 }
 
 test "Was uses the row's own comparison night, and takes off last year's gain" {
-  stay_rows = """
+  stays = """
     Harbor,1,2025-12-01,booked,2026-04-03,2026-04-04,10,130,leisure,
     Harbor,2,2026-02-27,booked,2026-04-03,2026-04-04,6,130,leisure,
     Harbor,3,2026-02-28,booked,2026-04-03,2026-04-04,20,130,leisure,
     Harbor,4,2026-03-07,booked,2026-04-03,2026-04-04,30,130,leisure,
     Harbor,5,2027-01-11,booked,2027-03-26,2027-03-27,9,140,leisure,
     """
-  event_rows = """
+  events = """
     Easter,2026-04-03,2026-04-05,yes,
     Easter,2027-03-26,2027-03-28,yes,
     """
-  with_groups(stay_rows, "", () => {
-    write_file("in/events.csv", "{events.lines()[0]}\n{event_rows}")
+  with_rows(Rows { stays, events }, () => {
     expect output_of("report in --as-of 2027-02-26 --from 2027-03-26 --to 2027-03-26") == """
       Booking pace as of Fri 2027-02-26, for Fri 2027-03-26 to Fri 2027-03-26
       Rooms include those Held for groups. LY is last year, the same number of days before arrival.
@@ -819,7 +831,7 @@ const released_hold =
   "Harbor,H1,2026-10-12,booked,2027-03-29,2027-03-30,60,115,group,Boat Builders,2027-02-24"
 
 test "Was counts a hold that has since been released" {
-  with_groups(joined_group_stays, released_hold, () => {
+  with_rows(Rows { stays: joined_group_stays, holds: released_hold }, () => {
     expect output_of("report in --as-of 2027-02-26 --from 2027-03-29 --to 2027-03-29") == """
       Booking pace as of Fri 2027-02-26, for Mon 2027-03-29 to Mon 2027-03-29
       Rooms include those Held for groups. LY is last year, the same number of days before arrival.
@@ -848,7 +860,7 @@ test "Was counts a hold that has since been released" {
 }
 
 test "without groups, Was counts a reservation that has since joined one" {
-  with_groups(joined_group_stays, released_hold, () => {
+  with_rows(Rows { stays: joined_group_stays, holds: released_hold }, () => {
     options = "--as-of 2027-02-26 --from 2027-03-29 --to 2027-03-29 --no-groups"
     expect output_of("report in {options}") == """
       Booking pace as of Fri 2027-02-26, for Mon 2027-03-29 to Mon 2027-03-29, without groups
@@ -877,11 +889,11 @@ test "without groups, Was counts a reservation that has since joined one" {
 }
 
 test "a night is still ranked if Was would be from before the records began, but has no Was" {
-  stay_rows = """
+  stays = """
     Bay,1,2026-02-20,booked,2026-03-30,2026-03-31,40,100.00,leisure,
     Bay,2,2027-01-10,booked,2027-03-29,2027-03-30,9,120.00,leisure,
     """
-  with_bay(stay_rows, "", () => {
+  with_rows(Rows { rooms: bay, stays }, () => {
     night = "--as-of 2027-02-26 --from 2027-03-29 --to 2027-03-29"
     expect reported("{night} --gain-days 7", "Unusually behind")
       == ["Bay Mon 2027-03-29 -4.42 -4.42 9 40 -31 0 9.0% leisure -31"]
@@ -904,47 +916,41 @@ fn two_holds(first_release: Str, second_release: Str) -> Text {
 
 const one_night = "--as-of 2027-02-10 --from 2027-03-02 --to 2027-03-02"
 
-// Returns the rows of the table of groups, with one space between cells.
-fn listed(arguments: Str) -> List<Text> {
-  text = output_of("groups in {arguments}")
-  text.lines()[4..].map(line => line.words().list().join(" "))
-}
-
 test "a cancellation leaves the other hold full, before or after its own is released" {
   (canceled_on, gain) = each(("2027-02-10", -10), ("2027-01-25", 0))
-  stay_rows = "{filled_in_turn}\nHarbor,R1,{canceled_on},canceled,,,,,,"
-  with_groups(stay_rows, two_holds("2027-02-01", "2027-02-25"), () => {
+  stays = "{filled_in_turn}\nHarbor,R1,{canceled_on},canceled,,,,,,"
+  with_rows(Rows { stays, holds: two_holds("2027-02-01", "2027-02-25") }, () => {
     expect exported(one_night) == ["Harbor,2027-03-02,20,,100,10,0,10.0,{gain},100.00,,,,,,,,,,,"]
   })
 }
 
 test "a cancellation goes back to its open hold, and not to a later one that was released" {
-  stay_rows = "{filled_in_turn}\nHarbor,R1,2027-02-10,canceled,,,,,,"
-  with_groups(stay_rows, two_holds("2027-02-25", "2027-02-01"), () => {
+  stays = "{filled_in_turn}\nHarbor,R1,2027-02-10,canceled,,,,,,"
+  with_rows(Rows { stays, holds: two_holds("2027-02-25", "2027-02-01") }, () => {
     expect listed("--as-of 2027-02-10")
       == ["Harbor G Tue 2027-03-02 Tue 2027-03-02 20 10 10 50.0% -10 Thu 2027-02-25"]
   })
 }
 
 test "of two reservations made on one day, the earlier has the first hold, whatever their ids" {
-  stay_rows = """
+  stays = """
     Harbor,R1,2027-01-20 15:00,booked,2027-03-02,2027-03-03,10,100,group,G
     Harbor,R2,2027-01-20 09:00,booked,2027-03-02,2027-03-03,10,100,group,G
     Harbor,R2,2027-02-10,canceled,,,,,,
     """
-  with_groups(stay_rows, two_holds("2027-02-01", "2027-02-25"), () => {
+  with_rows(Rows { stays, holds: two_holds("2027-02-01", "2027-02-25") }, () => {
     expect exported(one_night) == ["Harbor,2027-03-02,20,,100,10,0,10.0,-10,100.00,,,,,,,,,,,"]
   })
 }
 
 test "extending a hold over another's night takes none of that one's rooms" {
-  stay_rows = "Harbor,R1,2027-01-20,booked,2027-03-02,2027-03-03,10,100,group,G"
-  hold_rows = """
+  stays = "Harbor,R1,2027-01-20,booked,2027-03-02,2027-03-03,10,100,group,G"
+  holds = """
     Harbor,H1,2027-01-05,booked,2027-03-01,2027-03-02,20,90,group,G,2027-02-25
     Harbor,H2,2027-01-05,booked,2027-03-02,2027-03-03,10,90,group,G,2027-02-01
     Harbor,H1,2027-02-10,booked,2027-03-01,2027-03-03,20,90,group,G,2027-02-25
     """
-  with_groups(stay_rows, hold_rows, () => {
+  with_rows(Rows { stays, holds }, () => {
     expect exported("--as-of 2027-02-10 --from 2027-03-01 --to 2027-03-02") == [
       "Harbor,2027-03-01,19,,100,20,20,20.0,0,90.00,,,,,,,,,,,",
       "Harbor,2027-03-02,20,,100,30,20,30.0,20,93.33,,,,,,,,,,,",
@@ -953,9 +959,10 @@ test "extending a hold over another's night takes none of that one's rooms" {
 }
 
 test "raising an older hold takes no rooms from a newer one" {
-  stay_rows = "Harbor,R1,2027-01-20,booked,2027-03-02,2027-03-03,20,100,group,G"
+  stays = "Harbor,R1,2027-01-20,booked,2027-03-02,2027-03-03,20,100,group,G"
   raised = "Harbor,H1,2027-02-10,booked,2027-03-02,2027-03-03,20,90,group,G,2027-02-25"
-  with_groups(stay_rows, "{two_holds("2027-02-25", "2027-02-01")}\n{raised}", () => {
+  holds = "{two_holds("2027-02-25", "2027-02-01")}\n{raised}"
+  with_rows(Rows { stays, holds }, () => {
     expect listed("--as-of 2027-02-10")
       == ["Harbor G Tue 2027-03-02 Tue 2027-03-02 30 20 10 66.7% 0 Thu 2027-02-25"]
   })
@@ -964,18 +971,18 @@ test "raising an older hold takes no rooms from a newer one" {
 const three_nights = "--as-of 2027-02-10 --from 2027-03-02 --to 2027-03-04"
 
 test "a group isn't projected below what it has taken, though last year's hold went untaken" {
-  stay_rows = """
+  stays = """
     Harbor,R1,2027-01-15,booked,2027-03-02,2027-03-03,40,100,group,G
     Harbor,R2,2027-01-15,booked,2027-03-03,2027-03-04,25,100,group,G
     Harbor,R3,2026-01-15,booked,2026-03-04,2026-03-05,30,100,group,Old
     Harbor,R4,2027-01-15,booked,2027-03-04,2027-03-05,30,100,leisure,
     Harbor,R5,2026-02-20,booked,2026-03-05,2026-03-06,20,100,leisure,
     """
-  hold_rows = """
+  holds = """
     Harbor,H1,2026-01-01,booked,2026-03-03,2026-03-06,40,90,group,Old,2026-02-25
     Harbor,H2,2027-01-01,booked,2027-03-02,2027-03-04,40,90,group,G,2027-02-25
     """
-  with_groups(stay_rows, hold_rows, () => {
+  with_rows(Rows { stays, holds }, () => {
     expect exported(three_nights) == [
       "Harbor,2027-03-02,20,,100,40,0,40.0,0,100.00,2026-03-03,weekday,40,0,0.00,0,90.00,0,40,40.0,",
       "Harbor,2027-03-03,21,,100,40,15,40.0,0,96.25,2026-03-04,weekday,40,0,0.00,0,97.50,30,30,30.0,",
@@ -985,15 +992,15 @@ test "a group isn't projected below what it has taken, though last year's hold w
 }
 
 test "rooms that were only taken from a hold last year aren't a gain, whatever their type" {
-  stay_rows = """
+  stays = """
     Harbor,R1,2026-01-01,booked,2026-03-03,2026-03-06,30,100,leisure,
     Harbor,R2,2026-02-20,booked,2026-03-03,2026-03-06,40,100,leisure,Old
     Harbor,R3,2026-02-20,booked,2026-03-04,2026-03-06,5,100,business,Old
     Harbor,R4,2027-01-01,booked,2027-03-02,2027-03-05,30,100,leisure,
     Harbor,R5,2027-01-01,booked,2027-03-04,2027-03-05,67,100,business,
     """
-  hold_rows = "Harbor,H1,2026-01-01,booked,2026-03-03,2026-03-06,40,90,group,Old,2026-02-25"
-  with_groups(stay_rows, hold_rows, () => {
+  holds = "Harbor,H1,2026-01-01,booked,2026-03-03,2026-03-06,40,90,group,Old,2026-02-25"
+  with_rows(Rows { stays, holds }, () => {
     expect exported(three_nights) == [
       "Harbor,2027-03-02,20,,100,30,0,30.0,0,100.00,2026-03-03,weekday,70,-40,-4.00,0,94.29,70,30,30.0,",
       "Harbor,2027-03-03,21,,100,30,0,30.0,0,100.00,2026-03-04,weekday,70,-40,-4.00,0,94.29,75,35,35.0,",
@@ -1003,18 +1010,18 @@ test "rooms that were only taken from a hold last year aren't a gain, whatever t
 }
 
 test "the table of groups can go to the last date there is, and has those that are far ahead" {
-  stay_rows = """
+  stays = """
     Harbor,R1,2027-01-06,booked,2027-03-02,2027-03-03,10,100,group,G
     Harbor,R2,2027-01-06,booked,2090-06-01,2090-06-03,4,100,group,Late
     Harbor,R2,2027-02-08,canceled,,,,,,
     """
-  hold_rows = """
+  holds = """
     Harbor,H1,2027-01-05,booked,2027-03-02,2027-03-03,20,90,group,G,2027-02-25
     Harbor,H2,2027-01-05,booked,2045-05-01,2045-05-03,30,90,group,Far,
     Harbor,H3,2027-01-05,booked,2090-06-01,2090-06-03,4,90,group,Late,
     Harbor,H3,2027-02-08,canceled,,,,,,,
     """
-  with_groups(stay_rows, hold_rows, () => {
+  with_rows(Rows { stays, holds }, () => {
     expect listed("--as-of 2027-02-10 --to 9999-12-31") == [
       "Harbor G Tue 2027-03-02 Tue 2027-03-02 20 10 10 50.0% 0 Thu 2027-02-25",
       "Harbor Far Mon 2045-05-01 Tue 2045-05-02 60 0 60 0.0% 0 Mon 2045-05-01",
@@ -1024,7 +1031,7 @@ test "the table of groups can go to the last date there is, and has those that a
 }
 
 test "the types share a night's group rooms in the export, which accepts --top and ignores it" {
-  stay_rows = """
+  stays = """
     Harbor,1,2026-02-20,booked,2026-03-03,2026-03-05,30,100,leisure,Old
     Harbor,2,2026-02-20,booked,2026-03-03,2026-03-05,10,100,business,Old
     Harbor,3,2027-01-15,booked,2027-03-02,2027-03-04,5,100,group,G
@@ -1032,11 +1039,11 @@ test "the types share a night's group rooms in the export, which accepts --top a
     Harbor,5,2027-01-20,booked,2027-03-03,2027-03-04,70,120,leisure,
     Harbor,6,2026-02-25,booked,2026-03-04,2026-03-05,20,150,business,
     """
-  hold_rows = """
+  holds = """
     Harbor,H1,2026-01-01,booked,2026-03-03,2026-03-05,40,90,group,Old,2026-02-25
     Harbor,H2,2027-01-01,booked,2027-03-02,2027-03-04,17,90,group,G,2027-02-25
     """
-  with_groups(stay_rows, hold_rows, () => {
+  with_rows(Rows { stays, holds }, () => {
     options = "--as-of 2027-02-10 --from 2027-03-02 --to 2027-03-03 --by-type --top 1"
     expect output_of("export in {options}") == """
       hotel,night,days_before,customer_type,capacity,rooms,held,occupancy,gain,average_rate,last_year_night,matched_by,last_year_rooms,pace,score,last_year_gain,last_year_average_rate,last_year_final,projected_rooms,projected_occupancy,events
@@ -1052,11 +1059,11 @@ test "the types share a night's group rooms in the export, which accepts --top a
 }
 
 test "a reservation that's cut gives up its rooms with no hold, and then those in its last hold" {
-  stay_rows = """
+  stays = """
     Harbor,R1,2027-01-20,booked,2027-03-02,2027-03-03,25,100,group,G
     Harbor,R1,2027-02-10,booked,2027-03-02,2027-03-03,16,100,group,G
     """
-  with_groups(stay_rows, two_rates, () => {
+  with_rows(Rows { stays, holds: two_rates }, () => {
     expect output_of("groups in --as-of 2027-02-10") == """
       Groups as of Wed 2027-02-10, for Thu 2027-02-11 to Tue 2027-05-11
       Figures are room nights. Gain is over the last 7 days.
@@ -1074,18 +1081,18 @@ const two_rates = """
   """
 
 test "the rooms that a released hold loses in a cut move to the open one" {
-  stay_rows = """
+  stays = """
     Harbor,R1,2027-01-20,booked,2027-03-02,2027-03-03,6,100,group,G
     Harbor,R2,2027-01-21,booked,2027-03-02,2027-03-03,4,110,group,G
     Harbor,R2,2027-02-28,canceled,,,,,,
     Harbor,R0,2026-01-05,booked,2026-03-03,2026-03-04,12,95,leisure,
     """
-  hold_rows = """
+  holds = """
     Harbor,H1,2027-01-05,booked,2027-03-02,2027-03-03,10,90,group,G,2027-02-26
     Harbor,H2,2027-01-10,booked,2027-03-02,2027-03-03,10,80,group,G,
     Harbor,H1,2027-02-27,booked,2027-03-02,2027-03-03,7,90,group,G,2027-02-26
     """
-  with_groups(stay_rows, hold_rows, () => {
+  with_rows(Rows { stays, holds }, () => {
     expect output_of("curve in Harbor 2027-03-02 --as-of 2027-02-28 --days 5") == """
       Booking curve as of Sun 2027-02-28
 
@@ -1103,26 +1110,25 @@ test "the rooms that a released hold loses in a cut move to the open one" {
 }
 
 test "reservations made at the same time take their holds in order of id, compared as text" {
-  stay_rows = """
+  stays = """
     Harbor,R2,2027-01-20,booked,2027-03-02,2027-03-03,10,100,group,G
     Harbor,R10,2027-01-20,booked,2027-03-02,2027-03-03,10,100,group,G
     Harbor,R2,2027-02-10,canceled,,,,,,
     """
-  with_groups(stay_rows, two_rates, () => {
+  with_rows(Rows { stays, holds: two_rates }, () => {
     expect exported(one_night) == ["Harbor,2027-03-02,20,,100,20,10,20.0,0,90.00,,,,,,,,,,,"]
   })
 }
 
 test "a month is split at a closed night, and a night names last year's fixed event" {
-  stay_rows = """
+  stays = """
     Harbor,1,2026-02-24,booked,2026-04-01,2026-04-04,40,100,leisure,
     Harbor,2,2027-01-10,booked,2027-03-31,2027-04-02,9,120,leisure,
     Harbor,3,2027-02-25,booked,2027-04-01,2027-04-03,30,150,business,
     """
-  with_groups(stay_rows, "", () => {
-    counts = "Harbor,2025-01-01,100,\nHarbor,2027-04-02,0,2027-02-26"
-    write_file("in/rooms.csv", "{rooms.lines()[0]}\n{counts}")
-    write_file("in/events.csv", "{events.lines()[0]}\nGala,2026-04-01,2026-04-01,no,Harbor")
+  rooms = "Harbor,2025-01-01,100,\nHarbor,2027-04-02,0,2027-02-26"
+  events = "Gala,2026-04-01,2026-04-01,no,Harbor"
+  with_rows(Rows { rooms, stays, events }, () => {
     expect output_of("report in --as-of 2027-02-26 --from 2027-03-31 --to 2027-04-02 --by-type")
       == """
         Booking pace as of Fri 2027-02-26, for Wed 2027-03-31 to Fri 2027-04-02
@@ -1162,17 +1168,24 @@ test "a month is split at a closed night, and a night names last year's fixed ev
 }
 
 test "a group's name has to match its hold's, even in its case" {
-  stay_rows = "Harbor,R1,2027-01-20,booked,2027-03-02,2027-03-03,10,100,group,g"
-  with_groups(stay_rows, two_rates, () => {
+  stays = "Harbor,R1,2027-01-20,booked,2027-03-02,2027-03-03,10,100,group,g"
+  holds = """
+    Harbor,H1,2027-01-05,booked,2027-03-02,2027-03-03,10,90,group,G,2027-02-01
+    Harbor,H2,2027-01-10,booked,2027-03-02,2027-03-03,10,80,group,G,2027-02-25
+    """
+  with_rows(Rows { stays, holds }, () => {
     expect run_command("export in --as-of 2027-02-10")
       == refusal(1, "reservations.csv, line 2: the group \"g\" has no hold at this hotel")
   })
 }
 
 test "a hotel has no curve on the day before its first count is decided" {
-  with_groups("", two_rates, () => {
-    counts = "Harbor,2025-01-01,100,\nPark,2027-03-01,40,2027-02-11"
-    write_file("in/rooms.csv", "{rooms.lines()[0]}\n{counts}")
+  rooms = "Harbor,2025-01-01,100,\nPark,2027-03-01,40,2027-02-11"
+  holds = """
+    Harbor,H1,2027-01-05,booked,2027-03-02,2027-03-03,10,90,group,G,2027-02-01
+    Harbor,H2,2027-01-10,booked,2027-03-02,2027-03-03,10,80,group,G,2027-02-25
+    """
+  with_rows(Rows { rooms, holds }, () => {
     expect run_command("curve in Park 2027-03-02 --as-of 2027-02-10")
       == refusal(2, "there's no hotel \"Park\" as of 2027-02-10")
   })
