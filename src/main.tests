@@ -3,15 +3,15 @@ import csv
 import server/scenarios { CommandResult, run_command, start_command, write_file }
 import ./printed
 
-const example_rooms: Str = embed "../example/rooms.csv"
-const example_events: Str = embed "../example/events.csv"
-const example_holds: Str = embed "../example/holds.csv"
-const example_reservations: Str = embed "../example/reservations.csv"
+pub const example_rooms: Str = embed "../example/rooms.csv"
+pub const example_events: Str = embed "../example/events.csv"
+pub const example_holds: Str = embed "../example/holds.csv"
+pub const example_reservations: Str = embed "../example/reservations.csv"
 
-const bay = "Bay,2026-01-01,100,"
+pub const bay = "Bay,2026-01-01,100,"
 
 // The rows below each file's header. `stays` are those of reservations.csv.
-data Rows {
+pub data Rows {
   rooms: Text = "Harbor,2025-01-01,100,",
   events: Text = "",
   holds: Text = "",
@@ -21,7 +21,7 @@ data Rows {
 with scenarios
 
 // Runs a scene with the files of example/ in the folder "in".
-fn with_example(scene: fn()) {
+pub fn with_example(scene: fn()) {
   files = [
     ("in/rooms.csv", example_rooms),
     ("in/events.csv", example_events),
@@ -32,7 +32,7 @@ fn with_example(scene: fn()) {
 }
 
 // Runs a scene with these rows in place of the example's.
-fn with_rows(rows: Rows, scene: fn()) {
+pub fn with_rows(rows: Rows, scene: fn()) {
   with_example(() => {
     write_file("in/rooms.csv", "{example_rooms.lines()[0]}\n{rows.rooms}")
     write_file("in/events.csv", "{example_events.lines()[0]}\n{rows.events}")
@@ -43,147 +43,32 @@ fn with_rows(rows: Rows, scene: fn()) {
 }
 
 // Expects the command to succeed.
-fn output_of(command: Str) -> Text {
+pub fn output_of(command: Str) -> Text {
   outcome = run_command(command)
   expect outcome.exit_code == 0 and outcome.stderr == ""
   outcome.stdout
 }
 
 // Returns the rows below the header, without the quotes that a row with a minus sign gets.
-fn exported(arguments: Str) -> List<Text> {
+pub fn exported(arguments: Str) -> List<Text> {
   text = output_of("export in {arguments}")
   csv.rows(text, ',')[1..].map(cells => cells.join(","))
 }
 
-fn table_of(command: Str, title: Str) -> List<Text> { printed.rows(output_of(command), title) }
+pub fn table_of(command: Str, title: Str) -> List<Text> { printed.rows(output_of(command), title) }
 
-fn reported(arguments: Str, title: Str) -> List<Text> { table_of("report in {arguments}", title) }
+pub fn reported(arguments: Str, title: Str) -> List<Text> {
+  table_of("report in {arguments}", title)
+}
 
 // Returns the rows of the table of groups, with one space between cells.
-fn listed(arguments: Str) -> List<Text> {
+pub fn listed(arguments: Str) -> List<Text> {
   text = output_of("groups in {arguments}")
   text.lines()[4..].map(line => line.words().list().join(" "))
 }
 
-fn refusal(exit_code: u8, message: Str) -> CommandResult {
+pub fn refusal(exit_code: u8, message: Str) -> CommandResult {
   CommandResult { exit_code, stderr: "pace: {message}\n" }
-}
-
-test "Good Friday is compared with last Good Friday, 28 days before each" {
-  with_example(() => {
-    expect exported("--hotel Harbor --from 2027-03-26 --to 2027-03-26") == [
-      "Harbor,2027-03-26,28,,80,20,0,25.0,-15,160.00,2026-04-03,event,40,-20,-2.58,0,156.75,68,48,60.0,Easter",
-    ]
-  })
-}
-
-test "a night can be split by customer type" {
-  with_example(() => {
-    expect exported("--hotel Harbor --from 2027-03-29 --to 2027-03-29 --by-type") == [
-      "Harbor,2027-03-29,31,business,80,16,0,20.0,6,138.00,2026-03-30,weekday,12,4,0.75,12,130.00,43,47,58.8,",
-      "Harbor,2027-03-29,31,group,80,30,18,37.5,0,115.00,2026-03-30,weekday,10,20,3.16,0,105.00,8,28,35.0,",
-    ]
-  })
-}
-
-test "the report ranks the whole chain's unusual nights, and names the main cause" {
-  with_example(() => {
-    expect reported("--top 2", "Unusually behind") == [
-      "Harbor Thu 2027-03-25 -3.74 -3.74 0 14 -14 0 32.5% business -14",
-      "Harbor Sat 2027-03-27 -3.49 -0.57 20 49 -29 -15 48.8% leisure -29 Easter, vs Sat 2026-04-04",
-    ]
-    expect reported("--from 2027-03-28 --to 2027-03-29", "Unusually ahead") == [
-      "Harbor Mon 2027-03-29 2.91 4.24 46 22 +24 +6 93.8% group +20",
-      "Park Sun 2027-03-28 2.33 0.65 22 9 +13 +10 95.0% leisure +13 Easter, vs Sun 2026-04-05",
-    ]
-    expect run_command("report in --month 2027-06").stdout.contains("ahead ==\nNo nights.\n")
-  })
-}
-
-test "the main cause of a gap is a type that moved the same way, even if another moved further" {
-  with_example(() => {
-    added = """
-      Park,301,2026-02-01,booked,2026-05-02,2026-05-03,30,90,crew,
-      Park,302,2027-02-01,booked,2027-05-01,2027-05-02,25,90,business,
-      Park,303,2027-02-01,booked,2027-05-01,2027-05-02,28,90,leisure,
-      """
-    write_file("in/reservations.csv", example_reservations + added)
-    expect reported("--from 2027-05-01 --to 2027-05-01", "Unusually ahead")
-      == ["Park Sat 2027-05-01 2.52 2.52 53 30 +23 0 100.0% leisure +28"]
-  })
-}
-
-test "the report adds up each month by customer type" {
-  with_example(() => {
-    expect reported("--from 2027-03-30 --to 2027-04-01", "Park, by month") == [
-      "2027-03-30 to 31 all 20 0 33.3% 22 -2 0 0 91.00 88.00 54 86.7%",
-      "business 20 0 33.3% 22 -2 0 0 91.00 88.00 22 33.3%",
-      "leisure 0 0 0.0% 0 0 0 0 - - 32 53.3%",
-      "2027-04-01 all 10 0 33.3% 11 -1 0 0 91.00 88.00 27 86.7%",
-      "business 10 0 33.3% 11 -1 0 0 91.00 88.00 11 33.3%",
-      "leisure 0 0 0.0% 0 0 0 0 - - 16 53.3%",
-    ]
-  })
-}
-
-test "a month is split where last year's records begin" {
-  with_example(() => {
-    expect reported("--as-of 2026-12-31 --month 2027-01", "Park, by month")
-      == ["2027-01-01 to 31 all 0 0 0.0% - - 0 - - - - -"]
-
-    // Easter was a week later last year, so only its nights are seen from after 2026-01-06.
-    expect reported("--as-of 2026-12-31 --month 2027-03", "Park, by month") == [
-      "2027-03-01 to 25 all 0 0 0.0% - - 0 - - - - -",
-      "2027-03-26 to 28 all 36 0 30.0% 27 +9 0 +27 102.00 95.00 75 70.0%",
-      "leisure 36 0 30.0% 27 +9 0 +27 102.00 95.00 75 70.0%",
-      "2027-03-29 to 31 all 0 0 0.0% - - 0 - - - - -",
-    ]
-  })
-}
-
-test "a month is split where last year's nights haven't come yet" {
-  with_example(() => {
-    expect reported("--month 2028-02", "Park, by month") == [
-      "2028-02-01 to 25 all 0 0 0.0% 0 0 0 0 - - 0 0.0%",
-      "2028-02-26 to 29 all 0 0 0.0% 0 0 0 0 - - - -",
-    ]
-  })
-}
-
-test "each night names its events and any unusual comparison night" {
-  with_example(() => {
-    expect reported("--from 2027-03-28 --to 2027-03-29 --by-type", "Park, by night") == [
-      "Sun 2027-03-28 22 0 55.0% 9 +13 +10 0 105.64 95.00 25 95.0% Easter, vs Sun 2026-04-05",
-      "leisure 22 0 55.0% 9 +13 +10 0 105.64 95.00 25 95.0%",
-      "Mon 2027-03-29 20 0 66.7% 11 +9 +10 0 100.50 88.00 27 100.0%",
-      "business 10 0 33.3% 11 -1 0 0 91.00 88.00 11 33.3%",
-      "leisure 10 0 33.3% 0 +10 +10 0 110.00 - 16 66.7%",
-    ]
-  })
-}
-
-test "a curve stops at the as-of date this year, and goes on last year" {
-  with_example(() => {
-    title = "Harbor, Mon 2027-03-29, LY is Mon 2026-03-30"
-    expect table_of("curve in Harbor 2027-03-29 --days 34", title)[..5] == [
-      "Tue 2027-02-23 34 40 18 120.75 22 2 118.64 +18",
-      "Wed 2027-02-24 33 46 18 123.00 22 2 118.64 +24",
-      "Thu 2027-02-25 32 46 18 123.00 22 2 118.64 +24",
-      "Fri 2027-02-26 31 46 18 123.00 22 2 118.64 +24",
-      "Sat 2027-02-27 30 - - - 22 2 118.64 -",
-    ]
-    whole = table_of("curve in Harbor 2027-03-29", title)
-    expect whole.size == 91 and whole[90] == "Mon 2027-03-29 0 - - - 51 0 132.16 -"
-  })
-}
-
-test "a past night has a curve, even with nothing to compare it with" {
-  with_example(() => {
-    title = "Park, Fri 2026-03-27, with no comparison"
-    expect table_of("curve in Park 2026-03-27", title)[90] == "Fri 2026-03-27 0 17 0 92.50 - - - -"
-    expect run_command("curve in Park 0000-01-05")
-      == refusal(2, "the curve would begin before the year 0")
-  })
 }
 
 test "the nights are the next 90, or what's left of a month" {
@@ -276,67 +161,6 @@ test "a reader that goes away ends the tool with 141" {
     process = start_command("export in")
     process.close_output()
     expect process.wait_for_exit(1m) == 141
-  })
-}
-
-const loaded_in_march = """
-  Bay,1,2026-03-01,booked,2026-03-04,2026-03-05,40,100.00,leisure,
-  Bay,2,2026-03-03,booked,2026-03-04,2026-03-05,10,150.00,leisure,
-  Bay,3,2027-01-10,booked,2027-03-03,2027-03-04,40,120.00,leisure,
-  """
-
-test "a night isn't compared until last year is seen from the hotel's first change" {
-  with_rows(Rows { rooms: bay, stays: loaded_in_march }, () => {
-    night = "--from 2027-03-03 --to 2027-03-03"
-    expect exported("--as-of 2027-02-27 {night}")
-      == ["Bay,2027-03-03,4,,100,40,0,40.0,0,120.00,,,,,,,,,,,"]
-    expect run_command("report in --as-of 2027-02-27").stdout.contains("ahead ==\nNo nights.\n")
-    expect exported("--as-of 2027-02-28 {night}") == [
-      "Bay,2027-03-03,3,,100,40,0,40.0,0,120.00,2026-03-04,weekday,40,0,0.00,40,100.00,50,50,50.0,",
-    ]
-  })
-}
-
-test "a curve leaves last year blank on just the days before the hotel's first change" {
-  with_rows(Rows { rooms: bay, stays: loaded_in_march }, () => {
-    title = "Bay, Wed 2027-03-03, LY is Wed 2026-03-04"
-    expect table_of("curve in Bay 2027-03-03 --as-of 2027-02-27 --days 5", title) == [
-      "Fri 2027-02-26 5 40 0 120.00 - - - -",
-      "Sat 2027-02-27 4 40 0 120.00 - - - -",
-      "Sun 2027-02-28 3 - - - 40 0 100.00 -",
-      "Mon 2027-03-01 2 - - - 40 0 100.00 -",
-      "Tue 2027-03-02 1 - - - 50 0 110.00 -",
-      "Wed 2027-03-03 0 - - - 50 0 110.00 -",
-    ]
-  })
-}
-
-test "a night with a new event still avoids last Easter" {
-  stays = """
-    Bay,1,2026-01-05,booked,2026-04-04,2026-04-05,80,180.00,leisure,
-    Bay,2,2026-01-06,booked,2026-03-28,2026-03-29,20,100.00,leisure,
-    Bay,3,2027-01-10,booked,2027-04-03,2027-04-04,29,120.00,leisure,
-    """
-  events = """
-    Easter,2026-04-03,2026-04-05,yes,
-    Easter,2027-03-26,2027-03-28,yes,
-    Gig,2027-04-03,2027-04-03,yes,
-    """
-  with_rows(Rows { rooms: bay, stays, events }, () => {
-    expect exported("--as-of 2027-02-26 --from 2027-04-03 --to 2027-04-03") == [
-      "Bay,2027-04-03,36,,100,29,0,29.0,0,120.00,2026-03-28,nearby_weekday,20,9,1.28,0,100.00,20,29,29.0,Gig",
-    ]
-  })
-}
-
-test "adding a new event to the example changes only its night's list of events" {
-  with_example(() => {
-    night = "--hotel Harbor --from 2027-04-03 --to 2027-04-03"
-    figures =
-      "Harbor,2027-04-03,36,,80,13,0,16.3,0,128.00,2026-03-28,nearby_weekday,0,13,3.60,0,,0,13,16.3"
-    expect exported(night) == ["{figures},"]
-    write_file("in/events.csv", example_events + "Gig,2027-04-03,2027-04-03,yes,\n")
-    expect exported(night) == ["{figures},Gig"]
   })
 }
 
@@ -1117,53 +941,6 @@ test "reservations made at the same time take their holds in order of id, compar
     """
   with_rows(Rows { stays, holds: two_rates }, () => {
     expect exported(one_night) == ["Harbor,2027-03-02,20,,100,20,10,20.0,0,90.00,,,,,,,,,,,"]
-  })
-}
-
-test "a month is split at a closed night, and a night names last year's fixed event" {
-  stays = """
-    Harbor,1,2026-02-24,booked,2026-04-01,2026-04-04,40,100,leisure,
-    Harbor,2,2027-01-10,booked,2027-03-31,2027-04-02,9,120,leisure,
-    Harbor,3,2027-02-25,booked,2027-04-01,2027-04-03,30,150,business,
-    """
-  rooms = "Harbor,2025-01-01,100,\nHarbor,2027-04-02,0,2027-02-26"
-  events = "Gala,2026-04-01,2026-04-01,no,Harbor"
-  with_rows(Rows { rooms, stays, events }, () => {
-    expect output_of("report in --as-of 2027-02-26 --from 2027-03-31 --to 2027-04-02 --by-type")
-      == """
-        Booking pace as of Fri 2027-02-26, for Wed 2027-03-31 to Fri 2027-04-02
-        Rooms include those Held for groups. LY is last year, the same number of days before arrival.
-        Gain is over the last 7 days. A Score of 2 or more, either way, is unusual.
-        Was is the Score 7 days earlier.
-
-        == Unusually behind ==
-        Hotel   Night           Score  Was  Rooms  LY  Pace  Gain  Proj occ  Mostly       Notes
-        Harbor  Wed 2027-03-31  -4.42    -      9  40   -31     0      9.0%  leisure -31  LY Gala
-
-        == Unusually ahead ==
-        No nights.
-
-        == Harbor, by month ==
-        Nights      Type      Rooms  Held    Occ  LY  Pace  Gain  LY gain    Rate  LY rate  LY final  Proj occ
-        2027-03-31  all           9     0   9.0%  40   -31     0      +40  120.00   100.00        40      9.0%
-                    leisure       9     0   9.0%  40   -31     0      +40  120.00   100.00        40      9.0%
-        2027-04-01  all          39     0  39.0%  40    -1   +30      +40  143.08   100.00        40     39.0%
-                    business     30     0  30.0%   0   +30   +30        0  150.00        -         0     30.0%
-                    leisure       9     0   9.0%  40   -31     0      +40  120.00   100.00        40      9.0%
-        2027-04-02  all          30     0      -   -     -   +30        -  150.00        -         -         -
-                    business     30     0      -   -     -   +30        -  150.00        -         -         -
-
-        == Harbor, by night ==
-        Night           Rooms  Held    Occ  LY  Pace  Gain  LY gain    Rate  LY rate  LY final  Proj occ  Notes
-        Wed 2027-03-31      9     0   9.0%  40   -31     0      +40  120.00   100.00        40      9.0%  LY Gala
-          leisure           9     0   9.0%  40   -31     0      +40  120.00   100.00        40      9.0%
-        Thu 2027-04-01     39     0  39.0%  40    -1   +30      +40  143.08   100.00        40     39.0%
-          business         30     0  30.0%   0   +30   +30        0  150.00        -         0     30.0%
-          leisure           9     0   9.0%  40   -31     0      +40  120.00   100.00        40      9.0%
-        Fri 2027-04-02     30     0      -   -     -   +30        -  150.00        -         -         -  closed
-          business         30     0      -   -     -   +30        -  150.00        -         -         -
-
-        """
   })
 }
 
