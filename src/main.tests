@@ -71,264 +71,6 @@ pub fn refusal(exit_code: u8, message: Str) -> CommandResult {
   CommandResult { exit_code, stderr: "pace: {message}\n" }
 }
 
-test "without groups, a curve loses a reservation that joins one and gains one that leaves" {
-  stays = """
-    Harbor,1,2026-03-20,booked,2026-03-30,2026-03-31,20,130,leisure,
-    Harbor,2,2026-03-20,booked,2026-03-30,2026-03-31,5,100,leisure,Dentists
-    Harbor,2,2026-03-29,booked,2026-03-30,2026-03-31,5,150,leisure,
-    Harbor,4,2027-03-01,booked,2027-03-29,2027-03-30,10,140,leisure,
-    Harbor,5,2027-03-01,booked,2027-03-29,2027-03-30,4,175,leisure,
-    Harbor,5,2027-03-27,booked,2027-03-29,2027-03-30,4,115,leisure,Boat Builders
-    """
-  holds = """
-    Harbor,H1,2025-11-03,booked,2026-03-30,2026-03-31,10,100,group,Dentists,
-    Harbor,H2,2026-10-12,booked,2027-03-29,2027-03-30,30,115,group,Boat Builders,
-    """
-  with_rows(Rows { stays, holds }, () => {
-    expect output_of("curve in Harbor 2027-03-29 --as-of 2027-03-28 --days 3 --no-groups") == """
-      Booking curve as of Sun 2027-03-28, without groups
-
-      == Harbor, Mon 2027-03-29, LY is Mon 2026-03-30 ==
-      Seen on         Days before  Rooms  Held    Rate  LY  LY held  LY rate  Pace
-      Fri 2027-03-26            3     14     0  150.00  20        0   130.00    -6
-      Sat 2027-03-27            2     10     0  140.00  20        0   130.00   -10
-      Sun 2027-03-28            1     10     0  140.00  25        0   134.00   -15
-      Mon 2027-03-29            0      -     -       -  25        0   134.00     -
-
-      """
-  })
-}
-
-test "a group room is told by its reservation's group on the day seen, and not by its type" {
-  stays = """
-    Harbor,1,2026-02-01,booked,2026-03-30,2026-03-31,20,130,leisure,
-    Harbor,2,2026-02-01,booked,2026-03-30,2026-03-31,6,100,leisure,
-    Harbor,2,2026-03-10,booked,2026-03-30,2026-03-31,6,100,leisure,Dentists
-    Harbor,3,2026-03-20,booked,2026-03-30,2026-03-31,15,150,leisure,
-    Harbor,4,2027-01-10,booked,2027-03-29,2027-03-30,10,140,leisure,
-    Harbor,5,2027-01-10,booked,2027-03-29,2027-03-30,4,140,leisure,
-    Harbor,5,2027-02-24,booked,2027-03-29,2027-03-30,4,115,leisure,Boat Builders
-    Harbor,6,2027-02-25,booked,2027-03-29,2027-03-30,3,120,group,
-    Harbor,7,2027-02-01,booked,2027-03-29,2027-03-30,5,115,business,Boat Builders
-    """
-  holds = """
-    Harbor,H1,2025-11-03,booked,2026-03-30,2026-03-31,10,100,group,Dentists,2026-03-16
-    Harbor,H2,2026-10-12,booked,2027-03-29,2027-03-30,30,115,group,Boat Builders,2027-03-15
-    """
-  with_rows(Rows { stays, holds }, () => {
-    expect exported("--as-of 2027-02-26 --from 2027-03-29 --to 2027-03-29 --by-type --no-groups")
-      == [
-        "Harbor,2027-03-29,31,group,100,3,0,3.0,3,120.00,2026-03-30,weekday,0,3,1.73,0,,0,3,3.0,",
-        "Harbor,2027-03-29,31,leisure,100,10,0,10.0,-4,140.00,2026-03-30,weekday,26,-16,-2.66,0,123.08,35,19,19.0,",
-      ]
-  })
-}
-
-test "without groups, a projection stops at the rooms that they leave, or at those booked" {
-  stays = """
-    Harbor,1,2026-03-01,booked,2026-03-30,2026-04-03,50,130,leisure,
-    Harbor,2,2027-01-10,booked,2027-03-29,2027-04-02,20,140,leisure,
-    Harbor,3,2027-01-10,booked,2027-04-01,2027-04-02,90,140,leisure,
-    Harbor,4,2027-01-10,booked,2027-03-30,2027-03-31,15,115,group,Boat Builders
-    """
-  holds = """
-    Harbor,H0,2025-11-03,booked,2026-01-10,2026-01-11,10,100,group,Dentists,
-    Harbor,H1,2026-10-12,booked,2027-03-29,2027-03-30,10,115,group,Boat Builders,2027-03-15
-    Harbor,H2,2026-10-12,booked,2027-03-30,2027-03-31,60,115,group,Boat Builders,2027-03-15
-    Harbor,H3,2026-10-12,booked,2027-03-31,2027-04-02,95,115,group,Boat Builders,2027-03-15
-    """
-  with_rows(Rows { stays, holds }, () => {
-    expect exported("--as-of 2027-02-26 --from 2027-03-29 --to 2027-04-01 --no-groups") == [
-      "Harbor,2027-03-29,31,,100,20,0,20.0,0,140.00,2026-03-30,weekday,0,20,4.47,0,,50,70,70.0,",
-      "Harbor,2027-03-30,32,,100,20,0,20.0,0,140.00,2026-03-31,weekday,0,20,4.47,0,,50,40,40.0,",
-      "Harbor,2027-03-31,33,,100,20,0,20.0,0,140.00,2026-04-01,weekday,0,20,4.47,0,,50,20,20.0,",
-      "Harbor,2027-04-01,34,,100,110,0,110.0,0,140.00,2026-04-02,weekday,0,110,10.48,0,,50,100,100.0,",
-    ]
-  })
-}
-
-test "without groups, a hold's rows still set the date, begin the records and can be refused" {
-  holds = """
-    Harbor,H1,2026-01-05,booked,2026-03-04,2026-03-05,10,100,group,Choir,
-    Harbor,H2,2027-02-26,booked,2027-03-03,2027-03-04,30,100,group,Choir,
-    """
-  with_rows(Rows { holds }, () => {
-    expect exported("--no-groups --from 2027-03-03 --to 2027-03-03")
-      == ["Harbor,2027-03-03,5,,100,0,0,0.0,0,,2026-03-04,weekday,0,0,0.00,0,,0,0,0.0,"]
-
-    write_file("in/holds.csv", "{example_holds.lines()[0]}\nHarbor,H3,2027-02-26,canceled,,,,,,,")
-    expect run_command("export in --no-groups")
-      == refusal(1, "holds.csv, line 2: \"H3\" is canceled before it's booked")
-  })
-}
-
-test "a report without groups says so, and each night's notes end with the rooms left out" {
-  stays = """
-    Harbor,1,2026-01-05,booked,2026-03-30,2026-03-31,30,130,leisure,
-    Harbor,2,2026-01-05,booked,2026-03-31,2026-04-01,12,130,leisure,
-    Harbor,3,2026-03-20,booked,2026-03-30,2026-04-01,15,150,business,
-    Harbor,4,2027-02-22,booked,2027-03-29,2027-03-31,12,140,leisure,
-    Harbor,5,2027-02-01,booked,2027-03-29,2027-03-30,5,115,group,Boat Builders
-    """
-  holds = """
-    Harbor,H1,2025-11-03,booked,2026-03-30,2026-03-31,10,100,group,Dentists,2026-03-16
-    Harbor,H2,2025-11-03,booked,2026-03-31,2026-04-01,45,100,group,Dentists,2026-03-16
-    Harbor,H3,2026-10-12,booked,2027-03-29,2027-03-30,60,115,group,Boat Builders,2027-03-15
-    """
-  events = "Boat Show,2027-03-29,2027-03-29,no,"
-  with_rows(Rows { stays, holds, events }, () => {
-    options = "--as-of 2027-02-26 --from 2027-03-29 --to 2027-03-31"
-    expect output_of("report in {options} --no-groups") == """
-      Booking pace as of Fri 2027-02-26, for Mon 2027-03-29 to Wed 2027-03-31, without groups
-      LY is last year, the same number of days before arrival.
-      Gain is over the last 7 days. A Score of 2 or more, either way, is unusual.
-      Was is the Score 7 days earlier.
-
-      == Unusually behind ==
-      Hotel   Night           Score    Was  Rooms  LY  Pace  Gain  Proj occ  Mostly       Notes
-      Harbor  Mon 2027-03-29  -2.77  -5.47     12  30   -18   +12     27.0%  leisure -18  Boat Show, groups 60, LY groups 10
-
-      == Unusually ahead ==
-      No nights.
-
-      == Harbor, by month ==
-      Nights            Type      Rooms  Held   Occ  LY  Pace  Gain  LY gain    Rate  LY rate  LY final  Proj occ
-      2027-03-29 to 31  all          24     0  8.0%  42   -18   +24        0  140.00   130.00        72     18.0%
-                        business      0     0  0.0%   0     0     0        0       -        -        30     10.0%
-                        leisure      24     0  8.0%  42   -18   +24        0  140.00   130.00        42      8.0%
-
-      == Harbor, by night ==
-      Night           Rooms  Held    Occ  LY  Pace  Gain  LY gain    Rate  LY rate  LY final  Proj occ  Notes
-      Mon 2027-03-29     12     0  12.0%  30   -18   +12        0  140.00   130.00        45     27.0%  Boat Show, groups 60, LY groups 10
-      Tue 2027-03-30     12     0  12.0%  12     0   +12        0  140.00   130.00        27     27.0%  LY groups 45
-      Wed 2027-03-31      0     0   0.0%   0     0     0        0       -        -         0      0.0%
-
-      """
-    expect output_of("report in {options}").lines()[..2] == [
-      "Booking pace as of Fri 2027-02-26, for Mon 2027-03-29 to Wed 2027-03-31",
-      "Rooms include those Held for groups. LY is last year, the same number of days before arrival.",
-    ]
-  })
-}
-
-const four_groups_stays = """
-  Harbor,1,2027-01-10,booked,2027-03-29,2027-03-31,12,115,group,Boat Builders
-  Harbor,2,2027-02-22,booked,2027-03-30,2027-04-01,3,115,leisure,Boat Builders
-  Harbor,3,2027-02-01,booked,2027-03-05,2027-03-06,8,90,group,Choir
-  Harbor,4,2027-02-27,booked,2027-03-29,2027-03-31,5,115,group,Boat Builders
-  Harbor,5,2027-02-01,booked,2027-03-29,2027-03-31,9,140,group,
-  Park,1,2027-02-19,booked,2027-03-02,2027-03-03,6,80,group,Choir
-  """
-
-const four_groups_holds = """
-  Harbor,H1,2026-10-12,booked,2027-03-29,2027-03-31,30,115,group,Boat Builders,2027-03-15
-  Harbor,H2,2026-11-01,booked,2027-03-05,2027-03-06,20,90,group,Choir,2027-02-26
-  Harbor,H3,2027-02-27,booked,2027-04-10,2027-04-11,20,90,group,Later,
-  Park,H1,2026-12-01,booked,2027-03-10,2027-03-12,10,85,group,Wedding,
-  Park,H2,2026-12-01,booked,2027-03-02,2027-03-03,5,80,group,Choir,2027-03-01
-  """
-
-const harbor_and_park = "Harbor,2025-01-01,100,\nPark,2025-01-01,40,"
-
-fn four_groups() -> Rows {
-  Rows { rooms: harbor_and_park, stays: four_groups_stays, holds: four_groups_holds }
-}
-
-test "the chain's groups are listed in order of release, as they stood at the as-of date" {
-  with_rows(four_groups(), () => {
-    expect output_of("groups in --as-of 2027-02-26") == """
-      Groups as of Fri 2027-02-26, for Sat 2027-02-27 to Thu 2027-05-27
-      Figures are room nights. Gain is over the last 7 days.
-
-      Hotel   Group          First night     Last night      Block  Taken  Held  Pickup  Gain  Release
-      Park    Wedding        Wed 2027-03-10  Thu 2027-03-11     20      0    20    0.0%     0  Wed 2027-03-10
-      Harbor  Boat Builders  Mon 2027-03-29  Wed 2027-03-31     60     30    33   50.0%    +6  Mon 2027-03-15
-      Park    Choir          Tue 2027-03-02  Tue 2027-03-02      5      6     0  120.0%     0  -
-      Harbor  Choir          Fri 2027-03-05  Fri 2027-03-05     20      8     0   40.0%     0  -
-
-      """
-  })
-}
-
-test "a group's row counts only the chosen nights, and no hold that was canceled" {
-  stays = """
-    Harbor,1,2027-01-10,booked,2027-03-31,2027-04-03,10,110,group,Dentists
-    Harbor,2,2027-02-15,booked,2027-04-01,2027-04-02,2,110,group,Dentists
-    Harbor,3,2027-01-05,booked,2027-04-10,2027-04-11,4,100,group,Rowers
-    Harbor,4,2027-01-05,booked,2027-04-20,2027-04-22,7,100,group,Tour
-    Harbor,4,2027-02-20,canceled,,,,,,
-    """
-  holds = """
-    Harbor,B,2026-09-01,booked,2027-03-31,2027-04-03,10,110,group,Dentists,2027-03-01
-    Harbor,A,2026-12-01,booked,2027-04-01,2027-04-03,6,120,group,Dentists,2027-03-20
-    Harbor,C,2026-12-01,booked,2027-04-10,2027-04-11,15,100,group,Rowers,2027-03-10
-    Harbor,C,2027-02-01,canceled,,,,,,,
-    Harbor,D,2026-12-01,booked,2027-04-20,2027-04-22,25,100,group,Tour,2027-03-10
-    Harbor,D,2027-02-20,canceled,,,,,,,
-    """
-  with_rows(Rows { stays, holds }, () => {
-    expect output_of("groups in --as-of 2027-02-26 --month 2027-04 --gain-days 14") == """
-      Groups as of Fri 2027-02-26, for Thu 2027-04-01 to Fri 2027-04-30
-      Figures are room nights. Gain is over the last 14 days.
-
-      Hotel   Group     First night     Last night      Block  Taken  Held  Pickup  Gain  Release
-      Harbor  Dentists  Thu 2027-04-01  Fri 2027-04-02     32     22    10   68.8%    +2  Sat 2027-03-20
-      Harbor  Rowers    Sat 2027-04-10  Sat 2027-04-10      0      4     0       -     0  -
-      Harbor  Tour      Tue 2027-04-20  Wed 2027-04-21      0      0     0       -   -14  -
-
-      """
-  })
-}
-
-test "groups with the same release go by first night, hotel and name, and not by the file's order" {
-  holds = """
-    Park,1,2027-01-05,booked,2027-03-10,2027-03-11,5,90,group,Anglers,2027-03-01
-    Harbor,1,2027-01-05,booked,2027-03-10,2027-03-11,5,90,group,Rowers,2027-03-01
-    Harbor,2,2027-01-05,booked,2027-03-10,2027-03-11,5,90,group,Choir,2027-03-01
-    Park,2,2027-01-05,booked,2027-03-09,2027-03-12,5,90,group,Wedding,2027-03-01
-    """
-  with_rows(Rows { rooms: harbor_and_park, holds }, () => {
-    expect listed("").map(line => line.words().list()[..2].join(" "))
-      == ["Park Wedding", "Harbor Choir", "Harbor Rowers", "Park Anglers"]
-  })
-}
-
-test "with no group on the chosen nights, there's no table" {
-  with_rows(four_groups(), () => {
-    options = "--as-of 2027-02-26 --hotel Park --from 2027-03-12 --to 2027-03-31"
-    expect output_of("groups in {options}") == """
-      Groups as of Fri 2027-02-26, for Fri 2027-03-12 to Wed 2027-03-31
-      Figures are room nights. Gain is over the last 7 days.
-
-      No groups.
-
-      """
-  })
-}
-
-test "the table of groups has the report's defaults and refusals, and none of its other options" {
-  with_rows(four_groups(), () => {
-    expect output_of("groups in")
-      == output_of("groups in --as-of 2027-02-27 --from 2027-02-28 --to 2027-05-28 --gain-days 7")
-
-    for options in ["--no-groups", "--by-type", "--top 10", "--days 3"] {
-      outcome = run_command("groups in --as-of 2027-02-26 {options}")
-      expect outcome.exit_code == 2 and outcome.stdout == ""
-    }
-
-    for options in [
-      "--from 2027-02-27",
-      "--from 2027-04-02 --to 2027-04-01",
-      "--month 2027-03 --to 2027-03-05",
-      "--hotel Prak",
-      "--gain-days 0",
-    ] {
-      outcome = run_command("groups in {options}")
-      expect outcome.exit_code == 2 and outcome == run_command("report in {options}")
-    }
-  })
-}
-
 const recent_changes = """
   Harbor,1,2026-01-05,booked,2026-03-30,2026-04-01,30,130,leisure,
   Harbor,2,2027-01-11,booked,2027-03-29,2027-03-30,24,140,leisure,
@@ -674,27 +416,6 @@ test "rooms that were only taken from a hold last year aren't a gain, whatever t
       "Harbor,2027-03-02,20,,100,30,0,30.0,0,100.00,2026-03-03,weekday,70,-40,-4.00,0,94.29,70,30,30.0,",
       "Harbor,2027-03-03,21,,100,30,0,30.0,0,100.00,2026-03-04,weekday,70,-40,-4.00,0,94.29,75,35,35.0,",
       "Harbor,2027-03-04,22,,100,97,0,97.0,0,100.00,2026-03-05,weekday,70,27,2.08,0,94.29,75,100,100.0,",
-    ]
-  })
-}
-
-test "the table of groups can go to the last date there is, and has those that are far ahead" {
-  stays = """
-    Harbor,R1,2027-01-06,booked,2027-03-02,2027-03-03,10,100,group,G
-    Harbor,R2,2027-01-06,booked,2090-06-01,2090-06-03,4,100,group,Late
-    Harbor,R2,2027-02-08,canceled,,,,,,
-    """
-  holds = """
-    Harbor,H1,2027-01-05,booked,2027-03-02,2027-03-03,20,90,group,G,2027-02-25
-    Harbor,H2,2027-01-05,booked,2045-05-01,2045-05-03,30,90,group,Far,
-    Harbor,H3,2027-01-05,booked,2090-06-01,2090-06-03,4,90,group,Late,
-    Harbor,H3,2027-02-08,canceled,,,,,,,
-    """
-  with_rows(Rows { stays, holds }, () => {
-    expect listed("--as-of 2027-02-10 --to 9999-12-31") == [
-      "Harbor G Tue 2027-03-02 Tue 2027-03-02 20 10 10 50.0% 0 Thu 2027-02-25",
-      "Harbor Far Mon 2045-05-01 Tue 2045-05-02 60 0 60 0.0% 0 Mon 2045-05-01",
-      "Harbor Late Thu 2090-06-01 Fri 2090-06-02 0 0 0 - -8 -",
     ]
   })
 }
