@@ -1,9 +1,9 @@
-import ./history { Change, Rooms }
+import ./bookings { history_of, stay_of }
+import ./history { Rooms }
 
-// Each pair is a day, and the rooms that it leaves for night 50.
+// Each pair is a day, and the group's rooms that it leaves.
 fn changing(pairs: [(Day, Rooms)], release: Day? = none) -> History {
-  stay = Stay { arrival: 50, departure: 51, rooms: 0, rate: 1, customer_type: 0, group: 0, release }
-  History { changes: pairs.map(((day, rooms)) => Change { day, stay: Stay { ..stay, rooms } }) }
+  history_of(pairs.map(((day, rooms)) => (day, some(stay_of(rooms, group: 0, release: release)))))
 }
 
 fn taken(holds: [History], guests: [History]) -> List<Size> {

@@ -1,24 +1,20 @@
-fn stay_of(arrival: Day, departure: Day, rooms: Rooms) -> Stay {
-  Stay { arrival, departure, rooms, rate: 100, customer_type: 0 }
-}
+import ./bookings { history_of, stay_of }
 
 test "a stay has each night from arrival up to, and not including, departure" {
   nights = [49, 50, 51, 52, 53]
-  expect nights.filter(night => stay_of(50, 52, 1).covers(night)) == [50, 51]
-  expect not nights.any(night => stay_of(50, 50, 1).covers(night))
+  expect nights.filter(night => stay_of(1, arrival: 50, nights: 2).covers(night)) == [50, 51]
+  expect not nights.any(night => stay_of(1, arrival: 50, nights: 0).covers(night))
 }
 
 test "each day sees the last change that had been made by its end" {
-  history = History {
-    changes: [
-      Change { day: 10, stay: stay_of(50, 52, 1) },
-      Change { day: 12, stay: stay_of(50, 52, 2) },
-      Change { day: 12, stay: stay_of(50, 52, 3) },
-      Change { day: 13, stay: stay_of(60, 62, 3) },
-      Change { day: 14, stay: none },
-      Change { day: 15, stay: stay_of(50, 51, 4) },
-    ],
-  }
+  history = history_of([
+    (10, stay_of(1, arrival: 50, nights: 2)),
+    (12, stay_of(2, arrival: 50, nights: 2)),
+    (12, stay_of(3, arrival: 50, nights: 2)),
+    (13, stay_of(3, arrival: 60, nights: 2)),
+    (14, none),
+    (15, stay_of(4, arrival: 50, nights: 1)),
+  ])
 
   days_seen = [9, 10, 11, 12, 13, 14, 15]
   expect days_seen.map(day => history.stay_on(50, day)?.rooms else 0) == [0, 1, 1, 3, 0, 0, 4]

@@ -1,23 +1,17 @@
-import ./history { Change, Rooms }
+import ./bookings { booked_on, history_of, stay_of }
+import ./history { Change }
 import ./snapshot { Tally }
-
-// Each of these is for night 50, and is made on the given day.
-fn hold_of(rooms: Rooms, day: Day, release: Day? = none) -> History {
-  stay = Stay { arrival: 50, departure: 51, rooms, rate: 80, customer_type: 0, group: 0, release }
-  History { changes: [Change { day, stay }] }
-}
-
-fn reservation_of(rooms: Rooms, day: Day, group: Size?) -> History {
-  stay = Stay { arrival: 50, departure: 51, rooms, rate: 100, customer_type: 0, group }
-  History { changes: [Change { day, stay }] }
-}
 
 fn Ledger.rooms_on(self, days_seen: [Day]) -> List<Int> {
   days_seen.map(day => @snapshot(50, day).tally(0).rooms)
 }
 
 test "rooms taken from a hold count once, at their own rate" {
-  ledger = Ledger { holds: [hold_of(10, 1)], reservations: [reservation_of(4, 2, group: 0)] }
+  ledger = Ledger {
+    holds: [booked_on(1, stay_of(10, rate: 80, group: 0))],
+    reservations: [booked_on(2, stay_of(4, rate: 100, group: 0))],
+  }
+
   expect ledger.snapshot(50, 1).tally(0) == Tally { rooms: 10, held: 10, revenue: 800_00 }
   expect ledger.snapshot(50, 2).tally(0) == Tally { rooms: 10, held: 6, taken: 4, revenue: 880_00 }
   expect ledger.snapshot(50, 2).tally(1) == Tally {}
@@ -26,11 +20,11 @@ test "rooms taken from a hold count once, at their own rate" {
 
 test "a group can take more than its hold, and other guests take nothing from it" {
   ledger = Ledger {
-    holds: [hold_of(10, 1)],
+    holds: [booked_on(1, stay_of(10, group: 0))],
     reservations: [
-      reservation_of(1, 2, group: none),
-      reservation_of(2, 3, group: 1),
-      reservation_of(12, 4, group: 0),
+      booked_on(2, stay_of(1, group: none)),
+      booked_on(3, stay_of(2, group: 1)),
+      booked_on(4, stay_of(12, group: 0)),
     ],
   }
 
@@ -38,27 +32,33 @@ test "a group can take more than its hold, and other guests take nothing from it
 }
 
 test "a canceled reservation gives its rooms back to the hold" {
-  var reservation = reservation_of(4, 2, group: 0)
-  reservation.changes.push(Change { day: 3, stay: none })
-  ledger = Ledger { holds: [hold_of(10, 1)], reservations: [reservation] }
+  ledger = Ledger {
+    holds: [booked_on(1, stay_of(10, rate: 80, group: 0))],
+    reservations: [history_of([(2, stay_of(4, rate: 100, group: 0)), (3, none)])],
+  }
+
   expect ledger.snapshot(50, 3).tally(0) == Tally { rooms: 10, held: 10, revenue: 800_00 }
 }
 
 test "a room isn't taken from two of a group's holds" {
   ledger = Ledger {
-    holds: [hold_of(3, 1), hold_of(5, 1)],
-    reservations: [reservation_of(4, 2, group: 0)],
+    holds: [booked_on(1, stay_of(3, group: 0)), booked_on(1, stay_of(5, group: 0))],
+    reservations: [booked_on(2, stay_of(4, group: 0))],
   }
 
   expect ledger.snapshot(50, 2).held.map(hold => hold.rooms) == [0, 4]
 }
 
 test "untaken rooms go on the release day, or else on the night itself" {
-  reservations: List<History> = [reservation_of(4, 2, group: 0)]
-  released = Ledger { holds: [hold_of(10, 1, release: 20)], reservations }
+  reservations: List<History> = [booked_on(2, stay_of(4, group: 0))]
+  released = Ledger { holds: [booked_on(1, stay_of(10, group: 0, release: 20))], reservations }
   expect released.rooms_on([19, 20, 21]) == [10, 4, 4]
 
-  kept = Ledger { holds: [hold_of(10, 1, release: each(none, 60))], reservations }
+  kept = Ledger {
+    holds: [booked_on(1, stay_of(10, group: 0, release: each(none, 60)))],
+    reservations,
+  }
+
   expect kept.rooms_on([49, 50, 51]) == [10, 4, 4]
 }
 
@@ -70,8 +70,8 @@ data Drawn { day: Early, rooms: Few, is_other_group: Bool, release: Early? }
 
 fn Drawn.change(self, is_hold: Bool) -> Change {
   group = if @is_other_group { 1 } else { 0 }
-  stay = Stay { arrival: 50, departure: 51, rooms: @rooms, rate: 80, customer_type: 0, group }
-  Change { day: @day, stay: Stay { ..stay, release: if is_hold { @release } else { none } } }
+  stay = stay_of(@rooms, group: group, release: if is_hold { @release } else { none })
+  Change { day: @day, stay }
 }
 
 fn histories_of(drawn: [[Drawn; 2]], is_hold: Bool) -> List<History> {
@@ -140,12 +140,10 @@ test "a cancellation gives each hold the rooms that it took, whoever has booked 
   var ledger = drawn_ledger(holds, reservations)
 
   // The last hold has space for everyone, so no room is waiting to fill those that are given back.
-  ledger.holds[4].changes = hold_of(99, 0).changes
-  if edit ledger.holds[4].changes[0].stay is some(stay) { stay.customer_type = 4 }
+  ledger.holds[4] = booked_on(0, stay_of(99, customer_type: 4, group: 0))
 
-  var canceled = reservation_of(first, 6, group: 0)
-  canceled.changes.push(Change { day: 8, stay: none })
-  ledger.reservations.append([canceled, reservation_of(second, 7, group: 0)])
+  canceled = history_of([(6, stay_of(first, group: 0)), (8, none)])
+  ledger.reservations.append([canceled, booked_on(7, stay_of(second, group: 0))])
 
   for hold in 0..5 {
     took = ledger.held_in(hold, 5) - ledger.held_in(hold, 6)

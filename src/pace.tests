@@ -1,26 +1,31 @@
+import ./bookings { booked_on, history_of, stay_of }
 import ./calendar { Event }
-import ./history { Change, History, Rooms, Stay }
+import ./history { History, Rooms }
 import ./hotel { RoomCount }
 import ./snapshot { Tally }
 
 // Night 1000 is 30 days off. Its comparison night is 636, and the same point last year is 606.
 pub const view = Viewpoint { as_of: 970 }
 
-fn booking(day: Day, night: Day, rooms: Rooms) -> History {
-  stay = Stay { arrival: night, departure: night + 1, rooms, rate: 1, customer_type: 0 }
-  History { changes: [Change { day, stay }] }
-}
-
 // A three-night stay for the group 0, which is later moved to begin 30 nights on.
 fn moved_group_stay(day: Day, arrival: Day, rooms: Rooms) -> History {
-  stay = Stay { arrival, departure: arrival + 3, rooms, rate: 2, customer_type: 0, group: 0 }
-  moved = Stay { ..stay, arrival: arrival + 30, departure: arrival + 33 }
-  History { changes: [Change { day, stay }, Change { day: day + 50, stay: moved }] }
+  history_of([
+    (day, stay_of(rooms, arrival, nights: 3, rate: 2, group: 0)),
+    (day + 50, stay_of(rooms, arrival + 30, nights: 3, rate: 2, group: 0)),
+  ])
 }
 
 pub fn harbor() -> Hotel {
-  last_year = [booking(599, 636, 8), booking(606, 636, 4), booking(607, 636, 20)]
-  this_year = [booking(963, 1000, 5), booking(964, 1000, 2), booking(971, 1000, 40)]
+  last_year = [
+    booked_on(599, stay_of(8, arrival: 636)),
+    booked_on(606, stay_of(4, arrival: 636)),
+    booked_on(607, stay_of(20, arrival: 636)),
+  ]
+  this_year = [
+    booked_on(963, stay_of(5, arrival: 1000)),
+    booked_on(964, stay_of(2, arrival: 1000)),
+    booked_on(971, stay_of(40, arrival: 1000)),
+  ]
   Hotel {
     name: "Harbor",
     room_counts: [RoomCount { first_night: 0, rooms: 100 }],
@@ -32,8 +37,8 @@ pub fn harbor() -> Hotel {
 
 test "a night has its rooms, its gain, last year's at the same point, and a projection" {
   expect measure(harbor(), 1000, view, gain_days: 7).total() == Figures {
-    this_year: Position { booked: Tally { rooms: 7, revenue: 7_00 }, gain: 2 },
-    last_year: Position { booked: Tally { rooms: 12, revenue: 12_00 }, gain: 4 },
+    this_year: Position { booked: Tally { rooms: 7, revenue: 700_00 }, gain: 2 },
+    last_year: Position { booked: Tally { rooms: 12, revenue: 1200_00 }, gain: 4 },
     finish: Finish { last_year: 32, projected: 27 },
   }
 }
@@ -47,7 +52,7 @@ test "last year isn't seen from before the records begin, wherever the gain's wi
   gain_days = each(1, 7, 400)
   expect measure(harbor(), 1000, Viewpoint { as_of: 598 + 364 }, gain_days).comparison is none
   total = measure(harbor(), 1000, Viewpoint { as_of: 599 + 364 }, gain_days).total()
-  expect total.last_year == Position { booked: Tally { rooms: 8, revenue: 8_00 }, gain: 8 }
+  expect total.last_year == Position { booked: Tally { rooms: 8, revenue: 800_00 }, gain: 8 }
 }
 
 test "there's no comparison if the hotel is closed on either night" {
@@ -67,7 +72,7 @@ test "there's no projection until the comparison night has happened" {
 test "nights come out the same in batches, even if an event moves their comparison far away" {
   var hotel = harbor()
   for night in 560..1060 {
-    hotel.ledger.reservations.push(booking(night - 90, night, 1 + night % 5))
+    hotel.ledger.reservations.push(booked_on(night - 90, stay_of(1 + night % 5, night)))
     hotel.ledger.reservations.push(moved_group_stay(night - 80, night, night % 3))
     hotel.ledger.holds.push(moved_group_stay(night - 85, night, 3 + night % 4))
   }

@@ -1,12 +1,5 @@
-import ./history { Change, History, Rooms }
-
-// A change that books the nights from `first` to `last` for the only group.
-fn booked(day: Day, first: Day, last: Day, rooms: Rooms, release: Day? = none) -> Change {
-  stay = Stay { arrival: first, departure: last + 1, rooms, rate: 1, customer_type: 0, group: 0 }
-  Change { day, stay: Stay { ..stay, release } }
-}
-
-fn once(change: Change) -> History { History { changes: [change] } }
+import ./bookings { booked_on, history_of, stay_of }
+import ./history { Rooms }
 
 fn pickup_of(books: Ledger, first: Day, last: Day) -> Pickup {
   hotel = Hotel { name: "Harbor", groups: ["Choir"], ledger: books }
@@ -15,8 +8,11 @@ fn pickup_of(books: Ledger, first: Day, last: Day) -> Pickup {
 
 test "only the chosen nights count, however many there are" {
   books = Ledger {
-    holds: [once(booked(1, 25, 199, 10, release: 150))],
-    reservations: [once(booked(13, 25, 199, 3)), once(booked(14, 25, 199, 1))],
+    holds: [booked_on(1, stay_of(10, arrival: 25, nights: 175, group: 0, release: 150))],
+    reservations: [
+      booked_on(13, stay_of(3, arrival: 25, nights: 175, group: 0)),
+      booked_on(14, stay_of(1, arrival: 25, nights: 175, group: 0)),
+    ],
   }
 
   count = each(1, batch_stretches, batch_stretches + 1, 80)
@@ -31,7 +27,10 @@ test "only the chosen nights count, however many there are" {
 }
 
 test "no night is lost between batches, when each night has a reservation of its own" {
-  books = Ledger { reservations: List.filled_by(99, at => once(booked(1, 21 + at, 21 + at, at))) }
+  books = Ledger {
+    reservations: List.filled_by(99, at => booked_on(1, stay_of(at, arrival: 21 + at, group: 0))),
+  }
+
   count = each(batch_stretches, batch_stretches + 1, 80)
   expect pickup_of(books, 22, 21 + count)
     == Pickup { taken: count * (count + 1) / 2, nights: Span { first: 22, last: 21 + count } }
@@ -40,11 +39,11 @@ test "no night is lost between batches, when each night has a reservation of its
 test "a hold that's full or released is in the block, but doesn't set the release" {
   books = Ledger {
     holds: [
-      once(booked(1, 50, 50, 4, release: 25)),
-      once(booked(2, 50, 50, 5, release: 20)),
-      once(booked(3, 50, 50, 6, release: 40)),
+      booked_on(1, stay_of(4, arrival: 50, group: 0, release: 25)),
+      booked_on(2, stay_of(5, arrival: 50, group: 0, release: 20)),
+      booked_on(3, stay_of(6, arrival: 50, group: 0, release: 40)),
     ],
-    reservations: [once(booked(4, 50, 50, 4))],
+    reservations: [booked_on(4, stay_of(4, arrival: 50, group: 0))],
   }
 
   expect pickup_of(books, 21, 99)
@@ -52,13 +51,18 @@ test "a hold that's full or released is in the block, but doesn't set the releas
 }
 
 test "a night that only lost rooms is one of the group's nights, even if another gained them" {
-  moved = History { changes: [booked(1, 30, 30, 5), booked(14, 90, 90, 5)] }
+  moved =
+    history_of([(1, stay_of(5, arrival: 30, group: 0)), (14, stay_of(5, arrival: 90, group: 0))])
   expect pickup_of(Ledger { reservations: [moved] }, 21, 99)
     == Pickup { taken: 5, nights: Span { first: 30, last: 90 } }
 }
 
 test "a hold of no rooms has no nights" {
-  expect pickup_of(Ledger { holds: [once(booked(1, 30, 31, 0))] }, 21, 99) == Pickup {}
+  expect pickup_of(
+    Ledger { holds: [booked_on(1, stay_of(0, arrival: 30, nights: 2, group: 0))] },
+    21,
+    99,
+  ) == Pickup {}
 }
 
 // It's far too many nights to visit one by one.
@@ -75,7 +79,8 @@ fn Far.nights(self) -> Span {
 }
 
 fn Far.booking(self, day: Day, rooms: Rooms) -> History {
-  once(booked(day, @nights().first, @nights().last, rooms))
+  Span { first, last } = @nights()
+  booked_on(day, stay_of(rooms, arrival: first, nights: last - first + 1, group: 0))
 }
 
 fn Far.nights_in(self, span: Span) -> Int {
