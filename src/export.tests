@@ -86,12 +86,7 @@ test "deleting every later change leaves the report and the export as they were"
 // Returns each night's projected rooms, if it has a projection.
 fn projections(chain: World) -> List<Int?> {
   text = render(chain.scope(chain.texts()), chain.detail(by_type: false))
-  var sheet = csv.named_reader(text, ','), found = List<Int?>()
-  while sheet.next() {
-    found.push((sheet.get("projected_rooms") else panic("no column")).to_int())
-  }
-
-  found
+  printed.column(text, "projected_rooms").map(rooms => rooms.to_int())
 }
 
 test "no group room's customer type changes a night's projection" (
@@ -114,24 +109,6 @@ test "a projection has every room that groups have taken, if the hotel does" (ch
   }
 }
 
-fn paces_and_scores(scope: Scope, detail: Detail) -> List<(Text, Text)> {
-  text = render(scope, detail)
-  var sheet = csv.named_reader(text, ','), found = List<(Text, Text)>()
-  while sheet.next() {
-    (some(gap), some(score)) = (sheet.get("pace"), sheet.get("score")) else panic("no column")
-    found.push((gap, score))
-  }
-
-  found
-}
-
-// Returns the hotel, night, Score and Was of each ranked row.
-fn ranked_nights(scope: Scope, detail: Detail) -> List<Text> {
-  text = report.render(scope, detail)
-  rows = printed.rows(text, "Unusually behind") + printed.rows(text, "Unusually ahead")
-  rows.map(row => row.words().list()[..5].join(" "))
-}
-
 test "without groups, the holds' rooms change no pace, score or place in the ranking" (
   chain: World,
   new_rooms: [Offset; 48],
@@ -143,8 +120,13 @@ test "without groups, the holds' rooms change no pace, score or place in the ran
 
   detail = chain.detail(by_type: each(false, true), no_groups: true)
   (before, after) = (chain.scope(chain.texts()), resized.scope(resized.texts()))
-  expect paces_and_scores(before, detail) == paces_and_scores(after, detail)
-  expect ranked_nights(before, detail) == ranked_nights(after, detail)
+  (one, other) = (render(before, detail), render(after, detail))
+  for name in ["pace", "score"] {
+    expect printed.column(one, name) == printed.column(other, name)
+  }
+
+  expect printed.ranked(report.render(before, detail))
+    == printed.ranked(report.render(after, detail))
 }
 
 test "a damaged file is refused or read, and never crashes the report" (

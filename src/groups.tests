@@ -1,5 +1,4 @@
 // Checks the table of groups for generated chains.
-import csv
 import ./export
 import ./model
 import ./options { Detail }
@@ -13,12 +12,6 @@ fn scope_of(chain: World, texts: [Text], ends: [Offset; 2]) -> Scope {
   (one, other) = (chain.as_of() + 1 + a % future, world.last_night - b % future)
   span = Span { first: min(one, other), last: max(one, other) }
   Scope { ..chain.scope(texts), span }
-}
-
-// Returns the words of each row below the headings.
-fn printed_rows(scope: Scope) -> List<List<Text>> {
-  text = render(scope)
-  text.lines()[4..].map(line => line.words().map(word => copy word))
 }
 
 data ModelRow { release: Int, first: Int, text: Text }
@@ -58,16 +51,15 @@ test "the table of groups matches a room-by-room model" (chain: World, ends: [Of
   expected = Site.all
     .flat_map(site => Group.all.filter_map(group => model_row(chain, site, group, scope.span)))
     .sorted_by(row => (row.release, row.first))
-  expect printed_rows(scope).map(row => row.join(" ")) == expected.map(row => row.text)
+  expect printed.group_rows(render(scope)) == expected.map(row => row.text)
 }
 
 fn number(cell: Str) -> Int { cell.replace(",", "").to_int() else panic("it's a count") }
 
 fn exported_rooms(scope: Scope, site: Site, no_groups: Bool) -> Int {
-  text = export.render(scope, Detail { no_groups })
-  rows = csv.rows(text, ',')
-  expect rows[0][5] == "rooms"
-  rows.sum(row => if row[0] == site.name { number(row[5]) } else { 0 })
+  hotels = scope.hotels.filter(hotel => hotel.name == site.name)
+  text = export.render(Scope { ..scope, hotels }, Detail { no_groups })
+  printed.column(text, "rooms").sum(rooms => number(rooms))
 }
 
 test "a hotel's rooms without groups, plus its groups' taken and held, are all its rooms" (
@@ -75,8 +67,9 @@ test "a hotel's rooms without groups, plus its groups' taken and held, are all i
   ends: [Offset; 2],
 ) {
   scope = scope_of(chain, chain.texts(), ends)
+  rows = printed.group_rows(render(scope)).map(row => row.words().map(word => copy word))
   for site in Site.all {
-    own = printed_rows(scope).filter(row => row[0] == site.name)
+    own = rows.filter(row => row[0] == site.name)
     taken_and_held = own.sum(row => number(row[7]) + number(row[8]))
     expect exported_rooms(scope, site, no_groups: true) + taken_and_held
       == exported_rooms(scope, site, no_groups: false)

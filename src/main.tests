@@ -59,10 +59,8 @@ pub fn reported(arguments: Str, title: Str) -> List<Text> {
   table_of("report in {arguments}", title)
 }
 
-// Returns the rows of the table of groups, with one space between cells.
 pub fn listed(arguments: Str) -> List<Text> {
-  text = output_of("groups in {arguments}")
-  text.lines()[4..].map(line => line.words().list().join(" "))
+  printed.group_rows(output_of("groups in {arguments}"))
 }
 
 pub fn refusal(exit_code: u8, message: Str) -> CommandResult {

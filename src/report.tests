@@ -1,6 +1,6 @@
 // Compares every table of the report with the model's, on generated chains.
 import ./model { Compared, ModelNight, Seen }
-import ./printed { signed, weekday_date }
+import ./printed { Ranked, signed, weekday_date }
 import ./world { Kind, Site, World, date }
 
 fn percent(part: Int, whole: Int) -> Text { "{model.percent(part, whole) else return "-"}%" }
@@ -175,14 +175,8 @@ test "deleting the gain window's bookings, changes and cancellations changes no 
   expect earlier_scores(whole, no_groups) == earlier_scores(cut, no_groups)
 }
 
-// Returns each ranked row's hotel, night, Score, Rooms, LY and Pace.
-fn ranked_paces(scope: Scope, detail: Detail) -> List<Text> {
-  text = render(scope, detail)
-  rows = printed.rows(text, "Unusually behind") + printed.rows(text, "Unusually ahead")
-  rows.map(row => {
-    cells = row.words().list()
-    (cells[..4] + cells[5..8]).join(" ")
-  })
+fn ranked_without_was(scope: Scope, detail: Detail) -> List<Ranked> {
+  printed.ranked(render(scope, detail)).map(row => Ranked { ..row, was: "" })
 }
 
 test "the same nights are ranked in the same order, whatever their Was, or if they have none" (
@@ -191,5 +185,5 @@ test "the same nights are ranked in the same order, whatever their Was, or if th
   detail = chain.detail(by_type: false, no_groups: each(false, true))
   scope = chain.scope(chain.texts())
   longer = Scope { ..scope, gain_days: each(14, 3_652_425) }
-  expect ranked_paces(longer, detail) == ranked_paces(scope, detail)
+  expect ranked_without_was(longer, detail) == ranked_without_was(scope, detail)
 }
