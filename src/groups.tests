@@ -21,7 +21,7 @@ const never_released = 99_999
 fn model_row(chain: World, site: Site, group: Group, span: Span) -> ModelRow? {
   var block = 0, taken = 0, gain = 0, releases = List<Int>(), nights = List<Int>()
   for night in span.first..=span.last {
-    (now, before) = (chain.as_of(), chain.as_of() - 1 - chain.gain_days)
+    (now, before) = (chain.as_of(), chain.as_of() - chain.gain_days)
     rooms = model.rooms(chain, site, night, now).filter(room => room.group == group.name)
     guests = rooms.count(room => not room.is_held)
     gained = guests - model.rooms(chain, site, night, before)

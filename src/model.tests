@@ -1,5 +1,5 @@
 // A slow model of a generated chain, in which every figure is a count of single rooms. It's written
-// from SPEC.md and NOTES.md, and calls none of the program's rules.
+// from SPEC.md, README.md and NOTES.md, and calls none of the program's rules.
 import ./world { Edit, Group, Kind, Run, Site, World, day_at, last_night }
 
 // One room on one night.
@@ -259,7 +259,7 @@ fn project(now: [Room], last_year: [Room], final: [Room], size: Int) -> List<Kin
 fn seen_at(chain: World, site: Site, night: Int, day: Int, no_groups: Bool) -> Seen {
   Seen {
     now: counted_rooms(chain, site, night, day, no_groups),
-    before: counted_rooms(chain, site, night, day - 1 - chain.gain_days, no_groups),
+    before: counted_rooms(chain, site, night, day - chain.gain_days, no_groups),
   }
 }
 

@@ -102,7 +102,7 @@ fn strength(night: ModelNight) -> Int {
 // Scores the rooms that both years had at the start of the gain window, if they're known.
 fn model_was(chain: World, night: ModelNight) -> Text {
   found = night.last_year else panic("a ranked night has a comparison")
-  days_before = night.day - chain.as_of() + 1 + chain.gain_days
+  days_before = night.day - chain.as_of() + chain.gain_days
   if found.night - days_before < chain.records_begin(night.site) { return "-" }
 
   model.score(night.seen.before.size, found.seen.before.size)

@@ -12,6 +12,7 @@ pub const last_night = start + 16
 
 pub type Offset = Int where 0 <= it <= 13
 pub type Small = Int where 0 <= it <= 3
+pub type Window = Int where 1 <= it <= 4
 pub type Site = abbey | bay
 pub type Kind = business | leisure
 pub type Group = choir | team
@@ -59,7 +60,7 @@ pub data World {
   counts: [Count; 4],
   runs: [Run; 8],
   today: Offset,
-  gain_days: Small,
+  gain_days: Window,
   top: Small,
   capacity: Offset,
   bay_opens: Small?,  // the day last year on which that hotel's records begin, if not long ago
@@ -205,7 +206,7 @@ pub fn World.scope(self, texts: [Text]) -> Scope {
   })
 
   span = Span { first: @as_of() + 1, last: last_night }
-  Scope { hotels, span, as_of: @as_of(), gain_days: 1 + @gain_days }
+  Scope { hotels, span, as_of: @as_of(), gain_days: @gain_days }
 }
 
 pub fn World.detail(self, by_type: Bool, no_groups: Bool = false) -> Detail {
