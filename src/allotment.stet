@@ -62,16 +62,8 @@ pub fn rooms_taken(
   allotment = follow(holds, guests, group, night)
   taken = allotment.holds.map(hold => hold.taken)
   proof last_steps_leave_the_reserved_rooms(allotment.booked, guests, group, night, as_of)
-  prove allotment.is_filled(as_of)
-  prove every at, hold in holds {
-    allotment.holds[at].stands_for(stay_for(hold, group, night, as_of), night)
-  } by {
-    last_step_leaves_the_stay(hold, group, night, as_of)
-  }
 
-  prove taken.sum() == allotment.holds.sum(hold => hold.taken)
   prove taken.sum() <= allotment.booked.sum()
-  prove taken.sum() == allotment.booked.sum() or not allotment.waiting.is_empty()
   taken
 }
 

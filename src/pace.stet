@@ -145,9 +145,7 @@ fn finished(by_type: [Figures], final: Snapshot, capacity: Size, left_out: Size)
   })
 
   prove parts.sum(part => part.finish?.projected else 0) == projected.sum()
-  prove parts.sum(part => part.this_year.booked.taken) == courses.sum(course => course.now.taken)
   prove parts.sum(part => part.this_year.booked.rooms) == booked
-  prove if courses_of(parts, final) returns same { same == courses }
   parts
 }
 

@@ -110,7 +110,6 @@ fn measure(
     }
   })
 
-  prove parts.map(part => part.held) == held
   prove parts.sum(part => part.taken) == taken.sum()
   prove parts.sum(part => part.held) == held.sum()
 

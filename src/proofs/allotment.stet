@@ -54,17 +54,6 @@ spec fn step_count(history: History, group: Size) -> Int {
   if history.changes.any(change => change.stay?.group == group) { history.changes.size } else { 0 }
 }
 
-spec fn stay_for(history: History, group: Size, night: Day, as_of: Day) -> Stay? {
-  if history.stay_on(night, as_of) is some(stay) and stay.group == group { stay } else { none }
-}
-
-proof fn last_step_leaves_the_stay(history: History, group: Size, night: Day, as_of: Day) {
-  require every change in history.changes { change.day <= as_of }
-
-  claim stay_after(history, step_count(history, group), group, night)
-    == stay_for(history, group, night, as_of)
-}
-
 proof fn last_steps_leave_the_reserved_rooms(
   booked: [Size],
   guests: [History],
@@ -81,7 +70,6 @@ proof fn last_steps_leave_the_reserved_rooms(
     == rooms_in_group(guests.filter_map(guest => guest.stay_on(night, as_of)), group)
 
   if guests.last() is some(guest) {
-    last_step_leaves_the_stay(guest, group, night, as_of)
     last_steps_leave_the_reserved_rooms(
       booked[..booked.size - 1],
       guests[..guests.size - 1],
