@@ -82,8 +82,8 @@ These are the ones that neither SPEC.md nor README.md gives.
 - Of two nights with the same score, the nearer is ranked first, and then they go by hotel name.
 - The report's introduction says how many days earlier Was is, even if no night is ranked.
 - A curve names last year's night unless the hotel is closed on either, or that night or the as-of
-  date is before the hotel's records began. Its rows from before then have "-" for last year and
-  Pace.
+  date is before the hotel's records began. A row has "-" for last year and Pace if last year's day
+  is before they began.
 - `groups` has a row for each hotel's group that has a chosen night on which Block, Taken or Gain
   isn't 0, even if the hotel is closed then or the nights' gains cancel out. The rows go by Release,
   with "-" last, and then by first night, hotel and group, whose names are compared as text.

@@ -208,9 +208,9 @@ the rooms that were taken from it last.
 A group that falls on other dates than last year's can swamp the ranking. `--no-groups` leaves group
 rooms out of every figure in `report`, `export` and `curve`, in both years. Percentages are still of
 the whole hotel, and a projection stops at the rooms that groups leave at the as-of date, or at
-those booked if that's more and they fit. Group rows still count for the default as-of date, the
-start of the records and refusing bad rows. The report's Notes end with the rooms left out, if there
-are any, now and at the same point of any comparison night, as in "groups 30, LY groups 10".
+those booked if that's more, up to the hotel's rooms. A group's rows can still set the default as-of
+date, begin the records, or be refused. The report's Notes end with any rooms that were left out,
+now and at the same point of the comparison night, as in "groups 30, LY groups 10".
 
 ## Limits
 None of these gives a warning.
